@@ -1,0 +1,42 @@
+// Splits a line of a term file into its fields, and reads the values in them.
+import time { Date }
+import unicode
+import ./term { Minutes, max_number }
+
+// Something in the file that the teacher has to correct.
+pub data Mistake { line_number: Int?, message: Text }
+
+// "topic Fractions | 40 min" has the keyword "topic", and the fields "Fractions" and "40 min".
+pub data Line { number: Int, keyword: Text, fields: List<Text> }
+
+// Returns none for a blank line or a comment.
+pub fn split_line(number: Int, text: Str) -> Line? {
+  if unicode.trim(text).starts_with("#") { return none }
+  (keyword, rest) = try cut_keyword(text)
+  Line { number, keyword, fields: rest.split('|').map(field => single_spaced(field)) }
+}
+
+// Returns the first word in lower case and the words after it, or none if there are no words.
+pub fn cut_keyword(text: Str) -> (Text, Text)? {
+  words = single_spaced(text)
+  if words.is_empty() { return none }
+  (first, rest) = words.cut(' ')
+  (first.lower_ascii(), copy (rest else ""))
+}
+
+fn single_spaced(text: Str) -> Text { unicode.words(text).list().join(" ") }
+
+pub fn Line.mistake(self, message: Str) -> Mistake { Mistake { line_number: @number, message } }
+
+pub fn Line.minutes(self, field: Str) -> Minutes {
+  if field.trim_suffix("min").trim().to_int() is some(number)
+      and Minutes.of(number) is some(minutes) {
+    return minutes
+  }
+
+  fail @mistake("expected minutes from 1 to {max_number}, as in \"40 min\", not \"{field}\"")
+}
+
+pub fn Line.date(self, field: Str) -> Date {
+  Date.parse(field) else fail @mistake("expected a real date such as 2027-01-31, not \"{field}\"")
+}
