@@ -1,10 +1,10 @@
 // Reads a term file. README.md describes the format.
 import unicode
 import ./fields { Line, Mistake }
-import ./term { Lesson, Term, Topic }
+import ./term { Lesson, Term, Topic, TopicId }
 
-// Finds a topic's position by its name, whatever the case.
-type TopicNames { positions: Map<Text, Size> = Map() }
+// Finds a topic by its name, whatever the case.
+type TopicNames { positions: Map<Text, TopicId> = Map() }
 
 fn TopicNames.of(lines: [Line]) -> TopicNames {
   var names = TopicNames {}
@@ -18,12 +18,30 @@ fn TopicNames.of(lines: [Line]) -> TopicNames {
   names
 }
 
-fn TopicNames.find(self, name: Str) -> Size? { @positions.get(unicode.name_key(name)) }
+fn TopicNames.find(self, name: Str) -> TopicId? { @positions.get(unicode.name_key(name)) }
 
-fn read_topic(line: Line) -> Topic {
-  [name, length] = line.fields else fail line.mistake("expected \"topic NAME | 40 min\"")
+fn read_topic(line: Line, names: TopicNames) -> Topic {
+  [name, length, ..] = line.fields else fail line.mistake("expected \"topic NAME | 40 min\"")
   if name.is_empty() { fail line.mistake("the topic has no name") }
-  Topic { name, minutes: line.minutes(length) }
+
+  var topic = Topic { name, minutes: line.minutes(length) }
+  for field in line.fields[2..] {
+    some(("after", earlier)) =
+      fields.cut_keyword(field) else fail line.mistake("expected \"after TOPIC\", not \"{field}\"")
+    id = names.find(earlier) else fail line.mistake("there's no topic \"{earlier}\"")
+    topic.prerequisites.push(id)
+  }
+
+  topic.prerequisites.sort()
+  topic
+}
+
+fn refuse_circles(term: Term) {
+  _ = term.teaching_order() catch circle {
+    names = circle.nodes.map(id => "\"{term.topics[id].name}\"")
+    chain = "{names.join(" after ")} after {names[0]}"
+    fail Mistake { line_number: none, message: "prerequisites go round in a circle: {chain}" }
+  }
 }
 
 fn read_lesson(line: Line) -> Lesson {
@@ -37,16 +55,17 @@ pub fn read_term(text: Str) -> Term {
     if fields.split_line(index + 1, line_text) is some(line) { lines.push(line) }
   }
 
-  _ = TopicNames.of(lines)
+  names = TopicNames.of(lines)
   var term = Term {}
   for line in lines {
     match line.keyword {
-      "topic" => term.topics.push(read_topic(line))
+      "topic" => term.topics.push(read_topic(line, names))
       "lesson" => term.lessons.push(read_lesson(line))
       else => fail line.mistake("a line can't begin with \"{line.keyword}\"")
     }
   }
 
+  refuse_circles(term)
   term.lessons.sort_by(lesson => lesson.date)
   term
 }

@@ -33,3 +33,24 @@ test "refuses a length that isn't a whole number of minutes in range" {
   expect mistake_in("topic A | {length}")
     == "1: expected minutes from 1 to 1000000, as in \"40 min\", not \"{length}\""
 }
+
+test "keeps the teacher's order, but pulls prerequisites ahead" {
+  term = read_term("""
+    topic A | 5
+    topic B | 5 | after e | After D
+    topic C | 5
+    topic D | 5
+    topic E | 5 | after F
+    topic F | 5 | after A
+    """)
+  expect term.teaching_order().map(id => term.topics[id].name).join("") == "ADFEBC"
+}
+
+test "refuses prerequisites that are unknown or circular" {
+  expect mistake_in("topic A | 5 | after B") == "1: there's no topic \"B\""
+  expect mistake_in("topic A | 5 | B") == "1: expected \"after TOPIC\", not \"B\""
+  expect mistake_in("topic A | 5 | after A")
+    == "0: prerequisites go round in a circle: \"A\" after \"A\""
+  expect mistake_in("topic A | 5 | after B\ntopic B | 5 | after C\ntopic C | 5 | after A")
+    == "0: prerequisites go round in a circle: \"A\" after \"B\" after \"C\" after \"A\""
+}

@@ -1,4 +1,5 @@
 // What a teacher says about a term: its lessons, its topics and how to review them.
+import graph
 import time { Date }
 
 // Far above any real length or gap, and low enough that no total can overflow.
@@ -6,11 +7,26 @@ pub const max_number = 1_000_000
 
 pub type Minutes = Int where 1 <= it <= max_number
 
-pub data Topic { name: Text, minutes: Minutes }
+// A topic's position in `Term.topics`.
+pub type TopicId = Size
+
+pub data Topic { name: Text, minutes: Minutes, prerequisites: List<TopicId> = [] }
 
 pub data Lesson { date: Date, minutes: Minutes }
 
 pub data Term {
   topics: List<Topic> = [],
   lessons: List<Lesson> = [],  // in date order
+}
+
+pub fn Term.prerequisite_graph(self) -> graph.Graph {
+  graph.Graph.of(@topics, (edit edges, topic) => {
+    for prerequisite in topic.prerequisites { edges.add(prerequisite) }
+  })
+}
+
+// The topics in the order they're listed, except that a prerequisite that's listed too late is
+// pulled ahead of the first topic that needs it. Fails if prerequisites go round in a circle.
+pub fn Term.teaching_order(self) -> List<TopicId> {
+  @prerequisite_graph().reverse_toposort().map(id => TopicId(id))
 }
