@@ -28,6 +28,12 @@ fn single_spaced(text: Str) -> Text { unicode.words(text).list().join(" ") }
 
 pub fn Line.mistake(self, message: Str) -> Mistake { Mistake { line_number: @number, message } }
 
+// The value of a line that has just one.
+pub fn Line.only_field(self) -> Str {
+  [field] = @fields else fail @mistake("\"{@keyword}\" takes one value, with no \"|\"")
+  field
+}
+
 pub fn Line.minutes(self, field: Str) -> Minutes {
   if field.trim_suffix("min").trim().to_int() is some(number)
       and Minutes.of(number) is some(minutes) {

@@ -3,6 +3,7 @@ import cli
 import io
 import system
 import ./fields { Mistake }
+import ./planner
 import ./reader
 import ./report
 
@@ -26,7 +27,7 @@ fn main() -> u8 {
     }
   }
 
-  io.with_stdout(print => print(report.plan_text(term))) catch e {
+  io.with_stdout(print => print(report.plan_text(term, planner.make_plan(term)))) catch e {
     return io.report(3, "sequencer: the output is incomplete: {e}")
   }
 

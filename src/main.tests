@@ -5,9 +5,26 @@ fn with_term(text: Str, scene: fn()) {
   scenarios.run(main, autostart: false, files: [("term.txt", text)], scene)
 }
 
-test "lists the lessons, and tells apart those on one day" with scenarios {
-  with_term("lesson 2027-01-11 | 50\nlesson 2027-01-11 | 30\n", () => {
-    expect run_command("term.txt").stdout == "Mon 2027-01-11  50 min\nMon 2027-01-11 #2  30 min\n"
+test "prints each lesson, and what doesn't fit" with scenarios {
+  term = """
+    topic Angles | 60 min
+    topic Circles | 90 min
+    topic Spheres | 10 min | after Circles
+    lesson 2027-01-11 | 50 min
+    lesson 2027-01-11 | 30 min
+    """
+  with_term(term, () => {
+    expect run_command("term.txt").stdout == """
+      Mon 2027-01-11  (50 of 50 min)
+         50 min  Angles
+      Mon 2027-01-11 #2  (10 of 30 min)
+         10 min  Angles
+
+      Doesn't fit
+        Circles: needs 90 min, but the term has 20 min left for it
+        Spheres: has to come after Circles, which doesn't fit
+
+      """
   })
 }
 

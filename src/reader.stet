@@ -3,6 +3,8 @@ import unicode
 import ./fields { Line, Mistake }
 import ./term { Lesson, Term, Topic, TopicId }
 
+const settings: List<Text> = ["shortest-part"]
+
 // Finds a topic by its name, whatever the case.
 type TopicNames { positions: Map<Text, TopicId> = Map() }
 
@@ -56,9 +58,14 @@ pub fn read_term(text: Str) -> Term {
   }
 
   names = TopicNames.of(lines)
-  var term = Term {}
+  var term = Term {}, settings_seen = Set<Text>()
   for line in lines {
+    if settings.has(line.keyword) and not settings_seen.add(line.keyword) {
+      fail line.mistake("\"{line.keyword}\" is set twice")
+    }
+
     match line.keyword {
+      "shortest-part" => term.shortest_part = line.minutes(line.only_field())
       "topic" => term.topics.push(read_topic(line, names))
       "lesson" => term.lessons.push(read_lesson(line))
       else => fail line.mistake("a line can't begin with \"{line.keyword}\"")

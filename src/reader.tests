@@ -54,3 +54,9 @@ test "refuses prerequisites that are unknown or circular" {
   expect mistake_in("topic A | 5 | after B\ntopic B | 5 | after C\ntopic C | 5 | after A")
     == "0: prerequisites go round in a circle: \"A\" after \"B\" after \"C\" after \"A\""
 }
+
+test "a setting has one value" {
+  expect read_term("shortest-part 15 min").shortest_part == 15
+  expect mistake_in("shortest-part 5\nshortest-part 5") == "2: \"shortest-part\" is set twice"
+  expect mistake_in("shortest-part 5 | 6") == "1: \"shortest-part\" takes one value, with no \"|\""
+}

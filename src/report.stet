@@ -1,6 +1,8 @@
 // Words the plan for the teacher.
+import printf
 import zone
-import ./term { Lesson, Term }
+import ./planner { LeftOut, Plan }
+import ./term { Lesson, Term, TopicId }
 
 // Lessons that share a date are numbered from the second on.
 fn lesson_label(lessons: [Lesson], at: Size) -> Text {
@@ -10,11 +12,39 @@ fn lesson_label(lessons: [Lesson], at: Size) -> Text {
   if at == first_that_day { day } else { "{day} #{at - first_that_day + 1}" }
 }
 
-pub fn plan_text(term: Term) -> Text {
+fn topic_name(term: Term, id: TopicId) -> Text {
+  printf.replace_control_chars(term.topics[id].name)
+}
+
+fn lessons_text(term: Term, lessons: [Lesson]) -> Text {
   var text = ""
-  for at, lesson in term.lessons {
-    text.add("{lesson_label(term.lessons, at)}  {lesson.minutes} min\n")
+  for at, lesson in lessons {
+    text.add("{lesson_label(lessons, at)}  ({lesson.used_minutes()} of {lesson.minutes} min)\n")
+    for activity in lesson.activities {
+      length = "{activity.minutes}".pad_start(5)
+      text.add("{length} min  {topic_name(term, activity.topic)}\n")
+    }
   }
 
+  text
+}
+
+fn left_out_text(term: Term, left_out: LeftOut) -> Text {
+  name = topic_name(term, left_out.topic)
+  match left_out.reason {
+    :waits_for(missing) =>
+      "{name}: has to come after {topic_name(term, missing)}, which doesn't fit"
+    :no_time(needed, free) => "{name}: needs {needed} min, but the term has {free} min left for it"
+    :only_scraps(needed, free) => {
+      "{name}: needs {needed} min, but the {free} min left for it can't be used "
+        + "without a part shorter than {term.shortest_part} min"
+    }
+  }
+}
+
+pub fn plan_text(term: Term, plan: Plan) -> Text {
+  var text = lessons_text(term, plan.lessons)
+  text.add(if plan.left_out.is_empty() { "\nEverything fits.\n" } else { "\nDoesn't fit\n" })
+  for left_out in plan.left_out { text.add("  {left_out_text(term, left_out)}\n") }
   text
 }

@@ -12,9 +12,16 @@ pub type TopicId = Size
 
 pub data Topic { name: Text, minutes: Minutes, prerequisites: List<TopicId> = [] }
 
-pub data Lesson { date: Date, minutes: Minutes }
+pub data Activity { topic: TopicId, minutes: Minutes }
+
+pub data Lesson { date: Date, minutes: Minutes, activities: List<Activity> = [] }
+
+pub fn Lesson.used_minutes(self) -> Int { @activities.sum(activity => activity.minutes) }
+
+pub fn Lesson.free_minutes(self) -> Int { @minutes - @used_minutes() }
 
 pub data Term {
+  shortest_part: Minutes = 10,  // the least of a topic that's worth splitting off
   topics: List<Topic> = [],
   lessons: List<Lesson> = [],  // in date order
 }
