@@ -1,7 +1,7 @@
 // Splits a line of a term file into its fields, and reads the values in them.
 import time { Date }
 import unicode
-import ./term { Minutes, max_number }
+import ./term { Days, Minutes, max_number }
 
 // Something in the file that the teacher has to correct.
 pub data Mistake { line_number: Int?, message: Text }
@@ -41,6 +41,11 @@ pub fn Line.minutes(self, field: Str) -> Minutes {
   }
 
   fail @mistake("expected minutes from 1 to {max_number}, as in \"40 min\", not \"{field}\"")
+}
+
+pub fn Line.days(self, word: Str) -> Days {
+  if word.to_int() is some(number) and Days.of(number) is some(days) { return days }
+  fail @mistake("expected a number of days from 1 to {max_number}, not \"{word}\"")
 }
 
 pub fn Line.date(self, field: Str) -> Date {

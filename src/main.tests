@@ -7,21 +7,26 @@ fn with_term(text: Str, scene: fn()) {
 
 test "prints each lesson, and what doesn't fit" with scenarios {
   term = """
+    gaps 1, 2, 5 days
     topic Angles | 60 min
     topic Circles | 90 min
     topic Spheres | 10 min | after Circles
     lesson 2027-01-11 | 50 min
     lesson 2027-01-11 | 30 min
+    lesson 2027-01-13 | 30 min
     """
   with_term(term, () => {
     expect run_command("term.txt").stdout == """
       Mon 2027-01-11  (50 of 50 min)
-         50 min  Angles
+         50 min  new     Angles
       Mon 2027-01-11 #2  (10 of 30 min)
-         10 min  Angles
+         10 min  new     Angles
+      Wed 2027-01-13  (5 of 30 min)
+          5 min  review  Angles
 
       Doesn't fit
-        Circles: needs 90 min, but the term has 20 min left for it
+        Angles, reviews 2 to 3: needs a gap of 3 days from Wed 2027-01-13 to keep widening, but no lesson is that late
+        Circles: needs 90 min, but the term has 45 min left for it
         Spheres: has to come after Circles, which doesn't fit
 
       """

@@ -1,4 +1,7 @@
-// Fits a term's topics into its lessons, one topic at a time.
+// Fits a term's topics and reviews into its lessons. It takes one topic at a time and books all of
+// its reviews before it turns to the next, so new material gets the time that reviews leave.
+import time { Date }
+import ./reviews { LastVisit }
 import ./teaching
 import ./term { Activity, Lesson, Term, TopicId }
 import ./timetable { Timetable }
@@ -8,6 +11,11 @@ pub type Reason =
   | waits_for(prerequisite: TopicId)
   | no_time(needed: Int, free: Int)
   | only_scraps(needed: Int, free: Int)
+  | term_ends(Due)
+  | lessons_full(Due)
+
+// A review that has to come at least `gap` days after `since`. Later reviews are left out with it.
+pub data Due { number: Int, since: Date, gap: Int }
 
 pub data LeftOut { topic: TopicId, reason: Reason }
 
@@ -42,9 +50,27 @@ fn Planner.add_topic(edit self, term: Term, id: TopicId) {
   }
 
   for part in parts {
-    @timetable.book(part.at, Activity { topic: id, minutes: part.minutes })
+    @timetable.book(part.at, Activity { kind: :new, topic: id, minutes: part.minutes })
     @frontier = part.at
   }
+
+  @add_reviews(term, id, LastVisit { date: term.lessons[@frontier].date })
+}
+
+fn Planner.add_reviews(edit self, term: Term, id: TopicId, start: LastVisit) {
+  minutes = term.review_minutes
+  var last = start, done = 0
+  for at in reviews.space_reviews(@timetable.lessons, start, term.gaps, minutes) {
+    @timetable.book(at, Activity { kind: :review, topic: id, minutes })
+    last = last.followed_on(term.lessons[at].date)
+    done += 1
+  }
+
+  wanted = term.gaps.get(done) else return
+  due = Due { number: done + 1, since: last.date, gap: last.least_gap(wanted) }
+  is_in_term = term.lessons.any(lesson => last.days_until(lesson.date) >= due.gap)
+  reason: Reason = if is_in_term { :lessons_full(due) } else { :term_ends(due) }
+  @left_out.push(LeftOut { topic: id, reason })
 }
 
 pub fn make_plan(term: Term) -> Plan {

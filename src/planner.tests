@@ -1,17 +1,33 @@
 import ./reader
 
-// The plan in brief, with a line for each lesson that holds something and for each thing left out.
+// The plan in brief, with a line for each lesson that holds something and for each topic left out.
+// It leaves out the reviews that don't fit.
 fn outline(text: Str) -> List<Text> {
   term = reader.read_term(text)
   plan = make_plan(term)
   var lines = List<Text>()
   for lesson in plan.lessons {
-    held = lesson.activities.map(each => "{term.topics[each.topic].name} {each.minutes}")
+    held = lesson.activities.map(each => {
+      name = term.topics[each.topic].name
+      if each.kind == :new { "{name} {each.minutes}" } else { "review {name}" }
+    })
+
     if held.size > 0 { lines.push("{lesson.date.day}: {held.join(", ")}") }
   }
 
-  lines + plan.left_out.map(each => "{term.topics[each.topic].name} {each.reason}")
+  for each in plan.left_out {
+    if each.reason is :term_ends(_) | :lessons_full(_) { continue }
+    lines.push("{term.topics[each.topic].name} {each.reason}")
+  }
+
+  lines
 }
+
+fn reasons(text: Str) -> List<Reason> {
+  make_plan(reader.read_term(text)).left_out.map(each => each.reason)
+}
+
+fn january(day: Int) -> Date { Date.of(2027, 1, day) else panic("that's a date") }
 
 // Lessons of 50 minutes on these days of January.
 fn lessons_on(days: [Int]) -> Text {
@@ -19,7 +35,7 @@ fn lessons_on(days: [Int]) -> Text {
 }
 
 test "topics fill the lessons in order, after their prerequisites" {
-  topics = "topic A | 30 | after C\ntopic B | 20\ntopic C | 70\n"
+  topics = "gaps 30\ntopic A | 30 | after C\ntopic B | 20\ntopic C | 70\n"
   expect outline(topics + lessons_on([1, 2, 3])) == ["1: C 50", "2: C 20, A 30", "3: B 20"]
 }
 
@@ -38,4 +54,33 @@ test "shortest-part sets how finely a topic may be split" {
 test "a term may have no lessons or no topics" {
   expect outline("topic A | 5\n") == ["A no_time(5, 0)"]
   expect outline(lessons_on([1])) == []
+}
+
+test "reviews follow the gaps, counted from the day that a topic is finished" {
+  expect outline("gaps 1 2 4\ntopic A | 60\n" + lessons_on([1, 2, 3, 4, 5, 6, 7, 8, 9, 10]))
+    == ["1: A 50", "2: A 10", "3: review A", "5: review A", "9: review A"]
+}
+
+test "reviews get their time before new material does" {
+  expect outline(
+    "gaps 1\nreview-length 15\ntopic A | 50\ntopic B | 50\n" + lessons_on([1, 2, 3, 4])
+  ) == ["1: A 50", "2: review A, B 35", "3: B 15", "4: review B"]
+}
+
+test "after a review slides, the later gaps still widen" {
+  // The first gap grows from 1 day to 5, so the next can't be 3 or 5, nor the third 6.
+  expect outline("gaps 1 3 6\ntopic A | 50\n" + lessons_on([1, 6, 9, 11, 12, 18, 19]))
+    == ["1: A 50", "6: review A", "12: review A", "19: review A"]
+}
+
+test "a review slides past a full lesson" {
+  term = "gaps 1\nreview-length 30\ntopic A | 20\ntopic B | 20\n"
+  expect outline(term + lessons_on([1, 2, 3])) == ["1: A 20, B 20", "2: review A", "3: review B"]
+  expect reasons(term + lessons_on([1, 2]))
+    == [:lessons_full(Due { number: 1, since: january(1), gap: 1 })]
+}
+
+test "a review is left out if its gap could only narrow" {
+  expect reasons("gaps 1 3\ntopic A | 50\n" + lessons_on([1, 6, 11]))
+    == [:term_ends(Due { number: 2, since: january(6), gap: 6 })]
 }

@@ -1,9 +1,9 @@
 // Reads a term file. README.md describes the format.
 import unicode
 import ./fields { Line, Mistake }
-import ./term { Lesson, Term, Topic, TopicId }
+import ./term { Days, Lesson, Term, Topic, TopicId }
 
-const settings: List<Text> = ["shortest-part"]
+const settings: List<Text> = ["gaps", "review-length", "shortest-part"]
 
 // Finds a topic by its name, whatever the case.
 type TopicNames { positions: Map<Text, TopicId> = Map() }
@@ -21,6 +21,21 @@ fn TopicNames.of(lines: [Line]) -> TopicNames {
 }
 
 fn TopicNames.find(self, name: Str) -> TopicId? { @positions.get(unicode.name_key(name)) }
+
+fn read_gaps(line: Line) -> List<Days> {
+  var gaps = List<Days>()
+  for word in line.only_field().trim_suffix("days").replace(",", " ").words() {
+    gap = line.days(word)
+    if gaps.last() is some(before) and gap <= before {
+      fail line.mistake("gaps have to widen, but {gap} comes after {before}")
+    }
+
+    gaps.push(gap)
+  }
+
+  if gaps.is_empty() { fail line.mistake("expected \"gaps 2, 7, 14 days\"") }
+  gaps
+}
 
 fn read_topic(line: Line, names: TopicNames) -> Topic {
   [name, length, ..] = line.fields else fail line.mistake("expected \"topic NAME | 40 min\"")
@@ -65,6 +80,8 @@ pub fn read_term(text: Str) -> Term {
     }
 
     match line.keyword {
+      "gaps" => term.gaps = read_gaps(line)
+      "review-length" => term.review_minutes = line.minutes(line.only_field())
       "shortest-part" => term.shortest_part = line.minutes(line.only_field())
       "topic" => term.topics.push(read_topic(line, names))
       "lesson" => term.lessons.push(read_lesson(line))

@@ -60,3 +60,10 @@ test "a setting has one value" {
   expect mistake_in("shortest-part 5\nshortest-part 5") == "2: \"shortest-part\" is set twice"
   expect mistake_in("shortest-part 5 | 6") == "1: \"shortest-part\" takes one value, with no \"|\""
 }
+
+test "gaps have to widen" {
+  expect read_term(each("gaps 1, 3, 9 days", "gaps 1 3 9", "gaps 1,3,9")).gaps == [1, 3, 9]
+  expect mistake_in("gaps 2, 7, 7") == "1: gaps have to widen, but 7 comes after 7"
+  expect mistake_in("gaps 0, 7") == "1: expected a number of days from 1 to 1000000, not \"0\""
+  expect mistake_in("gaps") == "1: expected \"gaps 2, 7, 14 days\""
+}

@@ -1,13 +1,16 @@
 // Words the plan for the teacher.
 import printf
+import time { Date }
 import zone
-import ./planner { LeftOut, Plan }
+import ./planner { Due, LeftOut, Plan }
 import ./term { Lesson, Term, TopicId }
+
+fn date_label(date: Date) -> Text { zone.format("%a %F", date.start_of_day()) }
 
 // Lessons that share a date are numbered from the second on.
 fn lesson_label(lessons: [Lesson], at: Size) -> Text {
   date = lessons[at].date
-  day = zone.format("%a %F", date.start_of_day())
+  day = date_label(date)
   first_that_day = lessons.partition_point(lesson => lesson.date < date)
   if at == first_that_day { day } else { "{day} #{at - first_that_day + 1}" }
 }
@@ -22,11 +25,23 @@ fn lessons_text(term: Term, lessons: [Lesson]) -> Text {
     text.add("{lesson_label(lessons, at)}  ({lesson.used_minutes()} of {lesson.minutes} min)\n")
     for activity in lesson.activities {
       length = "{activity.minutes}".pad_start(5)
-      text.add("{length} min  {topic_name(term, activity.topic)}\n")
+      text.add(
+        "{length} min  {activity.kind.name.pad_end(6)}  {topic_name(term, activity.topic)}\n"
+      )
     }
   }
 
   text
+}
+
+fn reviews_label(term: Term, due: Due) -> Text {
+  last = term.gaps.size
+  if due.number == last { "review {last}" } else { "reviews {due.number} to {last}" }
+}
+
+fn due_text(term: Term, due: Due) -> Text {
+  widened = if due.gap > term.gaps[due.number - 1] { " to keep widening" } else { "" }
+  "needs a gap of {due.gap.with_noun("day", "days")} from {date_label(due.since)}{widened}"
 }
 
 fn left_out_text(term: Term, left_out: LeftOut) -> Text {
@@ -38,6 +53,13 @@ fn left_out_text(term: Term, left_out: LeftOut) -> Text {
     :only_scraps(needed, free) => {
       "{name}: needs {needed} min, but the {free} min left for it can't be used "
         + "without a part shorter than {term.shortest_part} min"
+    }
+    :term_ends(due) => {
+      "{name}, {reviews_label(term, due)}: {due_text(term, due)}, but no lesson is that late"
+    }
+    :lessons_full(due) => {
+      "{name}, {reviews_label(term, due)}: {due_text(term, due)}, "
+        + "but no lesson that late has {term.review_minutes} min free"
     }
   }
 }

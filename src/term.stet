@@ -6,13 +6,15 @@ import time { Date }
 pub const max_number = 1_000_000
 
 pub type Minutes = Int where 1 <= it <= max_number
+pub type Days = Int where 1 <= it <= max_number
 
 // A topic's position in `Term.topics`.
 pub type TopicId = Size
 
 pub data Topic { name: Text, minutes: Minutes, prerequisites: List<TopicId> = [] }
 
-pub data Activity { topic: TopicId, minutes: Minutes }
+pub type Kind = new | review
+pub data Activity { kind: Kind, topic: TopicId, minutes: Minutes }
 
 pub data Lesson { date: Date, minutes: Minutes, activities: List<Activity> = [] }
 
@@ -21,6 +23,8 @@ pub fn Lesson.used_minutes(self) -> Int { @activities.sum(activity => activity.m
 pub fn Lesson.free_minutes(self) -> Int { @minutes - @used_minutes() }
 
 pub data Term {
+  gaps: List<Days> = [2, 7, 14],  // before each review, counted from the visit before it
+  review_minutes: Minutes = 5,
   shortest_part: Minutes = 10,  // the least of a topic that's worth splitting off
   topics: List<Topic> = [],
   lessons: List<Lesson> = [],  // in date order
