@@ -16,6 +16,10 @@ pub fn split_line(number: Int, text: Str) -> Line? {
   Line { number, keyword, fields: rest.split('|').map(field => single_spaced(field)) }
 }
 
+pub fn is_indented_comment(text: Str) -> Bool {
+  unicode.trim(text).starts_with("#") and not text.starts_with("#")
+}
+
 // Returns the first word in lower case and the words after it, or none if there are no words.
 pub fn cut_keyword(text: Str) -> (Text, Text)? {
   words = single_spaced(text)

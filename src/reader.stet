@@ -1,7 +1,7 @@
 // Reads a term file. README.md describes the format.
 import unicode
 import ./fields { Line, Mistake }
-import ./term { Days, Lesson, Term, Topic, TopicId }
+import ./term { Activity, Days, Kind, Lesson, Status, Term, Topic, TopicId }
 
 const settings: List<Text> = ["gaps", "review-length", "shortest-part"]
 
@@ -61,17 +61,75 @@ fn refuse_circles(term: Term) {
   }
 }
 
+fn read_status(line: Line) -> Status {
+  mark = line.fields[2..].join(" | ")
+  match mark.lower_ascii() {
+    "" => :open
+    "taught" => :taught
+    "canceled" | "cancelled" => :canceled
+    else => fail line.mistake("expected \"taught\" or \"canceled\", not \"{mark}\"")
+  }
+}
+
 fn read_lesson(line: Line) -> Lesson {
-  [date, length] = line.fields else fail line.mistake("expected \"lesson 2027-01-31 | 50 min\"")
-  Lesson { date: line.date(date), minutes: line.minutes(length) }
+  [date, length, ..] = line.fields else fail line.mistake("expected \"lesson 2027-01-31 | 50 min\"")
+  Lesson {
+    date: line.date(date),
+    minutes: line.minutes(length),
+    status: read_status(line),
+    line_number: line.number,
+  }
+}
+
+// Adds a "new" or "review" line to the latest lesson.
+fn read_activity(edit term: Term, kind: Kind, line: Line, names: TopicNames) {
+  edit lesson = term.lessons[term.lessons.size - 1]
+  [name, length] = line.fields else fail line.mistake("expected \"{kind} TOPIC | 10 min\"")
+  minutes = line.minutes(length)
+  if names.find(name) is some(topic) {
+    lesson.activities.push(Activity { kind, topic, minutes })
+  } else if lesson.status == :taught {
+    fail line.mistake("\"{name}\" was taught, but there's no such topic; was it renamed?")
+  } else {
+    _ = term.dropped_topics.add(name)
+  }
+}
+
+// A plan can't go into the past, and what happened in such a lesson isn't ours to guess.
+fn refuse_unmarked_past(lessons: [Lesson]) {
+  latest = lessons.find_last_where(lesson => lesson.status == :taught) else return
+  unmarked = lessons[..latest].first_where(lesson => lesson.status == :open) else return
+  fail Mistake {
+    line_number: unmarked.line_number,
+    message: "mark this lesson taught or canceled, since a later one ({lessons[latest].date}) is taught",
+  }
+}
+
+// A blank line or a comment at the margin ends a lesson's list. Otherwise, commenting out a
+// lesson's line would hand its topics to the lesson before.
+fn read_lines(text: Str) -> List<Line> {
+  var lines = List<Line>(), is_under_lesson = false
+  for index, line_text in text.lines() {
+    if fields.is_indented_comment(line_text) { continue }
+    line = fields.split_line(index + 1, line_text) else {
+      is_under_lesson = false
+      continue
+    }
+
+    if Kind.from_name(line.keyword) is none {
+      is_under_lesson = line.keyword == "lesson"
+    } else if not is_under_lesson {
+      fail line.mistake("a \"{line.keyword}\" line has to be right under its lesson")
+    }
+
+    lines.push(line)
+  }
+
+  lines
 }
 
 pub fn read_term(text: Str) -> Term {
-  var lines = List<Line>()
-  for index, line_text in text.lines() {
-    if fields.split_line(index + 1, line_text) is some(line) { lines.push(line) }
-  }
-
+  lines = read_lines(text)
   names = TopicNames.of(lines)
   var term = Term {}, settings_seen = Set<Text>()
   for line in lines {
@@ -85,11 +143,14 @@ pub fn read_term(text: Str) -> Term {
       "shortest-part" => term.shortest_part = line.minutes(line.only_field())
       "topic" => term.topics.push(read_topic(line, names))
       "lesson" => term.lessons.push(read_lesson(line))
+      "new" => read_activity(edit term, :new, line, names)
+      "review" => read_activity(edit term, :review, line, names)
       else => fail line.mistake("a line can't begin with \"{line.keyword}\"")
     }
   }
 
   refuse_circles(term)
   term.lessons.sort_by(lesson => lesson.date)
+  refuse_unmarked_past(term.lessons)
   term
 }

@@ -67,3 +67,37 @@ test "gaps have to widen" {
   expect mistake_in("gaps 0, 7") == "1: expected a number of days from 1 to 1000000, not \"0\""
   expect mistake_in("gaps") == "1: expected \"gaps 2, 7, 14 days\""
 }
+
+test "reads each lesson's mark, and the lines under it" {
+  term = read_term("""
+    lesson 2027-01-11 | 50 | Taught
+      new angles | 30 min
+      # They found this hard.
+      review Angles | 5
+    lesson 2027-01-12 | 50 | cancelled
+    lesson 2027-01-13 | 50 | canceled
+      new Circles | 30
+    lesson 2027-01-14 | 50
+    topic Angles | 30
+    """)
+  expect term.lessons.map(lesson => lesson.status) == [:taught, :canceled, :canceled, :open]
+  expect term.lessons[0].activities == [
+    Activity { kind: :new, topic: 0, minutes: 30 },
+    Activity { kind: :review, topic: 0, minutes: 5 },
+  ]
+  expect term.dropped_topics.keys() == ["Circles"]
+}
+
+test "refuses a record of teaching that it would have to guess at" {
+  taught = "topic A | 5\nlesson 2027-01-11 | 50 | taught\n"
+  expect mistake_in("lesson 2027-01-11 | 50 | tought")
+    == "1: expected \"taught\" or \"canceled\", not \"tought\""
+  expect mistake_in(taught + "new A") == "3: expected \"new TOPIC | 10 min\""
+  expect mistake_in(taught + "new B | 5")
+    == "3: \"B\" was taught, but there's no such topic; was it renamed?"
+  expect mistake_in(taught + each("", "# lesson 2027-01-12 | 50", "topic B | 5") + "\n  new A | 5")
+    == "4: a \"new\" line has to be right under its lesson"
+  expect mistake_in("review A | 5") == "1: a \"review\" line has to be right under its lesson"
+  expect mistake_in(taught + "lesson 2027-01-10 | 50")
+    == "3: mark this lesson taught or canceled, since a later one (2027-01-11) is taught"
+}

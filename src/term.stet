@@ -16,18 +16,30 @@ pub data Topic { name: Text, minutes: Minutes, prerequisites: List<TopicId> = []
 pub type Kind = new | review
 pub data Activity { kind: Kind, topic: TopicId, minutes: Minutes }
 
-pub data Lesson { date: Date, minutes: Minutes, activities: List<Activity> = [] }
+pub type Status = open | taught | canceled
+
+pub data Lesson {
+  date: Date,
+  minutes: Minutes,
+  status: Status = :open,
+  // What was really taught, if the lesson is marked so. Otherwise it's only a plan.
+  activities: List<Activity> = [],
+  line_number: Int,
+}
 
 pub fn Lesson.used_minutes(self) -> Int { @activities.sum(activity => activity.minutes) }
 
-pub fn Lesson.free_minutes(self) -> Int { @minutes - @used_minutes() }
+pub fn Lesson.free_minutes(self) -> Int {
+  if @status == :open { @minutes - @used_minutes() } else { 0 }
+}
 
 pub data Term {
   gaps: List<Days> = [2, 7, 14],  // before each review, counted from the visit before it
   review_minutes: Minutes = 5,
   shortest_part: Minutes = 10,  // the least of a topic that's worth splitting off
   topics: List<Topic> = [],
-  lessons: List<Lesson> = [],  // in date order
+  lessons: List<Lesson> = [],         // in date order
+  dropped_topics: Set<Text> = Set(),  // in the last plan, but no longer among the topics
 }
 
 pub fn Term.prerequisite_graph(self) -> graph.Graph {
