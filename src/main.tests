@@ -11,18 +11,21 @@ test "prints each lesson, and what doesn't fit" with scenarios {
     topic Angles | 60 min
     topic Circles | 90 min
     topic Spheres | 10 min | after Circles
-    lesson 2027-01-11 | 50 min
+    lesson 2027-01-08 | 50 min | canceled
+    lesson 2027-01-11 | 50 min | taught
+      new Angles | 50 min
     lesson 2027-01-11 | 30 min
     lesson 2027-01-13 | 30 min
     """
   with_term(term, () => {
     expect run_command("term.txt").stdout == """
-      Mon 2027-01-11  (50 of 50 min)
-         50 min  new     Angles
+      Fri 2027-01-08  (canceled)
+      Mon 2027-01-11  (taught, 50 of 50 min)
+         50 min  new       Angles (to be continued)
       Mon 2027-01-11 #2  (10 of 30 min)
-         10 min  new     Angles
+         10 min  more      Angles
       Wed 2027-01-13  (5 of 30 min)
-          5 min  review  Angles
+          5 min  review 1  Angles (after 2 days)
 
       Doesn't fit
         Angles, reviews 2 to 3: needs a gap of 3 days from Wed 2027-01-13 to keep widening, but no lesson is that late

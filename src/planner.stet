@@ -1,9 +1,10 @@
 // Fits a term's topics and reviews into its lessons. It takes one topic at a time and books all of
 // its reviews before it turns to the next, so new material gets the time that reviews leave.
 import time { Date }
+import ./progress { Progress }
 import ./reviews { LastVisit }
 import ./teaching
-import ./term { Activity, Lesson, Term, TopicId }
+import ./term { Activity, Lesson, Minutes, Term, TopicId }
 import ./timetable { Timetable }
 
 // Why something isn't in the plan.
@@ -31,15 +32,20 @@ type Planner {
   left_out: List<LeftOut> = [],
 }
 
-fn Planner.add_topic(edit self, term: Term, id: TopicId) {
+fn Planner.add_topic(edit self, term: Term, id: TopicId, so_far: Progress) {
   topic = term.topics[id]
   if topic.prerequisites.filter_map(earlier => @missing.get(earlier)).first() is some(missing) {
     @missing[id] = missing
-    @left_out.push(LeftOut { topic: id, reason: :waits_for(missing) })
+    if not so_far.is_finished() {
+      @left_out.push(LeftOut { topic: id, reason: :waits_for(missing) })
+    }
+
     return
   }
 
-  needed = topic.minutes
+  if so_far.is_finished() { return }
+
+  needed = Minutes(topic.minutes - so_far.minutes_taught)
   openings = teaching.openings(@timetable.lessons, @frontier)
   parts = teaching.split_topic(needed, openings, term.shortest_part) else {
     free = openings.sum(opening => Int(opening.minutes))
@@ -54,13 +60,15 @@ fn Planner.add_topic(edit self, term: Term, id: TopicId) {
     @frontier = part.at
   }
 
-  @add_reviews(term, id, LastVisit { date: term.lessons[@frontier].date })
+  @add_reviews(term, id, LastVisit { date: term.lessons[@frontier].date }, 0)
 }
 
-fn Planner.add_reviews(edit self, term: Term, id: TopicId, start: LastVisit) {
+fn Planner.add_reviews(edit self, term: Term, id: TopicId, start: LastVisit, reviews_done: Int) {
+  if reviews_done >= term.gaps.size { return }
+
   minutes = term.review_minutes
-  var last = start, done = 0
-  for at in reviews.space_reviews(@timetable.lessons, start, term.gaps, minutes) {
+  var last = start, done = reviews_done
+  for at in reviews.space_reviews(@timetable.lessons, start, term.gaps[reviews_done..], minutes) {
     @timetable.book(at, Activity { kind: :review, topic: id, minutes })
     last = last.followed_on(term.lessons[at].date)
     done += 1
@@ -73,10 +81,41 @@ fn Planner.add_reviews(edit self, term: Term, id: TopicId, start: LastVisit) {
   @left_out.push(LeftOut { topic: id, reason })
 }
 
-pub fn make_plan(term: Term) -> Plan {
+// The topics that have been taught, in the order of their last teaching. That's the order in which
+// their reviews were first booked, so a lesson that goes as planned moves nothing.
+fn taught_order(term: Term) -> List<TopicId> {
+  var seen = Set<TopicId>()
+  for lesson in reverse term.lessons {
+    if lesson.status != :taught { continue }
+    for activity in reverse lesson.activities {
+      if activity.kind == :new { _ = seen.add(activity.topic) }
+    }
+  }
+
+  seen.keys().reversed()
+}
+
+// The teaching order, but with half-taught topics and their prerequisites first.
+fn planning_order(term: Term, so_far: [Progress]) -> List<TopicId> {
   order = term.teaching_order() catch _ { panic("the reader refuses circular prerequisites") }
+  half_taught: List<Int> = order
+    .filter(id => so_far[id].minutes_taught > 0 and not so_far[id].is_finished())
+    .map(id => Int(id))
+  is_urgent = term.prerequisite_graph().reached(half_taught)
+  order.sorted_by(id => not is_urgent[id])
+}
+
+pub fn make_plan(term: Term) -> Plan {
+  claim timetable.respects(term.lessons, result.lessons)
+
+  so_far = progress.so_far(term)
   var planner = Planner { timetable: Timetable(term.lessons) }
-  for id in order { planner.add_topic(term, id) }
+  for id in taught_order(term) {
+    last_visit = so_far[id].last_visit else continue
+    planner.add_reviews(term, id, last_visit, so_far[id].reviews_done)
+  }
+
+  for id in planning_order(term, so_far) { planner.add_topic(term, id, so_far[id]) }
 
   Plan { lessons: planner.timetable.lessons, left_out: planner.left_out }
 }

@@ -84,3 +84,46 @@ test "a review is left out if its gap could only narrow" {
   expect reasons("gaps 1 3\ntopic A | 50\n" + lessons_on([1, 6, 11]))
     == [:term_ends(Due { number: 2, since: january(6), gap: 6 })]
 }
+
+fn taught_on(day: Int, held: [Text]) -> Text {
+  "lesson 2027-01-{day.zero_pad(2)} | 50 | taught\n{held.join("\n")}\n"
+}
+
+test "a canceled lesson is emptied, and what it held moves on" {
+  canceled = "lesson 2027-01-01 | 50 | canceled\n  new A | 50\n"
+  expect outline("gaps 2\ntopic A | 50\n" + canceled + lessons_on([2, 3, 4]))
+    == ["2: A 50", "4: review A"]
+}
+
+test "reviews are spaced from the days that things really happened" {
+  start = "gaps 1 2 3\ntopic A | 50\n" + taught_on(1, []) + taught_on(3, ["new A | 50"])
+  expect outline(start + lessons_on([4, 5, 6, 7, 8, 9]))
+    == ["3: A 50", "4: review A", "6: review A", "9: review A"]
+  expect outline(start + taught_on(7, ["review A | 5"]) + lessons_on([9, 11, 12, 17, 18]))
+    == ["3: A 50", "7: review A", "12: review A", "18: review A"]
+}
+
+test "a half-taught topic is finished first, and only then reviewed" {
+  start = "gaps 1\ntopic A | 30\ntopic B | 50\n" + taught_on(1, ["new B | 30"])
+  expect outline(start + taught_on(2, ["review B | 5"]) + lessons_on([3, 4]))
+    == ["1: B 30", "2: review B", "3: B 20, A 30", "4: review B, review A"]
+}
+
+test "teaching a topic again restarts its reviews" {
+  start = "gaps 1\ntopic A | 30\n" + taught_on(1, ["new A | 30"]) + taught_on(2, ["review A | 5"])
+  expect outline(start + taught_on(3, ["new A | 10"]) + lessons_on([4]))
+    == ["1: A 30", "2: review A", "3: A 10", "4: review A"]
+}
+
+test "more reviews than there are gaps may have been taught" {
+  start = "gaps 1\ntopic A | 30\n" + taught_on(1, ["new A | 30"]) + taught_on(2, ["review A | 5"])
+  expect reasons(start + taught_on(3, ["review A | 5"]) + lessons_on([9])) == []
+}
+
+test "a topic taught too early stays, and what builds on it still waits for the one it skipped" {
+  topics = "gaps 30\ntopic C | 10 | after B\ntopic B | 60 | after A\n"
+  lessons = taught_on(1, ["new B | 60"]) + lessons_on([2])
+  expect outline(topics + "topic A | 20\n" + lessons) == ["1: B 60", "2: A 20, C 10"]
+  expect outline(topics + "topic A | 90\n" + lessons)
+    == ["1: B 60", "A no_time(90, 50)", "C waits_for(2)"]
+}

@@ -3,7 +3,8 @@ import printf
 import time { Date }
 import zone
 import ./planner { Due, LeftOut, Plan }
-import ./term { Lesson, Term, TopicId }
+import ./progress { Progress }
+import ./term { Activity, Lesson, Term, TopicId }
 
 fn date_label(date: Date) -> Text { zone.format("%a %F", date.start_of_day()) }
 
@@ -19,15 +20,41 @@ fn topic_name(term: Term, id: TopicId) -> Text {
   printf.replace_control_chars(term.topics[id].name)
 }
 
+fn lesson_heading(lessons: [Lesson], at: Size) -> Text {
+  lesson = lessons[at]
+  time_used = "{lesson.used_minutes()} of {lesson.minutes} min"
+  state = match lesson.status {
+    :open => time_used
+    :taught => "taught, {time_used}"
+    :canceled => "canceled"
+  }
+
+  "{lesson_label(lessons, at)}  ({state})"
+}
+
+// `after` is the topic's progress once the activity is over.
+fn activity_text(term: Term, activity: Activity, after: Progress) -> Text {
+  name = topic_name(term, activity.topic)
+  match activity.kind {
+    :new => {
+      label = if after.minutes_taught == activity.minutes { "new" } else { "more" }
+      "{label.pad_end(8)}  {name}{if after.is_finished() { "" } else { " (to be continued)" }}"
+    }
+    :review => {
+      visit = after.last_visit else return "review    {name} (too early to count)"
+      "review {after.reviews_done}  {name} (after {Int(visit.gap).with_noun("day", "days")})"
+    }
+  }
+}
+
 fn lessons_text(term: Term, lessons: [Lesson]) -> Text {
-  var text = ""
+  var text = "", topics = List.filled(term.topics.size, Progress {})
   for at, lesson in lessons {
-    text.add("{lesson_label(lessons, at)}  ({lesson.used_minutes()} of {lesson.minutes} min)\n")
+    text.add("{lesson_heading(lessons, at)}\n")
     for activity in lesson.activities {
+      topics[activity.topic].record(term, activity, lesson.date)
       length = "{activity.minutes}".pad_start(5)
-      text.add(
-        "{length} min  {activity.kind.name.pad_end(6)}  {topic_name(term, activity.topic)}\n"
-      )
+      text.add("{length} min  {activity_text(term, activity, topics[activity.topic])}\n")
     }
   }
 
