@@ -1,5 +1,7 @@
 // These tests run the real main on a simulated machine.
-import server/scenarios { CommandResult, run_command }
+import server/scenarios {
+  CommandResult, check_all_or_nothing, check_concurrent, read_file, run_command, write_file,
+}
 
 fn with_term(text: Str, scene: fn()) {
   scenarios.run(main, autostart: false, files: [("term.txt", text)], scene)
@@ -43,4 +45,33 @@ test "a mistake in the file exits with 1, and a missing file with 2" with scenar
     expect run_command("x")
       == CommandResult { exit_code: 2, stderr: "sequencer: \"x\": no such file or folder\n" }
   })
+}
+
+const small_term = "topic A | 30\nlesson 2027-01-11 | 50\n"
+
+test "saves the plan in the file, unless it's a dry run" with scenarios {
+  with_term(small_term, () => {
+    preview = run_command("term.txt --dry-run")
+    expect read_file("term.txt") == small_term
+    expect run_command("term.txt") == preview
+    expect read_file("term.txt") == small_term + "  new A | 30 min\n"
+  })
+}
+
+test "a file that's refused is left as it is" with scenarios {
+  with_term(small_term + "oops", () => {
+    expect run_command("term.txt").exit_code == 1
+    expect read_file("term.txt") == small_term + "oops"
+    write_file("term.txt", [0xff, 0xfe])
+    expect run_command("term.txt")
+      == CommandResult { exit_code: 1, stderr: "sequencer: term.txt: save it as UTF-8 text\n" }
+  })
+}
+
+test "whatever fails, the file is the old one or the new one" with scenarios {
+  with_term(small_term, () => check_all_or_nothing("term.txt"))
+}
+
+test "two runs at once act as if one ran after the other" with scenarios {
+  with_term(small_term, () => check_concurrent("term.txt", each("term.txt", "term.txt -n")))
 }
