@@ -29,6 +29,13 @@ test "prints each lesson, and what doesn't fit" with scenarios {
       Wed 2027-01-13  (5 of 30 min)
           5 min  review 1  Angles (after 2 days)
 
+      What moved
+        Angles
+          teaching  was  not planned
+                    now  Mon 2027-01-11 #2 (10 min)
+          reviews   was  not planned
+                    now  Wed 2027-01-13
+
       Doesn't fit
         Angles, reviews 2 to 3: needs a gap of 3 days from Wed 2027-01-13 to keep widening, but no lesson is that late
         Circles: needs 90 min, but the term has 45 min left for it
@@ -74,4 +81,53 @@ test "whatever fails, the file is the old one or the new one" with scenarios {
 
 test "two runs at once act as if one ran after the other" with scenarios {
   with_term(small_term, () => check_concurrent("term.txt", each("term.txt", "term.txt -n")))
+}
+
+// Changes the file as a teacher would in an editor.
+fn edit_term(from: Str, to: Str) {
+  text = read_file("term.txt") else panic("the term file is there")
+  expect text.contains(from)
+  write_file("term.txt", text.replace(from, to))
+}
+
+// What a run prints after the lessons.
+fn summary() -> Text {
+  copy (run_command("term.txt").stdout.cut_text("\n\n").1 else "")
+}
+
+test "tells what moved since the last run" with scenarios {
+  term = """
+    gaps 2
+    topic Angles | 50
+    topic Circles | 45 | after Angles
+    lesson 2027-01-11 | 50
+    lesson 2027-01-13 | 50
+    lesson 2027-01-15 | 50
+    """
+  with_term(term, () => {
+    expect summary() == "There was no earlier plan to compare with.\n\nEverything fits.\n"
+    edit_term("2027-01-11 | 50", "2027-01-11 | 50 | taught")
+    expect summary() == "Nothing moved.\n\nEverything fits.\n"
+
+    edit_term("2027-01-13 | 50", "2027-01-13 | 50 | canceled")
+    expect summary() == """
+      What moved
+        Angles
+          reviews   was  Wed 2027-01-13
+                    now  Fri 2027-01-15
+        Circles
+          teaching  was  Wed 2027-01-13 (45 min)
+                    now  Fri 2027-01-15 (45 min)
+          reviews   was  Fri 2027-01-15
+                    now  not planned
+
+      Doesn't fit
+        Circles, review 1: needs a gap of 2 days from Fri 2027-01-15, but no lesson is that late
+
+      """
+
+    edit_term("topic Circles | 45 | after Angles", "")
+    expect summary()
+      == "What moved\n  Circles\n    removed, as it's no longer a topic\n\nEverything fits.\n"
+  })
 }

@@ -2,8 +2,10 @@
 import printf
 import time { Date }
 import zone
+import ./moves { Move }
 import ./planner { Due, LeftOut, Plan }
 import ./progress { Progress }
+import ./teaching { Part }
 import ./term { Activity, Lesson, Term, TopicId }
 
 fn date_label(date: Date) -> Text { zone.format("%a %F", date.start_of_day()) }
@@ -91,9 +93,52 @@ fn left_out_text(term: Term, left_out: LeftOut) -> Text {
   }
 }
 
+fn was_and_now(heading: Str, was: [Text], now: [Text]) -> Text {
+  if was == now { return "" }
+  "    {heading.pad_end(8)}  was  {places_text(was)}\n              now  {places_text(now)}\n"
+}
+
+fn places_text(places: [Text]) -> Text {
+  if places.is_empty() { "not planned" } else { places.join(", ") }
+}
+
+fn part_label(lessons: [Lesson], part: Part) -> Text {
+  "{lesson_label(lessons, part.at)} ({part.minutes} min)"
+}
+
+fn move_text(term: Term, move: Move) -> Text {
+  teaching = was_and_now(
+    "teaching",
+    move.was.teaching.map(part => part_label(term.lessons, part)),
+    move.now.teaching.map(part => part_label(term.lessons, part)),
+  )
+  reviews = was_and_now(
+    "reviews",
+    move.was.reviews.map(at => lesson_label(term.lessons, at)),
+    move.now.reviews.map(at => lesson_label(term.lessons, at)),
+  )
+  "  {topic_name(term, move.topic)}\n{teaching}{reviews}"
+}
+
+fn moves_text(term: Term, plan: Plan) -> Text {
+  if term.dropped_topics.is_empty() and term.lessons.all(lesson => lesson.activities.is_empty()) {
+    return "There was no earlier plan to compare with.\n"
+  }
+
+  var text = moves.find_moves(term, plan.lessons).map(move => move_text(term, move)).join("")
+  for name in term.dropped_topics {
+    text.add("  {printf.replace_control_chars(name)}\n    removed, as it's no longer a topic\n")
+  }
+
+  if text.is_empty() { "Nothing moved.\n" } else { "What moved\n{text}" }
+}
+
+fn misfits_text(term: Term, plan: Plan) -> Text {
+  if plan.left_out.is_empty() { return "Everything fits.\n" }
+  "Doesn't fit\n" + plan.left_out.map(each => "  {left_out_text(term, each)}\n").join("")
+}
+
 pub fn plan_text(term: Term, plan: Plan) -> Text {
-  var text = lessons_text(term, plan.lessons)
-  text.add(if plan.left_out.is_empty() { "\nEverything fits.\n" } else { "\nDoesn't fit\n" })
-  for left_out in plan.left_out { text.add("  {left_out_text(term, left_out)}\n") }
-  text
+  sections = [lessons_text(term, plan.lessons), moves_text(term, plan), misfits_text(term, plan)]
+  sections.filter(section => not section.is_empty()).join("\n")
 }

@@ -1,0 +1,35 @@
+// Compares the plan that was in the file with the new one.
+import ./teaching { Part }
+import ./term { Lesson, Term, TopicId }
+
+// Where a topic is planned. Taught lessons aren't included, since they never move.
+pub data Places { teaching: List<Part> = [], reviews: List<Size> = [] }
+
+pub data Move { topic: TopicId, was: Places, now: Places }
+
+fn planned_places(topic_count: Size, lessons: [Lesson]) -> List<Places> {
+  var topics = List.filled(topic_count, Places {})
+  for at, lesson in lessons {
+    if lesson.status == :taught { continue }
+    for activity in lesson.activities {
+      edit places = topics[activity.topic]
+      match activity.kind {
+        :new => places.teaching.push(Part { at, minutes: activity.minutes })
+        :review => places.reviews.push(at)
+      }
+    }
+  }
+
+  topics
+}
+
+pub fn find_moves(term: Term, planned: [Lesson]) -> List<Move> {
+  before = planned_places(term.topics.size, term.lessons)
+  after = planned_places(term.topics.size, planned)
+  var moves = List<Move>()
+  for topic, was in before {
+    if was != after[topic] { moves.push(Move { topic, was, now: after[topic] }) }
+  }
+
+  moves
+}
