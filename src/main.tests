@@ -131,3 +131,24 @@ test "tells what moved since the last run" with scenarios {
       == "What moved\n  Circles\n    removed, as it's no longer a topic\n\nEverything fits.\n"
   })
 }
+
+test "a taught lesson that breaks the rules is kept, with a note" with scenarios {
+  term = """
+    topic A | 30
+    topic B\u{1b} | 30 | after A
+    lesson 2027-01-11 | 30 | taught
+      review A | 5
+      new B\u{1b} | 30
+    """
+  with_term(term, () => {
+    expect summary().starts_with("""
+      Kept as taught, but worth checking
+        Mon 2027-01-11 lists 35 min, but was 30 min long
+        Mon 2027-01-11 reviews A before it was finished, so that review doesn't count
+        Mon 2027-01-11 teaches B\u{fffd} before A was finished
+
+      Nothing moved.
+      """)
+    expect read_file("term.txt") == term
+  })
+}

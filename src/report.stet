@@ -138,7 +138,47 @@ fn misfits_text(term: Term, plan: Plan) -> Text {
   "Doesn't fit\n" + plan.left_out.map(each => "  {left_out_text(term, each)}\n").join("")
 }
 
+// Taught lessons that break a rule. They stay as they are, but the cause may be a slip, such as
+// marking a lesson taught without replanning after an earlier one was canceled.
+fn doubts(term: Term) -> List<Text> {
+  var found = List<Text>(), topics = List.filled(term.topics.size, Progress {})
+  for at, lesson in term.lessons {
+    if lesson.status != :taught { continue }
+    label = lesson_label(term.lessons, at)
+    if lesson.used_minutes() > lesson.minutes {
+      found.push("{label} lists {lesson.used_minutes()} min, but was {lesson.minutes} min long")
+    }
+
+    for activity in lesson.activities {
+      name = topic_name(term, activity.topic)
+      match activity.kind {
+        :new => for earlier in term.topics[activity.topic].prerequisites {
+          if topics[earlier].is_finished() { continue }
+          found.push("{label} teaches {name} before {topic_name(term, earlier)} was finished")
+        }
+        :review => if not topics[activity.topic].is_finished() {
+          found.push("{label} reviews {name} before it was finished, so that review doesn't count")
+        }
+      }
+
+      topics[activity.topic].record(term, activity, lesson.date)
+    }
+  }
+
+  found
+}
+
+fn doubts_text(term: Term) -> Text {
+  lines = doubts(term).map(doubt => "  {doubt}\n")
+  if lines.is_empty() { "" } else { "Kept as taught, but worth checking\n{lines.join("")}" }
+}
+
 pub fn plan_text(term: Term, plan: Plan) -> Text {
-  sections = [lessons_text(term, plan.lessons), moves_text(term, plan), misfits_text(term, plan)]
+  sections = [
+    lessons_text(term, plan.lessons),
+    doubts_text(term),
+    moves_text(term, plan),
+    misfits_text(term, plan),
+  ]
   sections.filter(section => not section.is_empty()).join("\n")
 }
