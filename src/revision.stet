@@ -1,4 +1,5 @@
 // One whole run, from the file's contents to its new contents and the report.
+import ./audit
 import ./fields { Mistake }
 import ./planner
 import ./reader
@@ -11,8 +12,13 @@ pub fn revise(contents: [u8]) -> Revision {
   text = contents.utf8() else fail Mistake { line_number: none, message: "save it as UTF-8 text" }
   term = reader.read_term(text)
   plan = planner.make_plan(term)
-  Revision {
-    file: writer.with_plan(text, term, plan.lessons),
-    report: report.plan_text(term, plan),
+  file = writer.with_plan(text, term, plan.lessons)
+
+  // Auditing what the next run will read covers the writer as well as the planner.
+  revised = reader.read_term(file) catch e { panic("the new plan can't be read: {e.message}") }
+  if audit.broken_rule(term, revised, plan.left_out) is some(rule) {
+    panic("the new plan {rule.broken}")
   }
+
+  Revision { file, report: report.plan_text(term, plan) }
 }

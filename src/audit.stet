@@ -1,0 +1,115 @@
+// Checks a finished plan against the rules in NOTES.md. It shares no logic with the planner, so
+// that one slip can't fool both.
+import ./planner { LeftOut }
+import ./term { Activity, Lesson, Term, TopicId }
+
+pub table Rule  | broken: Str {
+  record        | "changes a taught lesson, or something else that the teacher wrote"
+  capacity      | "gives a lesson more than it has time for"
+  prerequisites | "teaches a topic before its prerequisites"
+  spacing       | "has a review that's too soon, or that wasn't asked for"
+  accounting    | "loses a topic or a review without saying so, or names one wrongly"
+}
+
+fn keeps_lesson(given: Lesson, revised: Lesson) -> Bool {
+  (given.date, given.minutes, given.status) == (revised.date, revised.minutes, revised.status)
+    and (given.status != :taught or given.activities == revised.activities)
+}
+
+fn keeps_record(given: Term, revised: Term) -> Bool {
+  (given.gaps, given.review_minutes, given.shortest_part, given.topics)
+      == (revised.gaps, revised.review_minutes, revised.shortest_part, revised.topics)
+    and given.lessons.size == revised.lessons.size
+    and every at in 0..given.lessons.size { keeps_lesson(given.lessons[at], revised.lessons[at]) }
+}
+
+fn fits_its_time(lesson: Lesson) -> Bool {
+  match lesson.status {
+    :taught => true
+    :canceled => lesson.activities.is_empty()
+    :open => lesson.activities.sum(activity => Int(activity.minutes)) <= lesson.minutes
+  }
+}
+
+fn follows_prerequisites(term: Term) -> Bool {
+  var owed = term.topics.map(topic => Int(topic.minutes))
+  for lesson in term.lessons {
+    for activity in lesson.activities {
+      if activity.kind != :new { continue }
+      is_early = term.topics[activity.topic].prerequisites.any(earlier => owed[earlier] > 0)
+      if is_early and lesson.status != :taught { return false }
+      owed[activity.topic] -= activity.minutes
+    }
+  }
+
+  true
+}
+
+data Visit { day: Int, is_planned: Bool, activity: Activity }
+
+fn visits_by_topic(term: Term) -> List<List<Visit>> {
+  var topics = List.filled(term.topics.size, List<Visit>())
+  for lesson in term.lessons {
+    for activity in lesson.activities {
+      is_planned = lesson.status != :taught
+      topics[activity.topic].push(Visit { day: lesson.date.day_number(), is_planned, activity })
+    }
+  }
+
+  topics
+}
+
+fn teaching_minutes(visits: [Visit]) -> Int {
+  visits.sum(visit => if visit.activity.kind == :new { Int(visit.activity.minutes) } else { 0 })
+}
+
+// The position of the visit that reviews are spaced from, if the topic is ever taught in full.
+fn last_teaching(term: Term, id: TopicId, visits: [Visit]) -> Size? {
+  if teaching_minutes(visits) < term.topics[id].minutes { return none }
+  visits.find_last_where(visit => visit.activity.kind == :new)
+}
+
+fn is_well_spaced(term: Term, id: TopicId, visits: [Visit]) -> Bool {
+  for at, visit in visits {
+    if not visit.is_planned or visit.activity.kind != :review { continue }
+    start = last_teaching(term, id, visits) else return false
+    wanted = term.gaps.get(at - start - 1) else return false
+    gap = visit.day - visits[at - 1].day
+    if gap < wanted or visit.activity.minutes != term.review_minutes { return false }
+    if at - 1 > start and gap <= visits[at - 1].day - visits[at - 2].day { return false }
+  }
+
+  true
+}
+
+// `named` is what the report says is left out of this topic.
+fn is_accounted_for(term: Term, id: TopicId, visits: [Visit], named: [LeftOut]) -> Bool {
+  first_reviews_named = named.map(each => match each.reason {
+    :term_ends(due) | :lessons_full(due) => due.number
+    :waits_for(_) | :no_time(_, _) | :only_scraps(_, _) => 0  // the topic itself
+  })
+
+  start = last_teaching(term, id, visits)
+    else return first_reviews_named == [0] and not visits.any(visit => visit.is_planned)
+  if visits[start].is_planned and teaching_minutes(visits) != term.topics[id].minutes {
+    return false
+  }
+
+  reviews = visits.size - start - 1
+  if reviews < term.gaps.size { first_reviews_named == [reviews + 1] } else { named.is_empty() }
+}
+
+pub fn broken_rule(given: Term, revised: Term, left_out: [LeftOut]) -> Rule? {
+  if not keeps_record(given, revised) { return :record }
+  if not revised.lessons.all(fits_its_time) { return :capacity }
+  if not follows_prerequisites(revised) { return :prerequisites }
+
+  var named = List.filled(revised.topics.size, List<LeftOut>())
+  for each in left_out { named[each.topic].push(each) }
+  for id, visits in visits_by_topic(revised) {
+    if not is_well_spaced(revised, id, visits) { return :spacing }
+    if not is_accounted_for(revised, id, visits, named[id]) { return :accounting }
+  }
+
+  none
+}
