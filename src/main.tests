@@ -152,3 +152,9 @@ test "a taught lesson that breaks the rules is kept, with a note" with scenarios
     expect read_file("term.txt") == term
   })
 }
+
+test "a lesson marked taught before it was ever planned gets a note" with scenarios {
+  with_term("topic A | 30\nlesson 2027-01-11 | 30 | taught\n", () => {
+    expect summary().contains("Mon 2027-01-11 lists nothing, so no topic counts as taught in it\n")
+  })
+}

@@ -145,6 +145,10 @@ fn doubts(term: Term) -> List<Text> {
   for at, lesson in term.lessons {
     if lesson.status != :taught { continue }
     label = lesson_label(term.lessons, at)
+    if lesson.activities.is_empty() and topics.any(topic => not topic.is_finished()) {
+      found.push("{label} lists nothing, so no topic counts as taught in it")
+    }
+
     if lesson.used_minutes() > lesson.minutes {
       found.push("{label} lists {lesson.used_minutes()} min, but was {lesson.minutes} min long")
     }
