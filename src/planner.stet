@@ -3,7 +3,7 @@
 import time { Date }
 import ./progress { Progress }
 import ./reviews { LastVisit }
-import ./teaching
+import ./teaching { Part }
 import ./term { Activity, Lesson, Minutes, Term, TopicId }
 import ./timetable { Timetable }
 
@@ -55,7 +55,11 @@ fn Planner.add_topic(edit self, term: Term, id: TopicId, so_far: Progress) {
     return
   }
 
-  for part in parts {
+  for index, part in parts {
+    invariant every later in index..parts.size {
+      teaching.has_room(@timetable.lessons, parts[later])
+    }
+
     @timetable.book(part.at, Activity { kind: :new, topic: id, minutes: part.minutes })
     @frontier = part.at
   }
@@ -68,7 +72,12 @@ fn Planner.add_reviews(edit self, term: Term, id: TopicId, start: LastVisit, rev
 
   minutes = term.review_minutes
   var last = start, done = reviews_done
-  for at in reviews.space_reviews(@timetable.lessons, start, term.gaps[reviews_done..], minutes) {
+  chosen = reviews.space_reviews(@timetable.lessons, start, term.gaps[reviews_done..], minutes)
+  for index, at in chosen {
+    invariant every later in index..chosen.size {
+      teaching.has_room(@timetable.lessons, Part { at: chosen[later], minutes })
+    }
+
     @timetable.book(at, Activity { kind: :review, topic: id, minutes })
     last = last.followed_on(term.lessons[at].date)
     done += 1
@@ -101,6 +110,8 @@ fn planning_order(term: Term, so_far: [Progress]) -> List<TopicId> {
   half_taught: List<Int> = order
     .filter(id => so_far[id].minutes_taught > 0 and not so_far[id].is_finished())
     .map(id => Int(id))
+
+  // allow(slow-guard): it runs once, over a few topics.
   is_urgent = term.prerequisite_graph().reached(half_taught)
   order.sorted_by(id => not is_urgent[id])
 }

@@ -41,6 +41,12 @@ pub fn space_reviews(
 ) -> List<Size> {
   claim result.size <= gaps.size and every at in result { at < lessons.size }
 
+  // Each review has a lesson to itself, with room for it.
+  claim every at in result { lessons[at].free_minutes() >= minutes }
+  claim every later in 0..result.size {
+    every earlier in 0..later { result[earlier] != result[later] }
+  }
+
   // No review comes sooner than the teacher asked, and each gap is wider than the one before.
   claim every index in 0..result.size { gap_before(lessons, start, result, index) >= gaps[index] }
   claim every index in 0..result.size {
@@ -60,6 +66,15 @@ pub fn space_reviews(
   var chosen = List<Size>(), last = start
   for done, wanted in gaps {
     invariant chosen.size == done and every at in chosen { at < lessons.size }
+    invariant every at in chosen {
+      lessons[at].free_minutes() >= minutes
+        and lessons[at].date.day_number() <= last.date.day_number()
+    }
+
+    invariant every later in 0..done {
+      every earlier in 0..later { chosen[earlier] != chosen[later] }
+    }
+
     invariant last.date.day_number() == day_before(lessons, start, chosen, done)
     invariant last.gap == gap_before(lessons, start, chosen, done - 1)
     invariant every index in 0..done {

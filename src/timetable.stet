@@ -27,7 +27,7 @@ pub fn Timetable.new(given: [Lesson]) -> Timetable {
 }
 
 pub fn Timetable.book(edit self, at: Size, activity: Activity) {
-  require at < @lessons.size and activity.minutes <= @lessons[at].free_minutes()
+  proved require at < @lessons.size and activity.minutes <= @lessons[at].free_minutes()
 
   @lessons[at].activities.push(activity)
 }
