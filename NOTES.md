@@ -16,3 +16,21 @@
 5. Nothing vanishes: every topic and review is in the plan, or is named with the reason.
 6. If a lesson goes as planned, marking it taught moves nothing.
 7. What I wrote in my file is never lost or changed, apart from the plan for lessons not yet taught.
+
+## Other rules
+- The clock is never read. Only the marks say what's past, so an unmarked lesson before a taught one
+  is refused.
+- Lessons may be listed in any order. Two on one date are taken in the file's order.
+- Gaps are in calendar days. Minutes and gaps are whole numbers from 1 to 1,000,000.
+- Topic names match whatever their case and spacing, and can't contain `|`.
+- A lesson's `new` and `review` lines end at a blank line or a comment at the margin. An indented
+  comment may stand among them.
+- A taught lesson that names an unknown topic is refused, so a renamed topic isn't taught twice.
+- A review taught before its topic was finished doesn't count. Teaching a topic again restarts its
+  reviews.
+- If a topic was taught before its prerequisite, the topics that build on it still wait for that
+  prerequisite.
+- When a review doesn't fit, that topic's later reviews are left out with it. When the rest of a
+  half-taught topic doesn't fit, none of the rest is planned.
+- The summary compares with the plan in the file, so a lesson whose date is edited takes its lines
+  along, and that isn't listed as a move.
