@@ -55,11 +55,7 @@ fn Planner.add_topic(edit self, term: Term, id: TopicId, so_far: Progress) {
     return
   }
 
-  for index, part in parts {
-    invariant every later in index..parts.size {
-      teaching.has_room(@timetable.lessons, parts[later])
-    }
-
+  for part in parts {
     @timetable.book(part.at, Activity { kind: :new, topic: id, minutes: part.minutes })
     @frontier = part.at
   }

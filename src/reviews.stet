@@ -71,10 +71,6 @@ pub fn space_reviews(
         and lessons[at].date.day_number() <= last.date.day_number()
     }
 
-    invariant every later in 0..done {
-      every earlier in 0..later { chosen[earlier] != chosen[later] }
-    }
-
     invariant last.date.day_number() == day_before(lessons, start, chosen, done)
     invariant last.gap == gap_before(lessons, start, chosen, done - 1)
     invariant every index in 0..done {

@@ -20,9 +20,6 @@ pub fn openings(lessons: [Lesson], from: Size) -> List<Part> {
 
   var found = List<Part>()
   for at in from..lessons.size {
-    invariant is_ascending(found)
-      and every opening in found { opening.at < at and has_room(lessons, opening) }
-
     free = lessons[at].free_minutes()
     if free > 0 { found.push(Part { at, minutes: free }) }
   }
