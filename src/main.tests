@@ -158,3 +158,22 @@ test "a lesson marked taught before it was ever planned gets a note" with scenar
     expect summary().contains("Mon 2027-01-11 lists nothing, so no topic counts as taught in it\n")
   })
 }
+
+test "says when the time that's left is too broken up, or too full for a review" with scenarios {
+  term = """
+    gaps 1
+    review-length 10
+    topic A | 30
+    topic B | 12
+    lesson 2027-01-11 | 39
+    lesson 2027-01-12 | 9
+    """
+  with_term(term, () => {
+    expect summary().ends_with("""
+      Doesn't fit
+        A, review 1: needs a gap of 1 day from Mon 2027-01-11, but no lesson that late has 10 min free
+        B: needs 12 min, but the 18 min left for it can't be used without a part shorter than 10 min
+
+      """)
+  })
+}
