@@ -51,6 +51,11 @@ test "shortest-part sets how finely a topic may be split" {
   expect outline("shortest-part 35\n" + term) == ["1: A 20", "B only_scraps(70, 80)"]
 }
 
+test "a topic isn't left out just because its last part would be short" {
+  expect outline("topic A | 55 min\nlesson 2027-01-01 | 50 min\nlesson 2027-01-02 | 8 min\n")
+    == ["1: A 50", "2: A 5"]
+}
+
 test "a term may have no lessons or no topics" {
   expect outline("topic A | 5\n") == ["A no_time(5, 0)"]
   expect outline(lessons_on([1])) == []

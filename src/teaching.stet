@@ -1,6 +1,8 @@
 // Decides which lessons a topic's new material goes in.
 import ./term { Lesson, Minutes }
 
+part proofs/teaching
+
 // Some minutes in the lesson at this position.
 pub data Part { at: Size, minutes: Minutes }
 
@@ -31,7 +33,33 @@ spec fn is_inside(part: Part, openings: [Part]) -> Bool {
   any opening in openings { opening.at == part.at and part.minutes <= opening.minutes }
 }
 
-// How many of a topic's `left` minutes to teach in an opening of `free` minutes.
+// The parts add up to `minutes`, each has a lesson to itself, and only the last may be short.
+pub spec fn is_split(parts: [Part], minutes: Int, shortest_part: Int) -> Bool {
+  parts.sum(part => part.minutes) == minutes
+    and is_ascending(parts)
+    and every index in 0..parts.size - 1 { parts[index].minutes >= shortest_part }
+}
+
+// Whether `minutes` can be taught in these openings at all, if none of their time is held back.
+fn can_finish(minutes: Int, openings: [Part], shortest_part: Minutes) -> Bool {
+  claim if minutes > 0 { result == (minutes <= capacity(openings, shortest_part)) }
+
+  var left = minutes
+  for index, opening in openings {
+    invariant if minutes > 0 {
+      left > 0
+        and (left <= capacity(openings[index..], shortest_part))
+          == (minutes <= capacity(openings, shortest_part))
+    }
+
+    if left <= opening.minutes { return true }
+    if opening.minutes >= shortest_part { left -= opening.minutes }
+  }
+
+  false
+}
+
+// How many of a topic's `left` minutes it's best to teach in an opening of `free` minutes.
 fn minutes_to_teach(left: Int, free: Int, free_next: Int, shortest_part: Minutes) -> Int {
   if left <= free { return left }
   if free < shortest_part { return 0 }
@@ -47,24 +75,49 @@ fn minutes_to_teach(left: Int, free: Int, free_next: Int, shortest_part: Minutes
 pub fn split_topic(minutes: Minutes, openings: [Part], shortest_part: Minutes) -> List<Part>? {
   proved require is_ascending(openings)
 
-  // A topic that's planned gets exactly the time that it takes.
-  claim if result is some(parts) { parts.sum(part => part.minutes) == minutes }
-
-  // Each part is inside an opening of its own.
+  // A topic that's planned gets exactly the time that it takes, in time that was free.
   claim if result is some(parts) {
-    is_ascending(parts) and every part in parts { is_inside(part, openings) }
+    is_split(parts, minutes, shortest_part) and every part in parts { is_inside(part, openings) }
+  }
+
+  // It gives up only if there's no way at all to split the topic over these openings.
+  claim if result is none {
+    every parts: List<Part> {
+      not (is_split(parts, minutes, shortest_part)
+        and every part in parts { is_inside(part, openings) })
+    }
   }
 
   var parts = List<Part>(), left: Int = minutes
   for index, opening in openings {
     invariant left > 0 and parts.sum(part => part.minutes) + left == minutes
     invariant is_ascending(parts) and every part in parts { is_inside(part, openings[..index]) }
+    invariant every part in parts { part.minutes >= shortest_part }
+    invariant minutes > capacity(openings, shortest_part)
+      or left <= capacity(openings[index..], shortest_part)
 
-    free_next = if openings.get(index + 1) is some(next) { next.minutes } else { 0 }
-    now = minutes_to_teach(left, opening.minutes, free_next, shortest_part)
+    later = openings[index + 1..]
+    free_next = if later.first() is some(next) { next.minutes } else { 0 }
+    var now = minutes_to_teach(left, opening.minutes, free_next, shortest_part)
+
+    // A short last part is better than losing the topic.
+    is_holding_back = shortest_part <= opening.minutes and now < min(left, opening.minutes)
+    if is_holding_back and not can_finish(left - now, later, shortest_part) {
+      now = opening.minutes
+    }
+
     if now > 0 { parts.push(Part { at: opening.at, minutes: now }) }
     left -= now
     if left == 0 { return parts }
+  }
+
+  prove every other: List<Part> {
+    if is_split(other, minutes, shortest_part)
+        and every part in other { is_inside(part, openings) } {
+      minutes <= capacity(openings, shortest_part)
+    }
+  } by {
+    no_split_beats_capacity(other, minutes, openings, shortest_part)
   }
 
   none

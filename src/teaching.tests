@@ -22,3 +22,29 @@ test "a topic that can't be finished isn't started" {
   expect split(20, [9, 9, 9]) is none
   expect split(1, []) is none
 }
+
+test "a topic ends with a scrap, if that's the only way to finish it" {
+  expect split(55, [50, 8]) == [(0, 50), (1, 5)]
+  expect split(55, [50, 4, 8]) == [(0, 50), (2, 5)]
+  expect split(19, [15, 5]) == [(0, 15), (1, 4)]
+  expect split(55, [50, 8, 10]) == [(0, 45), (2, 10)]
+}
+
+// Tries every length for every part.
+fn has_a_split(minutes: Int, free: [Minutes], shortest_part: Int) -> Bool {
+  first = free.first() else return false
+  if minutes <= first or has_a_split(minutes, free[1..], shortest_part) { return true }
+  any now in shortest_part..=first { has_a_split(minutes - now, free[1..], shortest_part) }
+}
+
+test "a topic is split whenever a search of every way finds one" {
+  shortest_part = Minutes(each(1, 3, 4))
+  for digits in 0..7 * 7 * 7 * 7 {
+    free = List.filled_by(4, at => Minutes(1 + digits / 7.pow(at) % 7))
+    all = List.filled_by(4, at => Part { at, minutes: free[at] })
+    for minutes in 1..=free.sum() + 1 {
+      is_found = split_topic(minutes, all, shortest_part) is not none
+      expect is_found == has_a_split(minutes, free, shortest_part)
+    }
+  }
+}
