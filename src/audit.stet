@@ -1,5 +1,5 @@
-// Checks a finished plan against the rules in NOTES.md. It shares no logic with the planner, so
-// that one slip can't fool both.
+// Checks a finished plan against the rules in NOTES.md. It shares no logic with the planner or
+// the writer, so that one slip can't fool both.
 import ./planner { LeftOut }
 import ./term { Activity, Lesson, Term, TopicId }
 
@@ -9,6 +9,30 @@ pub table Rule  | broken: Str {
   prerequisites | "teaches a topic before its prerequisites"
   spacing       | "has a review that's too soon, or that wasn't asked for"
   accounting    | "loses a topic or a review without saying so, or names one wrongly"
+}
+
+// A file, and what the reader made of it.
+pub data TermFile { text: Str, term: Term }
+
+// Every byte but the lines that were read as a plan.
+fn teachers_text(file: TermFile) -> Text {
+  lines = file.text.split('\n').list()
+  var kept = ""
+  for index, line in lines {
+    if file.term.plan_lines.has(index + 1) { continue }
+    kept.add(line)
+    if index + 1 < lines.size { kept.add("\n") }
+  }
+
+  kept
+}
+
+fn keeps_text(given: TermFile, revised: TermFile) -> Bool {
+  kept = teachers_text(revised)
+  added = kept.strip_prefix(teachers_text(given)) else return false
+
+  // A last line needs an ending before a plan can follow it.
+  added == "" or (not given.text.ends_with("\n") and (added == "\n" or added == "\r\n"))
 }
 
 fn keeps_lesson(given: Lesson, revised: Lesson) -> Bool {
@@ -99,8 +123,12 @@ fn is_accounted_for(term: Term, id: TopicId, visits: [Visit], named: [LeftOut]) 
   if reviews < term.gaps.size { first_reviews_named == [reviews + 1] } else { named.is_empty() }
 }
 
-pub fn broken_rule(given: Term, revised: Term, left_out: [LeftOut]) -> Rule? {
-  if not keeps_record(given, revised) { return :record }
+pub fn broken_rule(old_file: TermFile, new_file: TermFile, left_out: [LeftOut]) -> Rule? {
+  revised = new_file.term
+  if not (keeps_text(old_file, new_file) and keeps_record(old_file.term, revised)) {
+    return :record
+  }
+
   if not revised.lessons.all(fits_its_time) { return :capacity }
   if not follows_prerequisites(revised) { return :prerequisites }
 

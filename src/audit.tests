@@ -18,13 +18,21 @@ const sound = """
     review B | 5
   """
 
+fn audit_texts(given: Str, revised: Str, left_out: [LeftOut] = []) -> Rule? {
+  broken_rule(
+    TermFile { text: given, term: reader.read_term(given) },
+    TermFile { text: revised, term: reader.read_term(revised) },
+    left_out,
+  )
+}
+
 // Audits the sound plan with one change, made either to the plan alone or to the teacher's file
 // too.
 fn verdict(from: Str, to: Str, is_given: Bool = false, left_out: [LeftOut] = []) -> Rule? {
   expect sound.contains(from)
   revised = sound.replace(from, to)
   given = if is_given { revised } else { copy sound }
-  broken_rule(reader.read_term(given), reader.read_term(revised), left_out)
+  audit_texts(given, revised, left_out)
 }
 
 test "accepts a sound plan" { expect verdict("gaps", "gaps") is none }
@@ -33,6 +41,30 @@ test "catches a change to what the teacher wrote" {
   expect verdict("taught\n  new A | 10", "taught") == :record
   expect verdict(" | canceled", "") == :record
   expect verdict("topic B | 20", "topic B | 25") == :record
+}
+
+test "catches a change that reads back the same" {
+  given = "# Spring\n\n" + sound.replace("  new B", "  # Bring rulers.\n  new B") + "\n"
+  expect audit_texts(given, given) is none
+
+  (from, to) = each(
+    ("# Spring\n", ""),
+    ("\n\n", "\n"),
+    ("  # Bring rulers.\n", ""),
+    ("taught\n  new A | 10", "taught\n  new A | 10 min"),
+    ("canceled", "cancelled"),
+    ("gaps 2 3\n", "gaps 2 3\r\n"),
+    ("# Spring", "\u{feff}# Spring"),
+    ("01-11 | 30\n", "01-11 | 30\n  # Added\n"),
+  )
+  expect audit_texts(given, given.replace(from, to)) == :record
+  expect audit_texts(given, given + "\n") == :record
+}
+
+test "lets the plan be rewritten, and a last line be ended" {
+  expect verdict("review B | 5", "REVIEW b|5 min") is none
+  expect audit_texts(sound + "\n# End", sound + "\n# End" + each("\n", "\r\n")) is none
+  expect audit_texts(sound + "\n# End", sound + "\n# End.") == :record
 }
 
 test "catches an overfull lesson, and a canceled one that's used" {

@@ -86,6 +86,7 @@ fn read_activity(edit term: Term, kind: Kind, line: Line, names: TopicNames) {
   edit lesson = term.lessons[term.lessons.size - 1]
   [name, length] = line.fields else fail line.mistake("expected \"{kind} TOPIC | 10 min\"")
   minutes = line.minutes(length)
+  if lesson.status != :taught { _ = term.plan_lines.add(line.number) }
   if names.find(name) is some(topic) {
     lesson.activities.push(Activity { kind, topic, minutes })
   } else if lesson.status == :taught {

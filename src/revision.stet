@@ -1,5 +1,5 @@
 // One whole run, from the file's contents to its new contents and the report.
-import ./audit
+import ./audit { TermFile }
 import ./fields { Mistake }
 import ./planner
 import ./reader
@@ -9,6 +9,13 @@ import ./writer
 pub data Revision { file: Text, report: Text }
 
 pub fn revise(contents: [u8]) -> Revision {
+  // No file comes out of here unless it has passed the audit.
+  claim if succeeds {
+    any audit.broken_rule(was, now, _) returned none {
+      was.text.bytes == contents and now.text == result.file
+    }
+  }
+
   text = contents.utf8() else fail Mistake { line_number: none, message: "save it as UTF-8 text" }
   term = reader.read_term(text)
   plan = planner.make_plan(term)
@@ -16,7 +23,8 @@ pub fn revise(contents: [u8]) -> Revision {
 
   // Auditing what the next run will read covers the writer as well as the planner.
   revised = reader.read_term(file) catch e { panic("the new plan can't be read: {e.message}") }
-  if audit.broken_rule(term, revised, plan.left_out) is some(rule) {
+  (old_file, new_file) = (TermFile { text, term }, TermFile { text: file, term: revised })
+  if audit.broken_rule(old_file, new_file, plan.left_out) is some(rule) {
     panic("the new plan {rule.broken}")
   }
 

@@ -40,6 +40,7 @@ pub data Term {
   topics: List<Topic> = [],
   lessons: List<Lesson> = [],         // in date order
   dropped_topics: Set<Text> = Set(),  // in the last plan, but no longer among the topics
+  plan_lines: Set<Int> = Set(),       // the numbers of the lines that hold the last plan
 }
 
 pub fn Term.prerequisite_graph(self) -> graph.Graph {
