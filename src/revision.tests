@@ -1,51 +1,9 @@
 // Plays whole terms, made from a seed. `revise` audits each plan, so every call here also tests the
 // rules about time, prerequisites, spacing and what's left out.
 import random { Rng }
-import time { Date }
-
-fn random_topics(edit rng: Rng) -> Text {
-  var text = "review-length {1 + rng.below(20)}\nshortest-part {1 + rng.below(20)}\ngaps"
-  var gap = 0
-  for _ in 0..1 + rng.below(4) {
-    gap += 1 + rng.below(4)
-    text.add(" {gap}")
-  }
-
-  // Prerequisites have lower numbers, so there's no circle, but they may be listed later.
-  var topics = List<Text>()
-  for number in 0..rng.below(9) {
-    var topic = "topic T{number} | {1 + rng.below(90)}"
-    for earlier in 0..number {
-      if rng.below(5) == 0 { topic.add(" | after T{earlier}") }
-    }
-
-    topics.push(topic)
-  }
-
-  rng.shuffle(edit topics)
-  "{text}\n{topics.join("\n")}\n"
+import ./random_terms {
+  is_open_lesson, lines_of, live_through_a_lesson, random_lessons, random_term, random_topics,
 }
-
-// Some lessons share a day, and some follow a holiday.
-fn random_lessons(edit rng: Rng, count: Size, least_minutes: Size, least_days: Size) -> Text {
-  var text = "", date = Date.of(2027, 12, 1) else panic("that's a date")
-  for _ in 0..count {
-    days = least_days + if rng.below(10) == 0 { 14 } else { rng.below(4) }
-    date = date.plus_days(days) else panic("that's a date")
-    text.add("lesson {date} | {least_minutes + rng.below(60)}\n")
-  }
-
-  text
-}
-
-fn random_term(edit rng: Rng) -> Text {
-  count = rng.below(20)
-  random_topics(edit rng) + random_lessons(edit rng, count, 1, 0)
-}
-
-fn lines_of(text: Str) -> List<Text> { text.lines().map(line => copy line) }
-
-fn is_open_lesson(line: Str) -> Bool { line.starts_with("lesson") and line.count("|") == 1 }
 
 // All of the file but the plan for lessons that haven't been taught.
 fn teachers_lines(text: Str) -> List<Text> {
@@ -54,24 +12,6 @@ fn teachers_lines(text: Str) -> List<Text> {
     if line.starts_with("lesson") { is_taught = line.ends_with("taught") }
     is_taught or not line.starts_with("  ")
   })
-}
-
-// Marks the next lesson or cancels a later one, and sometimes records that it went differently.
-fn live_through_a_lesson(edit rng: Rng, edit lines: List<Text>) {
-  next = lines.find_where(line => is_open_lesson(line)) else return
-  if rng.below(4) == 0 {
-    at = next + rng.below(lines.size - next)
-    lines[if is_open_lesson(lines[at]) { at } else { next }].add(" | canceled")
-    return
-  }
-
-  lines[next].add(" | taught")
-  has_activity = lines.get(next + 1) is some(line) and line.starts_with("  ")
-  if has_activity and rng.below(4) == 0 { _ = lines.remove(next + 1) }
-  if lines.any(line => line.starts_with("topic T1 ")) and rng.below(4) == 0 {
-    kind = if rng.below(2) == 0 { "new" } else { "review" }
-    lines.insert(next + 1, "  {kind} T{rng.below(2)} | {1 + rng.below(60)}")
-  }
 }
 
 // Marks each remaining lesson taught in turn, just as it was planned.
@@ -97,6 +37,90 @@ test "all term, the record is kept, and a lesson that goes as planned moves noth
     expect teachers_lines(file) == teachers_lines(marked)
     expect revise(file).file == file
     expect_steady(file)
+  }
+}
+
+// A line at the margin, and the "new" and "review" lines under it.
+data Block { head: Text, under: List<Text> = [] }
+
+fn blocks_of(file: Str) -> List<Block> {
+  var blocks = List<Block>()
+  for line in file.lines() {
+    if line.starts_with("  ") {
+      blocks[blocks.size - 1].under.push(line)
+    } else if not line.is_empty() {
+      blocks.push(Block { head: line })
+    }
+  }
+
+  blocks
+}
+
+// Topics keep their order, and so do lessons on one date, since those orders mean something.
+fn shuffled(edit rng: Rng, blocks: [Block]) -> List<Block> {
+  var groups = blocks
+    .group_by(
+      block => block.head.first_bytes(if block.head.starts_with("lesson") { 17 } else { 5 })
+    )
+    .values()
+  var mixed = List<Block>()
+  while not groups.is_empty() {
+    at = rng.below(groups.size)
+    mixed.push(groups[at].remove(0))
+    groups.retain(group => not group.is_empty())
+  }
+
+  mixed
+}
+
+fn respelled(edit rng: Rng, line: Str) -> Text {
+  match rng.below(6) {
+    0 => line.replace(" | ", "|").trim()
+    1 => "\t{line.replace(" ", "  ")} "
+    2 => line.replace("lesson", "Lesson").replace("new T", "NEW t").replace("canceled", "cancelled")
+    else => line
+  }
+}
+
+// The same term as a teacher might really keep it. The seed decides everything but the plan's own
+// lines, so two files that differ only in their plans come out with the same layout. An indented
+// comment goes above the plan if `is_edited`, and otherwise below, where a run leaves it.
+fn untidy(seed: u64, file: Str, is_edited: Bool) -> Text {
+  var rng = random.new(seed), lines = List<Text>()
+  fillers: List<Text> = ["", " \t", "# new T0 | 5", "# lesson 2027-12-01 | 50 | taught", "#é"]
+  for block in shuffled(edit rng, blocks_of(file)) {
+    for _ in 0..rng.below(3) { lines.push(fillers[rng.below(fillers.size)]) }
+    lines.push(respelled(edit rng, block.head))
+    notes: List<Text> = if rng.below(3) == 0 { ["  # review T0 | 5"] } else { [] }
+    under = if block.head.ends_with("taught") {
+      block.under.map(line => respelled(edit rng, line))
+    } else {
+      block.under
+    }
+
+    lines.append(
+      if is_edited or block.head.ends_with("taught") { notes + under } else { under + notes }
+    )
+  }
+
+  lines.push(if rng.below(2) == 0 { "" } else { "# No line ending" })
+  mark = if rng.below(4) == 0 { "\u{feff}" } else { "" }
+  mark + lines.join(if rng.below(2) == 0 { "\n" } else { "\r\n" })
+}
+
+test "an untidy file gets the same plan as a tidy one, and keeps every other byte" (seed: u64) {
+  set_time_limit(120s)
+  var rng = random.new(seed)
+  var file = random_term(edit rng)
+  loop {
+    tidy = revise(file)
+    expect revise(untidy(seed, file, is_edited: true))
+      == Revision { file: untidy(seed, tidy.file, is_edited: false), report: tidy.report }
+    if not file.lines().any(is_open_lesson) { return }
+
+    var lines = lines_of(tidy.file)
+    for _ in 0..1 + rng.below(3) { live_through_a_lesson(edit rng, edit lines) }
+    file = lines.join("\n") + "\n"
   }
 }
 

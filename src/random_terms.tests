@@ -1,0 +1,65 @@
+// Makes term files from a seed, and marks them as a teacher would, for the other tests.
+import random { Rng }
+import time { Date }
+
+pub fn random_topics(edit rng: Rng) -> Text {
+  var text = "review-length {1 + rng.below(20)}\nshortest-part {1 + rng.below(20)}\ngaps"
+  var gap = 0
+  for _ in 0..1 + rng.below(4) {
+    gap += 1 + rng.below(4)
+    text.add(" {gap}")
+  }
+
+  // Prerequisites have lower numbers, so there's no circle, but they may be listed later.
+  var topics = List<Text>()
+  for number in 0..rng.below(9) {
+    var topic = "topic T{number} | {1 + rng.below(90)}"
+    for earlier in 0..number {
+      if rng.below(5) == 0 { topic.add(" | after T{earlier}") }
+    }
+
+    topics.push(topic)
+  }
+
+  rng.shuffle(edit topics)
+  "{text}\n{topics.join("\n")}\n"
+}
+
+// Some lessons share a day, and some follow a holiday.
+pub fn random_lessons(edit rng: Rng, count: Size, least_minutes: Size, least_days: Size) -> Text {
+  var text = "", date = Date.of(2027, 12, 1) else panic("that's a date")
+  for _ in 0..count {
+    days = least_days + if rng.below(10) == 0 { 14 } else { rng.below(4) }
+    date = date.plus_days(days) else panic("that's a date")
+    text.add("lesson {date} | {least_minutes + rng.below(60)}\n")
+  }
+
+  text
+}
+
+pub fn random_term(edit rng: Rng) -> Text {
+  count = rng.below(20)
+  random_topics(edit rng) + random_lessons(edit rng, count, 1, 0)
+}
+
+pub fn lines_of(text: Str) -> List<Text> { text.lines().map(line => copy line) }
+
+pub fn is_open_lesson(line: Str) -> Bool { line.starts_with("lesson") and line.count("|") == 1 }
+
+// Marks the next lesson or cancels a later one, and sometimes records that it went differently.
+pub fn live_through_a_lesson(edit rng: Rng, edit lines: List<Text>) {
+  next = lines.find_where(line => is_open_lesson(line)) else return
+  if rng.below(4) == 0 {
+    at = next + rng.below(lines.size - next)
+    lines[if is_open_lesson(lines[at]) { at } else { next }].add(" | canceled")
+    return
+  }
+
+  lines[next].add(" | taught")
+  has_activity = lines.get(next + 1) is some(line) and line.starts_with("  ")
+  if has_activity and rng.below(4) == 0 { _ = lines.remove(next + 1) }
+  if lines.any(line => line.starts_with("topic T1 ")) and rng.below(4) == 0 {
+    kind = if rng.below(2) == 0 { "new" } else { "review" }
+    lines.insert(next + 1, "  {kind} T{rng.below(2)} | {1 + rng.below(60)}")
+  }
+}
