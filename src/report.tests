@@ -1,0 +1,203 @@
+// Works out from a saved file what "Doesn't fit" has to say, slowly and from README.md alone, and
+// compares that with what was printed. Only the reader is shared with the program.
+import random
+import ./random_terms { is_open_lesson, lines_of, live_through_a_lesson, random_term }
+import ./reader
+import ./revision
+
+fn new_minutes(lessons: [Lesson], id: TopicId) -> Int {
+  lessons.sum(lesson => {
+    lesson.activities.sum(it => if it.topic == id and it.kind == :new {
+      Int(it.minutes)
+    } else {
+      0
+    })
+  })
+}
+
+fn owed_minutes(term: Term, id: TopicId) -> Int {
+  term.topics[id].minutes - new_minutes(term.lessons.filter(it => it.status == :taught), id)
+}
+
+fn is_covered(term: Term, id: TopicId) -> Bool {
+  new_minutes(term.lessons, id) >= term.topics[id].minutes
+}
+
+fn add_with_prerequisites(term: Term, id: TopicId, edit order: List<TopicId>) {
+  for earlier in term.topics[id].prerequisites { add_with_prerequisites(term, earlier, edit order) }
+  order.push_unique(id)
+}
+
+// The order in which topics get their time.
+fn model_order(term: Term) -> List<TopicId> {
+  var listed = List<TopicId>(), urgent = List<TopicId>()
+  for id, topic in term.topics {
+    add_with_prerequisites(term, id, edit listed)
+    if 0 < owed_minutes(term, id) < topic.minutes { add_with_prerequisites(term, id, edit urgent) }
+  }
+
+  listed.filter(id => urgent.has(id)) + listed.filter(id => not urgent.has(id))
+}
+
+fn missing_prerequisite(term: Term, id: TopicId) -> TopicId? {
+  for earlier in term.topics[id].prerequisites {
+    if missing_prerequisite(term, earlier) is some(missing) { return missing }
+    if not is_covered(term, earlier) { return earlier }
+  }
+
+  none
+}
+
+// What each lesson has left after the topics ahead, from the one in which the last of them ends.
+fn time_left(term: Term, ahead: [TopicId]) -> List<Int> {
+  var free = List<Int>()
+  for lesson in term.lessons {
+    if lesson.status != :open { continue }
+    held = lesson.activities.filter(it => ahead.has(it.topic) or owed_minutes(term, it.topic) <= 0)
+    if held.any(it => it.kind == :new) { free.clear() }
+    free.push(lesson.minutes - held.sum(it => Int(it.minutes)))
+  }
+
+  free
+}
+
+// Tries every length for every part.
+fn can_be_split(minutes: Int, free: [Int], shortest_part: Int) -> Bool {
+  var rests = Set.of([minutes])
+  for room in free {
+    if rests.any(rest => rest <= room) { return true }
+    for rest in rests.keys() {
+      for part in shortest_part..=room { _ = rests.add(rest - part) }
+    }
+  }
+
+  false
+}
+
+fn topic_reason(term: Term, id: TopicId, ahead: [TopicId]) -> Text {
+  if missing_prerequisite(term, id) is some(missing) {
+    return "has to come after {term.topics[missing].name}, which doesn't fit"
+  }
+
+  (owed, free) = (owed_minutes(term, id), time_left(term, ahead))
+  expect not can_be_split(owed, free, term.shortest_part)
+  if free.sum() < owed {
+    return "needs {owed} min, but the term has {free.sum()} min left for it"
+  }
+
+  "needs {owed} min, but the {free.sum()} min left for it can't be used "
+    + "without a part shorter than {term.shortest_part} min"
+}
+
+// The lessons of a topic's last teaching and of each review since.
+fn visits(term: Term, id: TopicId) -> List<Size> {
+  var found = List<Size>()
+  for at, lesson in term.lessons {
+    for activity in lesson.activities.filter(it => it.topic == id) {
+      if activity.kind == :new { found.clear() }
+      found.push(at)
+    }
+  }
+
+  found
+}
+
+fn days_between(term: Term, from: Size, to: Size) -> Int {
+  term.lessons[to].date.day_number() - term.lessons[from].date.day_number()
+}
+
+fn least_gap(term: Term, visited: [Size], number: Int) -> Int {
+  wanted = term.gaps[number - 1]
+  if number == 1 { return wanted }
+  max(wanted, days_between(term, visited[number - 2], visited[number - 1]) + 1)
+}
+
+fn has_room_for_review(term: Term, lesson: Lesson) -> Bool {
+  used = lesson.activities.sum(it => Int(it.minutes))
+  lesson.status == :open and lesson.minutes - used >= term.review_minutes
+}
+
+// The lessons that are late enough for this review.
+fn late_enough(term: Term, visited: [Size], number: Int) -> List<Int> {
+  List
+    .filled_by(term.lessons.size, at => Int(at))
+    .filter(at => days_between(term, visited[number - 1], at) >= least_gap(term, visited, number))
+}
+
+fn reviews_reason(term: Term, visited: [Size]) -> Text {
+  (number, last) = (visited.size, term.gaps.size)
+  late = late_enough(term, visited, number)
+  expect not late.any(at => has_room_for_review(term, term.lessons[at]))
+
+  since = term.lessons[visited[number - 1]].date
+  weekday = ["Mon", "Tue", "Wed", "Thu", "Fri", "Sat", "Sun"][(since.day_number() + 3) % 7]
+  gap = least_gap(term, visited, number)
+  which = if number == last { "review {last}" } else { "reviews {number} to {last}" }
+  widened = if gap == term.gaps[number - 1] { "" } else { " to keep widening" }
+  lacking = if late.is_empty() {
+    "is that late"
+  } else {
+    "that late has {term.review_minutes} min free"
+  }
+
+  "{which}: needs a gap of {gap} day{if gap == 1 { "" } else { "s" }} from {weekday} {since}"
+    + "{widened}, but no lesson {lacking}"
+}
+
+fn expect_no_needless_slide(term: Term, visited: [Size]) {
+  for number in 1..visited.size {
+    if term.lessons[visited[number]].status == :taught { continue }
+    passed_over = late_enough(term, visited, number).filter(at => at < visited[number])
+    expect not passed_over.any(at => has_room_for_review(term, term.lessons[at]))
+  }
+}
+
+fn expected_misfits(term: Term) -> List<Text> {
+  order = model_order(term)
+  var lines = List<Text>()
+  for place, id in order {
+    name = term.topics[id].name
+    if not is_covered(term, id) {
+      lines.push("  {name}: {topic_reason(term, id, order[..place])}")
+      continue
+    }
+
+    visited = visits(term, id)
+    expect_no_needless_slide(term, visited)
+    if visited.size <= term.gaps.size { lines.push("  {name}, {reviews_reason(term, visited)}") }
+  }
+
+  lines
+}
+
+// Checks each run of a whole term, and returns all the reasons that were printed.
+fn check_term(seed: u64) -> List<Text> {
+  var rng = random.new(seed), printed = List<Text>()
+  var file = random_term(edit rng)
+  loop {
+    run = revision.revise(file)
+    misfits = lines_of(run.report.cut_text("Doesn't fit\n").1 else "")
+    expect misfits.sorted() == expected_misfits(reader.read_term(run.file)).sorted()
+    expect misfits.is_empty() == run.report.ends_with("Everything fits.\n")
+    printed.append(misfits)
+    if not file.lines().any(is_open_lesson) { return printed }
+
+    var lines = lines_of(run.file)
+    for _ in 0..1 + rng.below(3) { live_through_a_lesson(edit rng, edit lines) }
+    file = lines.join("\n") + "\n"
+  }
+}
+
+test "all term, what's named can't fit, and each reason's minutes and dates are true" (seed: u64) {
+  set_time_limit(120s)
+  _ = check_term(seed)
+}
+
+test "generated terms reach every kind of reason" {
+  set_time_limit(120s)
+  var printed = List<Text>()
+  for seed in 0..60 { printed.append(check_term(u64(seed))) }
+  for words in ["come after", "term has", "shorter than", "is that late", "min free", "widening"] {
+    expect printed.any(line => line.contains(words))
+  }
+}
