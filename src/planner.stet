@@ -4,7 +4,7 @@ import time { Date }
 import ./progress { Progress }
 import ./reviews { LastVisit }
 import ./teaching { Part }
-import ./term { Activity, Lesson, Minutes, Term, TopicId }
+import ./term { Activity, Lesson, Minutes, Term, Topic, TopicId, is_valid_order }
 import ./timetable { Timetable }
 
 // Why something isn't in the plan.
@@ -100,15 +100,41 @@ fn taught_order(term: Term) -> List<TopicId> {
   seen.keys().reversed()
 }
 
+// Whether each topic is half taught, or is one that a half-taught topic builds on.
+fn urgent_topics(topics: [Topic], order: [TopicId], so_far: [Progress]) -> List<Bool> {
+  proved require is_valid_order(topics, order) and so_far.size == topics.size
+
+  claim result.size == topics.size
+  claim every id, topic in topics {
+    if result[id] {
+      every earlier in topic.prerequisites { result[earlier] }
+    }
+  }
+
+  var is_urgent = so_far.map(topic => topic.minutes_taught > 0 and not topic.is_finished())
+  for place, id in reverse order {
+    invariant is_urgent.size == topics.size
+    invariant every done in order[place..] {
+      if is_urgent[done] {
+        every earlier in topics[done].prerequisites { is_urgent[earlier] }
+      }
+    }
+
+    if not is_urgent[id] { continue }
+    for earlier in topics[id].prerequisites { is_urgent[earlier] = true }
+  }
+
+  is_urgent
+}
+
 // The teaching order, but with half-taught topics and their prerequisites first.
 fn planning_order(term: Term, so_far: [Progress]) -> List<TopicId> {
-  order = term.teaching_order() catch _ { panic("the reader refuses circular prerequisites") }
-  half_taught: List<Int> = order
-    .filter(id => so_far[id].minutes_taught > 0 and not so_far[id].is_finished())
-    .map(id => Int(id))
+  proved require so_far.size == term.topics.size
 
-  // allow(slow-guard): it runs once, over a few topics.
-  is_urgent = term.prerequisite_graph().reached(half_taught)
+  claim is_valid_order(term.topics, result)
+
+  order = term.teaching_order() catch _ { panic("the reader refuses circular prerequisites") }
+  is_urgent = urgent_topics(term.topics, order, so_far)
   order.sorted_by(id => not is_urgent[id])
 }
 

@@ -43,14 +43,44 @@ pub data Term {
   plan_lines: Set<Int> = Set(),       // the numbers of the lines that hold the last plan
 }
 
-pub fn Term.prerequisite_graph(self) -> graph.Graph {
-  graph.Graph.of(@topics, (edit edges, topic) => {
-    for prerequisite in topic.prerequisites { edges.add(prerequisite) }
-  })
+// Every topic comes once, and after all of its prerequisites.
+pub spec fn is_valid_order(topics: [Topic], order: [TopicId]) -> Bool {
+  (every id in order { id < topics.size })
+    and (every id in 0..topics.size { order.has(id) })
+    and order.all_distinct(id => id)
+    and every place, id in order {
+      every earlier in topics[id].prerequisites { order[..place].has(earlier) }
+    }
+}
+
+// `Graph.of` would be shorter, but only `from_edges` says which edges the graph has.
+fn prerequisite_graph(topics: [Topic]) -> graph.Graph {
+  claim result.node_count == topics.size
+  claim every id, topic in topics {
+    every earlier in topic.prerequisites {
+      earlier < topics.size and result.has_edge(id, u32.wrap(earlier))
+    }
+  }
+
+  var edges = List<(Int, Int)>()
+  for id, topic in topics {
+    invariant every done in 0..id {
+      every earlier in topics[done].prerequisites { edges.has((done, earlier)) }
+    }
+
+    edges.append(topic.prerequisites.map(earlier => (Int(id), Int(earlier))))
+  }
+
+  graph.Graph.from_edges(topics.size, edges) else panic("every prerequisite is a topic")
 }
 
 // The topics in the order they're listed, except that a prerequisite that's listed too late is
 // pulled ahead of the first topic that needs it. Fails if prerequisites go round in a circle.
 pub fn Term.teaching_order(self) -> List<TopicId> {
-  @prerequisite_graph().reverse_toposort().map(id => TopicId(id))
+  claim if succeeds { is_valid_order(@topics, result) }
+
+  order = prerequisite_graph(@topics).reverse_toposort().map(id => TopicId(id))
+  prove every id in 0..@topics.size { order.has(id) }
+  proof pigeonhole(range_list(0, @topics.size), id => id, order.map(id => Int(id)))
+  order
 }
