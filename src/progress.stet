@@ -2,12 +2,30 @@
 import time { Date }
 import ./reviews { LastVisit }
 import ./term { Activity, Term }
+import ./visits {
+  Visit, last_gap, reviews_since_teaching, taught_visits, teaching_minutes, visits_in,
+}
 
 pub data Progress {
   minutes_taught: Int = 0,
   // These two are about the time since the topic was taught in full. Until then there's no visit.
   last_visit: LastVisit? = none,
   reviews_done: Int = 0,
+}
+
+// Whether `last` is the end of this story, which has had `reviews_done` reviews.
+pub spec fn is_end_of(story: [Visit], last: LastVisit, reviews_done: Int) -> Bool {
+  story.last() is some(visit)
+    and last.date.day_number() == visit.day
+    and last.gap == last_gap(story)
+    and reviews_done == reviews_since_teaching(story)
+}
+
+// Whether this is how far a topic of `minutes` has got, after these visits.
+pub spec fn Progress.sums_up(self, story: [Visit], minutes: Int) -> Bool {
+  @minutes_taught == teaching_minutes(story)
+    and (@last_visit is not none) == (teaching_minutes(story) >= minutes)
+    and if @last_visit is some(last) { is_end_of(story, last, @reviews_done) } else { true }
 }
 
 // Teaching a topic again starts its reviews afresh, and a review doesn't count until the whole
@@ -30,10 +48,28 @@ pub fn Progress.is_finished(self) -> Bool { @last_visit is not none }
 
 // Each topic's progress, going by the taught lessons alone.
 pub fn so_far(term: Term) -> List<Progress> {
+  claim result.size == term.topics.size
+  claim every id, topic in term.topics {
+    result[id].sums_up(taught_visits(term.lessons, id), topic.minutes)
+  }
+
   var topics = List.filled(term.topics.size, Progress {})
-  for lesson in term.lessons {
+  for at, lesson in term.lessons {
+    invariant topics.size == term.topics.size
+    invariant every id, topic in term.topics {
+      topics[id].sums_up(taught_visits(term.lessons[..at], id), topic.minutes)
+    }
+
     if lesson.status != :taught { continue }
-    for activity in lesson.activities { topics[activity.topic].record(term, activity, lesson.date) }
+    for slot, activity in lesson.activities {
+      invariant topics.size == term.topics.size
+      invariant every id, topic in term.topics {
+        story = taught_visits(term.lessons[..at], id) + visits_in(lesson, at, slot, id)
+        topics[id].sums_up(story, topic.minutes)
+      }
+
+      topics[activity.topic].record(term, activity, lesson.date)
+    }
   }
 
   topics

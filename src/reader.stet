@@ -1,7 +1,7 @@
 // Reads a term file. README.md describes the format.
 import unicode
 import ./fields { Line, Mistake }
-import ./term { Activity, Days, Kind, Lesson, Status, Term, Topic, TopicId }
+import ./term { Activity, Days, Kind, Lesson, Status, Term, Topic, TopicId, is_in_order }
 
 const settings: List<Text> = ["gaps", "review-length", "shortest-part"]
 
@@ -130,6 +130,8 @@ fn read_lines(text: Str) -> List<Line> {
 }
 
 pub fn read_term(text: Str) -> Term {
+  claim if succeeds { is_in_order(result.lessons) }
+
   lines = read_lines(text)
   names = TopicNames.of(lines)
   var term = Term {}, settings_seen = Set<Text>()
@@ -151,7 +153,7 @@ pub fn read_term(text: Str) -> Term {
   }
 
   refuse_circles(term)
-  term.lessons.sort_by(lesson => lesson.date)
+  term.lessons.sort_by(lesson => lesson.date.day_number())
   refuse_unmarked_past(term.lessons)
   term
 }

@@ -33,6 +33,16 @@ pub fn Lesson.free_minutes(self) -> Int {
   if @status == :open { @minutes - @used_minutes() } else { 0 }
 }
 
+// Lessons are in date order, and none that's still to be taught comes before one that has been.
+pub spec fn is_in_order(lessons: [Lesson]) -> Bool {
+  every later in 0..lessons.size {
+    every earlier in 0..later {
+      lessons[earlier].date.day_number() <= lessons[later].date.day_number()
+        and not (lessons[earlier].status == :open and lessons[later].status == :taught)
+    }
+  }
+}
+
 pub data Term {
   gaps: List<Days> = [2, 7, 14],  // before each review, counted from the visit before it
   review_minutes: Minutes = 5,

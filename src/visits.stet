@@ -1,0 +1,58 @@
+// A topic's story in some lessons: each time that it's taught or reviewed, in order. This is what
+// the claims about a plan are written in, and none of it runs.
+import ./term { Activity, Kind, Lesson }
+
+// `at` is the lesson's position in the term, and `slot` is the activity's in that lesson.
+pub spec data Visit { at: Int, slot: Int, day: Int, is_planned: Bool, kind: Kind, minutes: Int }
+
+pub spec fn Visit.of(lesson: Lesson, at: Int, slot: Int, activity: Activity) -> Visit {
+  Visit {
+    at,
+    slot,
+    day: lesson.date.day_number(),
+    is_planned: lesson.status != :taught,
+    kind: activity.kind,
+    minutes: activity.minutes,
+  }
+}
+
+// The topic's visits among the first `count` activities of one lesson.
+pub spec fn visits_in(lesson: Lesson, at: Int, count: Int, id: Int) -> [Visit] {
+  decreases max(count, 0)
+
+  activity = lesson.activities.get(count - 1) else return []
+  earlier = visits_in(lesson, at, count - 1, id)
+  if activity.topic == id { earlier + [Visit.of(lesson, at, count - 1, activity)] } else { earlier }
+}
+
+pub spec fn visits(lessons: [Lesson], id: Int) -> [Visit] {
+  lesson = lessons.last() else return []
+  at = lessons.size - 1
+  visits(lessons[..at], id) + visits_in(lesson, at, lesson.activities.size, id)
+}
+
+// The same, going by the taught lessons alone.
+pub spec fn taught_visits(lessons: [Lesson], id: Int) -> [Visit] {
+  lesson = lessons.last() else return []
+  at = lessons.size - 1
+  earlier = taught_visits(lessons[..at], id)
+  if lesson.status != :taught { return earlier }
+  earlier + visits_in(lesson, at, lesson.activities.size, id)
+}
+
+pub spec fn teaching_minutes(story: [Visit]) -> Int {
+  story.sum(visit => if visit.kind == :new { visit.minutes } else { 0 })
+}
+
+pub spec fn reviews_since_teaching(story: [Visit]) -> Int {
+  claim result >= 0
+
+  last = story.last() else return 0
+  if last.kind == :new { 0 } else { reviews_since_teaching(story[..story.size - 1]) + 1 }
+}
+
+// The days that led up to the last visit, if it was a review.
+pub spec fn last_gap(story: [Visit]) -> Int {
+  if story.size < 2 or story[story.size - 1].kind == :new { return 0 }
+  story[story.size - 1].day - story[story.size - 2].day
+}
