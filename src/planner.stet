@@ -1,11 +1,13 @@
 // Fits a term's topics and reviews into its lessons. It takes one topic at a time and books all of
 // its reviews before it turns to the next, so new material gets the time that reviews leave.
 import time { Date }
-import ./progress { Progress }
-import ./reviews { LastVisit }
+import ./progress { Progress, is_end_of }
+import ./reviews { LastVisit, day_before, gap_before }
+import ./rules { minutes_owed }
 import ./teaching { Part }
-import ./term { Activity, Lesson, Minutes, Term, Topic, TopicId, is_valid_order }
+import ./term { Activity, Lesson, Minutes, Term, Topic, TopicId, is_in_order, is_valid_order }
 import ./timetable { Timetable }
+import ./visits { taught_visits, visits }
 
 // Why something isn't in the plan.
 pub type Reason =
@@ -32,7 +34,21 @@ type Planner {
   left_out: List<LeftOut> = [],
 }
 
+// Between two timetables, no topic but this one has gained or lost a visit.
+spec fn changes_only(id: TopicId, before: Timetable, after: Timetable) -> Bool {
+  identical(after.term, before.term) and every other in 0..before.term.topics.size {
+    other == id or visits(after.lessons, other) == visits(before.lessons, other)
+  }
+}
+
 fn Planner.add_topic(edit self, term: Term, id: TopicId, so_far: Progress) {
+  proved require identical(@timetable.term, term) and id < term.topics.size
+  proved require so_far.sums_up(taught_visits(term.lessons, id), term.topics[id].minutes)
+  proved require so_far.is_finished()
+    or visits(@timetable.lessons, id) == taught_visits(term.lessons, id)
+
+  claim changes_only(id, old @timetable, @timetable)
+
   topic = term.topics[id]
   if topic.prerequisites.filter_map(earlier => @missing.get(earlier)).first() is some(missing) {
     @missing[id] = missing
@@ -55,21 +71,62 @@ fn Planner.add_topic(edit self, term: Term, id: TopicId, so_far: Progress) {
     return
   }
 
-  for part in parts {
-    @timetable.book(part.at, Activity { kind: :new, topic: id, minutes: part.minutes })
-    @frontier = part.at
-  }
-
+  @add_teaching(id, parts)
   @add_reviews(term, id, LastVisit { date: term.lessons[@frontier].date }, 0)
 }
 
+fn Planner.add_teaching(edit self, id: TopicId, parts: [Part]) {
+  spec term = (old @timetable).term
+  proved require id < term.topics.size and parts.size > 0 and teaching.is_ascending(parts)
+  proved require every part in parts { teaching.has_room(@timetable.lessons, part) }
+  proved require every visit in visits(@timetable.lessons, id) { not visit.is_planned }
+  proved require parts.sum(part => part.minutes)
+    == minutes_owed(term, id, visits(@timetable.lessons, id))
+
+  claim changes_only(id, old @timetable, @timetable)
+  claim minutes_owed(term, id, visits(@timetable.lessons, id)) == 0
+  claim visits(@timetable.lessons, id).last() is some(visit)
+    and visit.kind == :new
+    and visit.at == @frontier
+
+  for index, part in parts {
+    invariant changes_only(id, old @timetable, @timetable)
+    invariant every later in index..parts.size {
+      teaching.has_room(@timetable.lessons, parts[later])
+        and every visit in visits(@timetable.lessons, id) { visit.at < parts[later].at }
+    }
+
+    invariant parts[index..].sum(it => it.minutes)
+      == minutes_owed(term, id, visits(@timetable.lessons, id))
+    invariant index == 0
+      or (visits(@timetable.lessons, id).last() is some(visit)
+        and visit.kind == :new
+        and visit.at == @frontier)
+
+    @timetable.book(part.at, Activity { kind: :new, topic: id, minutes: part.minutes })
+    @frontier = part.at
+  }
+}
+
 fn Planner.add_reviews(edit self, term: Term, id: TopicId, start: LastVisit, reviews_done: Int) {
+  proved require identical(@timetable.term, term) and id < term.topics.size
+  proved require minutes_owed(term, id, visits(@timetable.lessons, id)) <= 0
+  proved require is_end_of(visits(@timetable.lessons, id), start, reviews_done)
+
+  claim changes_only(id, old @timetable, @timetable)
+
   if reviews_done >= term.gaps.size { return }
 
   minutes = term.review_minutes
   var last = start, done = reviews_done
   chosen = reviews.space_reviews(@timetable.lessons, start, term.gaps[reviews_done..], minutes)
+  spec before = @timetable
   for index, at in chosen {
+    invariant changes_only(id, before, @timetable) and done == reviews_done + index
+    invariant minutes_owed(term, id, visits(@timetable.lessons, id)) <= 0
+    invariant is_end_of(visits(@timetable.lessons, id), last, done)
+    invariant last.date.day_number() == day_before(before.lessons, start, chosen, index)
+    invariant last.gap == gap_before(before.lessons, start, chosen, index - 1)
     invariant every later in index..chosen.size {
       teaching.has_room(@timetable.lessons, Part { at: chosen[later], minutes })
     }
@@ -89,6 +146,8 @@ fn Planner.add_reviews(edit self, term: Term, id: TopicId, start: LastVisit, rev
 // The topics that have been taught, in the order of their last teaching. That's the order in which
 // their reviews were first booked, so a lesson that goes as planned moves nothing.
 fn taught_order(term: Term) -> List<TopicId> {
+  claim result.all_distinct(id => id)
+
   var seen = Set<TopicId>()
   for lesson in reverse term.lessons {
     if lesson.status != :taught { continue }
@@ -139,16 +198,36 @@ fn planning_order(term: Term, so_far: [Progress]) -> List<TopicId> {
 }
 
 pub fn make_plan(term: Term) -> Plan {
-  claim timetable.respects(term.lessons, result.lessons)
+  proved require is_in_order(term.lessons)
+
+  claim rules.respects(term.lessons, result.lessons)
+  claim rules.spaces_reviews(term, result.lessons)
 
   so_far = progress.so_far(term)
-  var planner = Planner { timetable: Timetable(term.lessons) }
-  for id in taught_order(term) {
+  var planner = Planner { timetable: Timetable(term) }
+  taught = taught_order(term)
+  for place, id in taught {
+    invariant identical(planner.timetable.term, term)
+    invariant every other in 0..term.topics.size {
+      (so_far[other].is_finished() and taught[..place].has(other))
+        or visits(planner.timetable.lessons, other) == taught_visits(term.lessons, other)
+    }
+
     last_visit = so_far[id].last_visit else continue
     planner.add_reviews(term, id, last_visit, so_far[id].reviews_done)
   }
 
-  for id in planning_order(term, so_far) { planner.add_topic(term, id, so_far[id]) }
+  order = planning_order(term, so_far)
+  for place, id in order {
+    invariant identical(planner.timetable.term, term)
+    invariant every other in 0..term.topics.size {
+      so_far[other].is_finished()
+        or order[..place].has(other)
+        or visits(planner.timetable.lessons, other) == taught_visits(term.lessons, other)
+    }
+
+    planner.add_topic(term, id, so_far[id])
+  }
 
   Plan { lessons: planner.timetable.lessons, left_out: planner.left_out }
 }

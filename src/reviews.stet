@@ -23,11 +23,11 @@ fn next_review(lessons: [Lesson], last: LastVisit, wanted: Days, minutes: Minute
 }
 
 // The day of the visit before review `index`, and the gap before that review, for the claims below.
-spec fn day_before(lessons: [Lesson], start: LastVisit, chosen: [Size], index: Int) -> Int {
+pub spec fn day_before(lessons: [Lesson], start: LastVisit, chosen: [Size], index: Int) -> Int {
   if index <= 0 { start.date.day_number() } else { lessons[chosen[index - 1]].date.day_number() }
 }
 
-spec fn gap_before(lessons: [Lesson], start: LastVisit, chosen: [Size], index: Int) -> Int {
+pub spec fn gap_before(lessons: [Lesson], start: LastVisit, chosen: [Size], index: Int) -> Int {
   if index < 0 { return start.gap }
   day_before(lessons, start, chosen, index + 1) - day_before(lessons, start, chosen, index)
 }

@@ -1,33 +1,78 @@
 // A term's lessons while they're being filled. Every change to one goes through `book`.
-import ./term { Activity, Lesson }
+import ./rules { may_follow, respects, spaces_reviews }
+import ./term { Activity, Lesson, Term, is_in_order }
+import ./visits { Visit, taught_visits, visits, visits_in }
 
-// What a plan may make of a lesson that it was given.
-spec fn is_fair_plan(given: Lesson, planned: Lesson) -> Bool {
-  planned == Lesson { ..given, activities: planned.activities } and match given.status {
-    :taught => planned.activities == given.activities
-    :canceled => planned.activities.size == 0
-    :open => planned.activities.sum(activity => activity.minutes) <= given.minutes
+part proofs/timetable
+
+pub type Timetable { pub readonly term: ProofOnly<Term>, pub readonly lessons: List<Lesson> }
+  claim is_in_order(@lessons)
+  claim respects(@term.lessons, @lessons)
+  claim spaces_reviews(@term, @lessons)
+
+pub fn Timetable.new(term: Term) -> Timetable {
+  proved require is_in_order(term.lessons)
+
+  claim identical(result.term, term)
+  claim every id in 0..term.topics.size {
+    visits(result.lessons, id) == taught_visits(term.lessons, id)
   }
-}
 
-// Taught lessons are untouched, canceled ones are empty, and no other holds more than its time.
-pub spec fn respects(given: [Lesson], planned: [Lesson]) -> Bool {
-  planned.size == given.size and every at in 0..given.size { is_fair_plan(given[at], planned[at]) }
-}
-
-pub type Timetable { pub readonly given: List<Lesson>, pub readonly lessons: List<Lesson> }
-  claim respects(@given, @lessons)
-
-pub fn Timetable.new(given: [Lesson]) -> Timetable {
-  lessons = given.map(lesson => {
+  lessons = term.lessons.map(lesson => {
     if lesson.status == :taught { lesson } else { Lesson { ..lesson, activities: [] } }
   })
 
-  Timetable { given, lessons }
+  prove every id in 0..term.topics.size {
+    visits(lessons, id) == taught_visits(term.lessons, id)
+      and every visit in visits(lessons, id) { not visit.is_planned }
+  } by {
+    only_taught_visits_remain(term.lessons, lessons, id)
+  }
+
+  Timetable { term: proof_only(term), lessons }
+}
+
+// The visit that booking this activity would add.
+pub spec fn next_visit(lessons: [Lesson], at: Int, activity: Activity) -> Visit {
+  require 0 <= at < lessons.size
+
+  Visit.of(lessons[at], at, lessons[at].activities.size, activity)
+}
+
+// `after` is `before` with one more activity at the end of one lesson.
+pub spec fn is_booking(before: [Lesson], after: [Lesson], at: Int, activity: Activity) -> Bool {
+  0 <= at < before.size
+    and after.size == before.size
+    and after[at] == Lesson { ..before[at], activities: after[at].activities }
+    and after[at].activities == before[at].activities + [activity]
+    and every other in 0..before.size { other == at or after[other] == before[other] }
 }
 
 pub fn Timetable.book(edit self, at: Size, activity: Activity) {
   proved require at < @lessons.size and activity.minutes <= @lessons[at].free_minutes()
 
+  // A topic's visits are booked in order, and each one keeps the rules.
+  proved require every visit in visits(@lessons, activity.topic) { visit.at <= at }
+  proved require may_follow(
+    @term,
+    activity.topic,
+    visits(@lessons, activity.topic),
+    next_visit(@lessons, at, activity),
+  )
+
+  claim identical(@term, old @term) and is_booking(old @lessons, @lessons, at, activity)
+  claim visits(@lessons, activity.topic)
+    == visits(old @lessons, activity.topic) + [next_visit(old @lessons, at, activity)]
+  claim every id in 0..@term.topics.size {
+    id == activity.topic or visits(@lessons, id) == visits(old @lessons, id)
+  }
+
+  spec before = @lessons
   @lessons[at].activities.push(activity)
+  proof booking_adds_a_visit(before, @lessons, at, activity, activity.topic)
+  prove every id in 0..@term.topics.size {
+    id == activity.topic or visits(@lessons, id) == visits(before, id)
+  } by {
+    booking_adds_a_visit(before, @lessons, at, activity, id)
+  }
 }

@@ -18,6 +18,13 @@ pub spec fn Visit.of(lesson: Lesson, at: Int, slot: Int, activity: Activity) -> 
 
 // The topic's visits among the first `count` activities of one lesson.
 pub spec fn visits_in(lesson: Lesson, at: Int, count: Int, id: Int) -> [Visit] {
+  claim every visit in result {
+    visit.at == at
+      and 0 <= visit.slot < count
+      and visit.day == lesson.date.day_number()
+      and visit.is_planned == (lesson.status != :taught)
+  }
+
   decreases max(count, 0)
 
   activity = lesson.activities.get(count - 1) else return []
@@ -26,6 +33,15 @@ pub spec fn visits_in(lesson: Lesson, at: Int, count: Int, id: Int) -> [Visit] {
 }
 
 pub spec fn visits(lessons: [Lesson], id: Int) -> [Visit] {
+  claim every visit in result {
+    lessons.get(visit.at) is some(lesson)
+      and 0 <= visit.slot < lesson.activities.size
+      and visit.day == lesson.date.day_number()
+      and visit.is_planned == (lesson.status != :taught)
+  }
+
+  claim every visit in result { visit.at <= result[result.size - 1].at }
+
   lesson = lessons.last() else return []
   at = lessons.size - 1
   visits(lessons[..at], id) + visits_in(lesson, at, lesson.activities.size, id)
@@ -33,6 +49,8 @@ pub spec fn visits(lessons: [Lesson], id: Int) -> [Visit] {
 
 // The same, going by the taught lessons alone.
 pub spec fn taught_visits(lessons: [Lesson], id: Int) -> [Visit] {
+  claim every visit in result { not visit.is_planned }
+
   lesson = lessons.last() else return []
   at = lessons.size - 1
   earlier = taught_visits(lessons[..at], id)

@@ -1,0 +1,55 @@
+part of timetable
+
+proof fn only_taught_visits_remain(given: [Lesson], emptied: [Lesson], id: Int) {
+  require emptied.size == given.size
+  require every at, lesson in given {
+    if lesson.status == :taught { emptied[at] == lesson } else { emptied[at].activities.size == 0 }
+  }
+
+  claim visits(emptied, id) == taught_visits(given, id)
+  claim every visit in visits(emptied, id) { not visit.is_planned }
+
+  if given.size > 0 {
+    only_taught_visits_remain(given[..given.size - 1], emptied[..given.size - 1], id)
+  }
+}
+
+proof fn same_start_same_visits(before: Lesson, after: Lesson, at: Int, count: Int, id: Int) {
+  require before.date == after.date and before.status == after.status
+  require 0 <= count <= before.activities.size and before.activities.is_prefix_of(after.activities)
+
+  claim visits_in(after, at, count, id) == visits_in(before, at, count, id)
+
+  if count > 0 { same_start_same_visits(before, after, at, count - 1, id) }
+}
+
+proof fn booking_adds_a_visit(
+  before: [Lesson],
+  after: [Lesson],
+  at: Int,
+  activity: Activity,
+  id: Int,
+) {
+  require is_booking(before, after, at, activity)
+  require id != activity.topic or every visit in visits(before, id) { visit.at <= at }
+
+  claim if id == activity.topic {
+    visits(after, id) == visits(before, id) + [next_visit(before, at, activity)]
+  } else {
+    visits(after, id) == visits(before, id)
+  }
+
+  last = before.size - 1
+  if at == last {
+    prove after[..last] == before[..last]
+    same_start_same_visits(before[at], after[at], at, before[at].activities.size, id)
+  } else {
+    spec tail = visits_in(before[last], last, before[last].activities.size, id)
+    prove visits(before, id) == visits(before[..last], id) + tail
+    prove if id == activity.topic and tail.size > 0 {
+      visits(before, id)[visits(before[..last], id).size].at == last
+    }
+
+    booking_adds_a_visit(before[..last], after[..last], at, activity, id)
+  }
+}

@@ -1,0 +1,56 @@
+// The rules in NOTES.md, as they apply to a whole plan. The planner is proved to keep them. They're
+// written apart from its code and the audit's, so that one slip can't change two of the three.
+import ./term { Lesson, Term }
+import ./visits { Visit, last_gap, reviews_since_teaching, teaching_minutes, visits }
+
+// What a plan may make of a lesson that it was given.
+spec fn is_fair_plan(given: Lesson, planned: Lesson) -> Bool {
+  planned == Lesson { ..given, activities: planned.activities } and match given.status {
+    :taught => planned.activities == given.activities
+    :canceled => planned.activities.size == 0
+    :open => planned.activities.sum(activity => activity.minutes) <= given.minutes
+  }
+}
+
+// Taught lessons are untouched, canceled ones are empty, and no other holds more than its time.
+pub spec fn respects(given: [Lesson], planned: [Lesson]) -> Bool {
+  planned.size == given.size and every at in 0..given.size { is_fair_plan(given[at], planned[at]) }
+}
+
+// The minutes of a topic that are still to be taught after these visits, if it's above 0.
+pub spec fn minutes_owed(term: Term, id: Int, story: [Visit]) -> Int {
+  topic = term.topics.get(id) else return 0
+  topic.minutes - teaching_minutes(story)
+}
+
+// Whether the next review may be on this day: at least the teacher's gap for it after the last
+// visit, and further from that than it was from the one before.
+pub spec fn is_late_enough(term: Term, story: [Visit], day: Int) -> Bool {
+  story.last() is some(last)
+    and term.gaps.get(reviews_since_teaching(story)) is some(wanted)
+    and day - last.day >= wanted
+    and day - last.day > last_gap(story)
+}
+
+// A topic is never planned for longer than it takes, and is only reviewed once it's finished.
+pub spec fn may_follow(term: Term, id: Int, story: [Visit], next: Visit) -> Bool {
+  match next.kind {
+    :new => next.minutes <= minutes_owed(term, id, story)
+    :review => {
+      minutes_owed(term, id, story) <= 0
+        and next.minutes == term.review_minutes
+        and is_late_enough(term, story, next.day)
+    }
+  }
+}
+
+// Each planned visit may follow all that came before it, whether that was taught or planned.
+pub spec fn is_well_spaced(term: Term, id: Int, story: [Visit]) -> Bool {
+  every index, visit in story {
+    if visit.is_planned { may_follow(term, id, story[..index], visit) }
+  }
+}
+
+pub spec fn spaces_reviews(term: Term, planned: [Lesson]) -> Bool {
+  every id in 0..term.topics.size { is_well_spaced(term, id, visits(planned, id)) }
+}
