@@ -33,6 +33,21 @@ type Planner {
   missing: Map<TopicId, TopicId> = Map(),
   left_out: List<LeftOut> = [],
 }
+  claim is_taught_by(@timetable, @frontier)
+
+// No new material is planned after the lesson at this position.
+spec fn is_taught_by(table: Timetable, at: Int) -> Bool {
+  every id in 0..table.term.topics.size {
+    every visit in visits(table.lessons, id) {
+      if visit.is_planned and visit.kind == :new { visit.at <= at }
+    }
+  }
+}
+
+// All of the topic is taught or planned.
+spec fn is_covered(table: Timetable, id: Int) -> Bool {
+  0 <= id < table.term.topics.size and minutes_owed(table.term, id, visits(table.lessons, id)) <= 0
+}
 
 // Between two timetables, no topic but this one has gained or lost a visit.
 spec fn changes_only(id: TopicId, before: Timetable, after: Timetable) -> Bool {
@@ -46,8 +61,15 @@ fn Planner.add_topic(edit self, term: Term, id: TopicId, so_far: Progress) {
   proved require so_far.sums_up(taught_visits(term.lessons, id), term.topics[id].minutes)
   proved require so_far.is_finished()
     or visits(@timetable.lessons, id) == taught_visits(term.lessons, id)
+  proved require not so_far.is_finished() or is_covered(@timetable, id)
+  proved require every earlier in term.topics[id].prerequisites {
+    is_covered(@timetable, earlier) or @missing.has(earlier)
+  }
 
   claim changes_only(id, old @timetable, @timetable)
+  claim if so_far.is_finished() { is_covered(@timetable, id) }
+  claim is_covered(@timetable, id) or @missing.has(id)
+  claim every other, _ in old @missing { @missing.has(other) }
 
   topic = term.topics[id]
   if topic.prerequisites.filter_map(earlier => @missing.get(earlier)).first() is some(missing) {
@@ -78,12 +100,20 @@ fn Planner.add_topic(edit self, term: Term, id: TopicId, so_far: Progress) {
 fn Planner.add_teaching(edit self, id: TopicId, parts: [Part]) {
   spec term = (old @timetable).term
   proved require id < term.topics.size and parts.size > 0 and teaching.is_ascending(parts)
-  proved require every part in parts { teaching.has_room(@timetable.lessons, part) }
+  proved require every part in parts {
+    teaching.has_room(@timetable.lessons, part) and part.at >= @frontier
+  }
+
+  proved require every earlier in term.topics[id].prerequisites {
+    earlier != id and is_covered(@timetable, earlier)
+  }
+
   proved require every visit in visits(@timetable.lessons, id) { not visit.is_planned }
   proved require parts.sum(part => part.minutes)
     == minutes_owed(term, id, visits(@timetable.lessons, id))
 
   claim changes_only(id, old @timetable, @timetable)
+  claim identical(@missing, old @missing)
   claim minutes_owed(term, id, visits(@timetable.lessons, id)) == 0
   claim visits(@timetable.lessons, id).last() is some(visit)
     and visit.kind == :new
@@ -91,6 +121,8 @@ fn Planner.add_teaching(edit self, id: TopicId, parts: [Part]) {
 
   for index, part in parts {
     invariant changes_only(id, old @timetable, @timetable)
+    invariant is_taught_by(@timetable, @frontier)
+    invariant every later in index..parts.size { parts[later].at >= @frontier }
     invariant every later in index..parts.size {
       teaching.has_room(@timetable.lessons, parts[later])
         and every visit in visits(@timetable.lessons, id) { visit.at < parts[later].at }
@@ -114,6 +146,7 @@ fn Planner.add_reviews(edit self, term: Term, id: TopicId, start: LastVisit, rev
   proved require is_end_of(visits(@timetable.lessons, id), start, reviews_done)
 
   claim changes_only(id, old @timetable, @timetable)
+  claim is_covered(@timetable, id) and identical(@missing, old @missing)
 
   if reviews_done >= term.gaps.size { return }
 
@@ -124,6 +157,7 @@ fn Planner.add_reviews(edit self, term: Term, id: TopicId, start: LastVisit, rev
   for index, at in chosen {
     invariant changes_only(id, before, @timetable) and done == reviews_done + index
     invariant minutes_owed(term, id, visits(@timetable.lessons, id)) <= 0
+    invariant is_taught_by(@timetable, @frontier)
     invariant is_end_of(visits(@timetable.lessons, id), last, done)
     invariant last.date.day_number() == day_before(before.lessons, start, chosen, index)
     invariant last.gap == gap_before(before.lessons, start, chosen, index - 1)
@@ -201,6 +235,7 @@ pub fn make_plan(term: Term) -> Plan {
   proved require is_in_order(term.lessons)
 
   claim rules.respects(term.lessons, result.lessons)
+  claim rules.follows_prerequisites(term, result.lessons)
   claim rules.spaces_reviews(term, result.lessons)
 
   so_far = progress.so_far(term)
@@ -211,6 +246,10 @@ pub fn make_plan(term: Term) -> Plan {
     invariant every other in 0..term.topics.size {
       (so_far[other].is_finished() and taught[..place].has(other))
         or visits(planner.timetable.lessons, other) == taught_visits(term.lessons, other)
+    }
+
+    invariant every other in 0..term.topics.size {
+      not so_far[other].is_finished() or is_covered(planner.timetable, other)
     }
 
     last_visit = so_far[id].last_visit else continue
@@ -224,6 +263,14 @@ pub fn make_plan(term: Term) -> Plan {
       so_far[other].is_finished()
         or order[..place].has(other)
         or visits(planner.timetable.lessons, other) == taught_visits(term.lessons, other)
+    }
+
+    invariant every other in 0..term.topics.size {
+      not so_far[other].is_finished() or is_covered(planner.timetable, other)
+    }
+
+    invariant every done in order[..place] {
+      is_covered(planner.timetable, done) or planner.missing.has(done)
     }
 
     planner.add_topic(term, id, so_far[id])

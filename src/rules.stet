@@ -54,3 +54,23 @@ pub spec fn is_well_spaced(term: Term, id: Int, story: [Visit]) -> Bool {
 pub spec fn spaces_reviews(term: Term, planned: [Lesson]) -> Bool {
   every id in 0..term.topics.size { is_well_spaced(term, id, visits(planned, id)) }
 }
+
+// The topic has had all its minutes, and none of its teaching comes at or after this visit.
+pub spec fn is_finished_before(term: Term, lessons: [Lesson], id: Int, visit: Visit) -> Bool {
+  0 <= id < term.topics.size
+    and minutes_owed(term, id, visits(lessons, id)) <= 0
+    and every part in visits(lessons, id) {
+      part.kind != :new or part.at < visit.at or (part.at == visit.at and part.slot < visit.slot)
+    }
+}
+
+// No part of a topic is planned before its prerequisites are finished, even within one lesson.
+pub spec fn follows_prerequisites(term: Term, planned: [Lesson]) -> Bool {
+  every id, topic in term.topics {
+    every visit in visits(planned, id) {
+      if visit.is_planned and visit.kind == :new {
+        every earlier in topic.prerequisites { is_finished_before(term, planned, earlier, visit) }
+      }
+    }
+  }
+}

@@ -19,6 +19,7 @@ pub spec fn has_room(lessons: [Lesson], part: Part) -> Bool {
 // The free time in each lesson that has any, from the lesson at `from` on.
 pub fn openings(lessons: [Lesson], from: Size) -> List<Part> {
   claim is_ascending(result) and every opening in result { has_room(lessons, opening) }
+  claim every opening in result { opening.at >= from }
 
   var found = List<Part>()
   for at in from..lessons.size {

@@ -1,5 +1,5 @@
 // A term's lessons while they're being filled. Every change to one goes through `book`.
-import ./rules { may_follow, respects, spaces_reviews }
+import ./rules { follows_prerequisites, is_finished_before, may_follow, respects, spaces_reviews }
 import ./term { Activity, Lesson, Term, is_in_order }
 import ./visits { Visit, taught_visits, visits, visits_in }
 
@@ -9,6 +9,7 @@ pub type Timetable { pub readonly term: ProofOnly<Term>, pub readonly lessons: L
   claim is_in_order(@lessons)
   claim respects(@term.lessons, @lessons)
   claim spaces_reviews(@term, @lessons)
+  claim follows_prerequisites(@term, @lessons)
 
 pub fn Timetable.new(term: Term) -> Timetable {
   proved require is_in_order(term.lessons)
@@ -51,6 +52,8 @@ pub spec fn is_booking(before: [Lesson], after: [Lesson], at: Int, activity: Act
 pub fn Timetable.book(edit self, at: Size, activity: Activity) {
   proved require at < @lessons.size and activity.minutes <= @lessons[at].free_minutes()
 
+  proved require activity.topic < @term.topics.size
+
   // A topic's visits are booked in order, and each one keeps the rules.
   proved require every visit in visits(@lessons, activity.topic) { visit.at <= at }
   proved require may_follow(
@@ -59,6 +62,11 @@ pub fn Timetable.book(edit self, at: Size, activity: Activity) {
     visits(@lessons, activity.topic),
     next_visit(@lessons, at, activity),
   )
+
+  proved require activity.kind != :new
+    or every earlier in @term.topics[activity.topic].prerequisites {
+      is_finished_before(@term, @lessons, earlier, next_visit(@lessons, at, activity))
+    }
 
   claim identical(@term, old @term) and is_booking(old @lessons, @lessons, at, activity)
   claim visits(@lessons, activity.topic)
