@@ -3,11 +3,11 @@
 import time { Date }
 import ./progress { Progress, is_end_of }
 import ./reviews { LastVisit, day_before, gap_before }
-import ./rules { minutes_owed }
+import ./rules { is_complete, is_named, minutes_owed }
 import ./teaching { Part }
 import ./term { Activity, Lesson, Minutes, Term, Topic, TopicId, is_in_order, is_valid_order }
 import ./timetable { Timetable }
-import ./visits { taught_visits, visits }
+import ./visits { taught_visits, teaching_minutes, visits, visits_in }
 
 // Why something isn't in the plan.
 pub type Reason =
@@ -56,18 +56,46 @@ spec fn changes_only(id: TopicId, before: Timetable, after: Timetable) -> Bool {
   }
 }
 
+spec fn Planner.has_not_touched(self, id: Int) -> Bool {
+  visits(@timetable.lessons, id) == taught_visits(@timetable.term.lessons, id)
+    and not is_named(@left_out, id)
+}
+
+spec fn Planner.has_settled(self, id: Int) -> Bool {
+  is_complete(@timetable.term, @timetable.lessons, id) != is_named(@left_out, id)
+}
+
+// The topic has been named if it isn't complete, and nothing else has.
+spec fn settles(id: TopicId, before: Planner, after: Planner) -> Bool {
+  if is_complete(after.timetable.term, after.timetable.lessons, id) {
+    return after.left_out == before.left_out
+  }
+
+  after.left_out.last() is some(named)
+    and named.topic == id
+    and after.left_out == before.left_out + [named]
+}
+
 fn Planner.add_topic(edit self, term: Term, id: TopicId, so_far: Progress) {
   proved require identical(@timetable.term, term) and id < term.topics.size
   proved require so_far.sums_up(taught_visits(term.lessons, id), term.topics[id].minutes)
-  proved require so_far.is_finished()
-    or visits(@timetable.lessons, id) == taught_visits(term.lessons, id)
-  proved require not so_far.is_finished() or is_covered(@timetable, id)
+  proved require if so_far.is_finished() {
+    is_covered(@timetable, id)
+  } else {
+    @has_not_touched(id)
+  }
+
   proved require every earlier in term.topics[id].prerequisites {
     is_covered(@timetable, earlier) or @missing.has(earlier)
   }
 
   claim changes_only(id, old @timetable, @timetable)
-  claim if so_far.is_finished() { is_covered(@timetable, id) }
+  claim if so_far.is_finished() {
+    @timetable.lessons == (old @timetable).lessons and @left_out == old @left_out
+  } else {
+    settles(id, old self, self)
+  }
+
   claim is_covered(@timetable, id) or @missing.has(id)
   claim every other, _ in old @missing { @missing.has(other) }
 
@@ -113,7 +141,7 @@ fn Planner.add_teaching(edit self, id: TopicId, parts: [Part]) {
     == minutes_owed(term, id, visits(@timetable.lessons, id))
 
   claim changes_only(id, old @timetable, @timetable)
-  claim identical(@missing, old @missing)
+  claim identical(@missing, old @missing) and @left_out == old @left_out
   claim minutes_owed(term, id, visits(@timetable.lessons, id)) == 0
   claim visits(@timetable.lessons, id).last() is some(visit)
     and visit.kind == :new
@@ -146,6 +174,7 @@ fn Planner.add_reviews(edit self, term: Term, id: TopicId, start: LastVisit, rev
   proved require is_end_of(visits(@timetable.lessons, id), start, reviews_done)
 
   claim changes_only(id, old @timetable, @timetable)
+  claim settles(id, old self, self)
   claim is_covered(@timetable, id) and identical(@missing, old @missing)
 
   if reviews_done >= term.gaps.size { return }
@@ -181,11 +210,27 @@ fn Planner.add_reviews(edit self, term: Term, id: TopicId, start: LastVisit, rev
 // their reviews were first booked, so a lesson that goes as planned moves nothing.
 fn taught_order(term: Term) -> List<TopicId> {
   claim result.all_distinct(id => id)
+  claim every id in 0..term.topics.size {
+    result.has(id) or teaching_minutes(taught_visits(term.lessons, id)) == 0
+  }
 
   var seen = Set<TopicId>()
-  for lesson in reverse term.lessons {
+  for at, lesson in reverse term.lessons {
+    invariant every id in 0..term.topics.size {
+      seen.has(id)
+        or teaching_minutes(taught_visits(term.lessons, id))
+          == teaching_minutes(taught_visits(term.lessons[..at], id))
+    }
+
     if lesson.status != :taught { continue }
-    for activity in reverse lesson.activities {
+    for slot, activity in reverse lesson.activities {
+      invariant every id in 0..term.topics.size {
+        seen.has(id)
+          or teaching_minutes(taught_visits(term.lessons, id)) == teaching_minutes(
+            taught_visits(term.lessons[..at], id) + visits_in(lesson, at, slot, id)
+          )
+      }
+
       if activity.kind == :new { _ = seen.add(activity.topic) }
     }
   }
@@ -237,6 +282,7 @@ pub fn make_plan(term: Term) -> Plan {
   claim rules.respects(term.lessons, result.lessons)
   claim rules.follows_prerequisites(term, result.lessons)
   claim rules.spaces_reviews(term, result.lessons)
+  claim rules.accounts_for_all(term, result.lessons, result.left_out)
 
   so_far = progress.so_far(term)
   var planner = Planner { timetable: Timetable(term) }
@@ -244,12 +290,11 @@ pub fn make_plan(term: Term) -> Plan {
   for place, id in taught {
     invariant identical(planner.timetable.term, term)
     invariant every other in 0..term.topics.size {
-      (so_far[other].is_finished() and taught[..place].has(other))
-        or visits(planner.timetable.lessons, other) == taught_visits(term.lessons, other)
-    }
-
-    invariant every other in 0..term.topics.size {
-      not so_far[other].is_finished() or is_covered(planner.timetable, other)
+      if so_far[other].is_finished() and taught[..place].has(other) {
+        planner.has_settled(other) and is_covered(planner.timetable, other)
+      } else {
+        planner.has_not_touched(other)
+      }
     }
 
     last_visit = so_far[id].last_visit else continue
@@ -260,17 +305,14 @@ pub fn make_plan(term: Term) -> Plan {
   for place, id in order {
     invariant identical(planner.timetable.term, term)
     invariant every other in 0..term.topics.size {
-      so_far[other].is_finished()
-        or order[..place].has(other)
-        or visits(planner.timetable.lessons, other) == taught_visits(term.lessons, other)
-    }
-
-    invariant every other in 0..term.topics.size {
-      not so_far[other].is_finished() or is_covered(planner.timetable, other)
-    }
-
-    invariant every done in order[..place] {
-      is_covered(planner.timetable, done) or planner.missing.has(done)
+      if so_far[other].is_finished() {
+        planner.has_settled(other) and is_covered(planner.timetable, other)
+      } else if order[..place].has(other) {
+        planner.has_settled(other)
+          and (is_covered(planner.timetable, other) or planner.missing.has(other))
+      } else {
+        planner.has_not_touched(other)
+      }
     }
 
     planner.add_topic(term, id, so_far[id])

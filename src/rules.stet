@@ -1,5 +1,6 @@
 // The rules in NOTES.md, as they apply to a whole plan. The planner is proved to keep them. They're
 // written apart from its code and the audit's, so that one slip can't change two of the three.
+import ./planner { LeftOut }
 import ./term { Lesson, Term }
 import ./visits { Visit, last_gap, reviews_since_teaching, teaching_minutes, visits }
 
@@ -73,4 +74,19 @@ pub spec fn follows_prerequisites(term: Term, planned: [Lesson]) -> Bool {
       }
     }
   }
+}
+
+// All of the topic, and each of its reviews, is taught or planned.
+pub spec fn is_complete(term: Term, lessons: [Lesson], id: Int) -> Bool {
+  minutes_owed(term, id, visits(lessons, id)) <= 0
+    and reviews_since_teaching(visits(lessons, id)) >= term.gaps.size
+}
+
+pub spec fn is_named(left_out: [LeftOut], id: Int) -> Bool {
+  any named in left_out { named.topic == id }
+}
+
+// Each topic is either complete or named as left out, and never both.
+pub spec fn accounts_for_all(term: Term, planned: [Lesson], left_out: [LeftOut]) -> Bool {
+  every id in 0..term.topics.size { is_complete(term, planned, id) != is_named(left_out, id) }
 }
