@@ -3,11 +3,13 @@
 import time { Date }
 import ./progress { Progress, is_end_of }
 import ./reviews { LastVisit, day_before, gap_before }
-import ./rules { is_complete, is_named, minutes_owed }
+import ./rules { is_complete, is_named, is_true_reason, minutes_owed }
 import ./teaching { Part }
 import ./term { Activity, Lesson, Minutes, Term, Topic, TopicId, is_in_order, is_valid_order }
 import ./timetable { Timetable }
 import ./visits { taught_visits, teaching_minutes, visits, visits_in }
+
+part proofs/planner
 
 // Why something isn't in the plan.
 pub type Reason =
@@ -34,47 +36,6 @@ type Planner {
   left_out: List<LeftOut> = [],
 }
   claim is_taught_by(@timetable, @frontier)
-
-// No new material is planned after the lesson at this position.
-spec fn is_taught_by(table: Timetable, at: Int) -> Bool {
-  every id in 0..table.term.topics.size {
-    every visit in visits(table.lessons, id) {
-      if visit.is_planned and visit.kind == :new { visit.at <= at }
-    }
-  }
-}
-
-// All of the topic is taught or planned.
-spec fn is_covered(table: Timetable, id: Int) -> Bool {
-  0 <= id < table.term.topics.size and minutes_owed(table.term, id, visits(table.lessons, id)) <= 0
-}
-
-// Between two timetables, no topic but this one has gained or lost a visit.
-spec fn changes_only(id: TopicId, before: Timetable, after: Timetable) -> Bool {
-  identical(after.term, before.term) and every other in 0..before.term.topics.size {
-    other == id or visits(after.lessons, other) == visits(before.lessons, other)
-  }
-}
-
-spec fn Planner.has_not_touched(self, id: Int) -> Bool {
-  visits(@timetable.lessons, id) == taught_visits(@timetable.term.lessons, id)
-    and not is_named(@left_out, id)
-}
-
-spec fn Planner.has_settled(self, id: Int) -> Bool {
-  is_complete(@timetable.term, @timetable.lessons, id) != is_named(@left_out, id)
-}
-
-// The topic has been named if it isn't complete, and nothing else has.
-spec fn settles(id: TopicId, before: Planner, after: Planner) -> Bool {
-  if is_complete(after.timetable.term, after.timetable.lessons, id) {
-    return after.left_out == before.left_out
-  }
-
-  after.left_out.last() is some(named)
-    and named.topic == id
-    and after.left_out == before.left_out + [named]
-}
 
 fn Planner.add_topic(edit self, term: Term, id: TopicId, so_far: Progress) {
   proved require identical(@timetable.term, term) and id < term.topics.size
@@ -187,6 +148,10 @@ fn Planner.add_reviews(edit self, term: Term, id: TopicId, start: LastVisit, rev
     invariant changes_only(id, before, @timetable) and done == reviews_done + index
     invariant minutes_owed(term, id, visits(@timetable.lessons, id)) <= 0
     invariant is_taught_by(@timetable, @frontier)
+    invariant every other, lesson in before.lessons {
+      @timetable.lessons[other].date == lesson.date
+    }
+
     invariant is_end_of(visits(@timetable.lessons, id), last, done)
     invariant last.date.day_number() == day_before(before.lessons, start, chosen, index)
     invariant last.gap == gap_before(before.lessons, start, chosen, index - 1)
@@ -283,12 +248,14 @@ pub fn make_plan(term: Term) -> Plan {
   claim rules.follows_prerequisites(term, result.lessons)
   claim rules.spaces_reviews(term, result.lessons)
   claim rules.accounts_for_all(term, result.lessons, result.left_out)
+  claim every named in result.left_out { is_true_reason(term, result.lessons, named) }
 
   so_far = progress.so_far(term)
   var planner = Planner { timetable: Timetable(term) }
   taught = taught_order(term)
   for place, id in taught {
     invariant identical(planner.timetable.term, term)
+    invariant has_true_reasons(planner.timetable, planner.left_out)
     invariant every other in 0..term.topics.size {
       if so_far[other].is_finished() and taught[..place].has(other) {
         planner.has_settled(other) and is_covered(planner.timetable, other)
@@ -298,12 +265,15 @@ pub fn make_plan(term: Term) -> Plan {
     }
 
     last_visit = so_far[id].last_visit else continue
+    spec before = planner
     planner.add_reviews(term, id, last_visit, so_far[id].reviews_done)
+    proof reasons_stay_true(id, before.timetable, planner.timetable, before.left_out)
   }
 
   order = planning_order(term, so_far)
   for place, id in order {
     invariant identical(planner.timetable.term, term)
+    invariant has_true_reasons(planner.timetable, planner.left_out)
     invariant every other in 0..term.topics.size {
       if so_far[other].is_finished() {
         planner.has_settled(other) and is_covered(planner.timetable, other)
@@ -315,7 +285,13 @@ pub fn make_plan(term: Term) -> Plan {
       }
     }
 
+    spec before = planner
     planner.add_topic(term, id, so_far[id])
+    prove if not so_far[id].is_finished() {
+      has_true_reasons(planner.timetable, before.left_out)
+    } by {
+      reasons_stay_true(id, before.timetable, planner.timetable, before.left_out)
+    }
   }
 
   Plan { lessons: planner.timetable.lessons, left_out: planner.left_out }

@@ -42,7 +42,7 @@ pub fn space_reviews(
   claim result.size <= gaps.size and every at in result { at < lessons.size }
 
   // Each review has a lesson to itself, with room for it.
-  claim every at in result { lessons[at].free_minutes() >= minutes }
+  claim every at in result { lessons[at].time_left() >= minutes }
   claim every later in 0..result.size {
     every earlier in 0..later { result[earlier] != result[later] }
   }
@@ -59,7 +59,7 @@ pub fn space_reviews(
       gap = lesson.date.day_number() - day_before(lessons, start, result, result.size)
       gap < gaps[result.size]
         or gap <= gap_before(lessons, start, result, result.size - 1)
-        or lesson.free_minutes() < minutes
+        or lesson.time_left() < minutes
     }
   }
 
@@ -67,8 +67,7 @@ pub fn space_reviews(
   for done, wanted in gaps {
     invariant chosen.size == done and every at in chosen { at < lessons.size }
     invariant every at in chosen {
-      lessons[at].free_minutes() >= minutes
-        and lessons[at].date.day_number() <= last.date.day_number()
+      lessons[at].time_left() >= minutes and lessons[at].date.day_number() <= last.date.day_number()
     }
 
     invariant last.date.day_number() == day_before(lessons, start, chosen, done)

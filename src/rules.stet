@@ -1,6 +1,6 @@
 // The rules in NOTES.md, as they apply to a whole plan. The planner is proved to keep them. They're
 // written apart from its code and the audit's, so that one slip can't change two of the three.
-import ./planner { LeftOut }
+import ./planner { Due, LeftOut }
 import ./term { Lesson, Term }
 import ./visits { Visit, last_gap, reviews_since_teaching, teaching_minutes, visits }
 
@@ -89,4 +89,41 @@ pub spec fn is_named(left_out: [LeftOut], id: Int) -> Bool {
 // Each topic is either complete or named as left out, and never both.
 pub spec fn accounts_for_all(term: Term, planned: [Lesson], left_out: [LeftOut]) -> Bool {
   every id in 0..term.topics.size { is_complete(term, planned, id) != is_named(left_out, id) }
+}
+
+// `due` says which review is the first without a place, and the least gap that it may have.
+spec fn is_next_review(term: Term, id: Int, story: [Visit], due: Due) -> Bool {
+  minutes_owed(term, id, story) <= 0
+    and due.number == reviews_since_teaching(story) + 1
+    and term.gaps.get(due.number - 1) is some(wanted)
+    and due.gap == max(wanted, last_gap(story) + 1)
+    and story.last() is some(last)
+    and due.since.day_number() == last.day
+}
+
+// Whether the reason is true of the finished plan.
+pub spec fn is_true_reason(term: Term, planned: [Lesson], named: LeftOut) -> Bool {
+  story = visits(planned, named.topic)
+  named.topic < term.topics.size and match named.reason {
+    :waits_for(_) | :no_time(_, _) | :only_scraps(_, _) =>
+      is_left_out_whole(term, named.topic, story)
+    :term_ends(due) => {
+      is_next_review(term, named.topic, story, due) and every lesson in term.lessons {
+        not is_late_enough(term, story, lesson.date.day_number())
+      }
+    }
+    :lessons_full(due) => {
+      is_next_review(term, named.topic, story, due)
+        and (any lesson in term.lessons { is_late_enough(term, story, lesson.date.day_number()) })
+        and every lesson in planned {
+          not is_late_enough(term, story, lesson.date.day_number())
+            or lesson.time_left() < term.review_minutes
+        }
+    }
+  }
+}
+
+// Some of the topic is still owed, and the plan has none of it.
+spec fn is_left_out_whole(term: Term, id: Int, story: [Visit]) -> Bool {
+  minutes_owed(term, id, story) > 0 and every visit in story { not visit.is_planned }
 }

@@ -13,7 +13,7 @@ pub spec fn is_ascending(parts: [Part]) -> Bool {
 }
 
 pub spec fn has_room(lessons: [Lesson], part: Part) -> Bool {
-  part.at < lessons.size and part.minutes <= lessons[part.at].free_minutes()
+  part.at < lessons.size and part.minutes <= lessons[part.at].time_left()
 }
 
 // The free time in each lesson that has any, from the lesson at `from` on.

@@ -29,7 +29,15 @@ pub data Lesson {
 
 pub fn Lesson.used_minutes(self) -> Int { @activities.sum(activity => activity.minutes) }
 
+// For claims, so that none of them takes the code's word for how full a lesson is.
+pub spec fn Lesson.time_left(self) -> Int {
+  if @status != :open { return 0 }
+  @minutes - @activities.sum(activity => activity.minutes)
+}
+
 pub fn Lesson.free_minutes(self) -> Int {
+  claim result == @time_left()
+
   if @status == :open { @minutes - @used_minutes() } else { 0 }
 }
 

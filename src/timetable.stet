@@ -50,7 +50,7 @@ pub spec fn is_booking(before: [Lesson], after: [Lesson], at: Int, activity: Act
 }
 
 pub fn Timetable.book(edit self, at: Size, activity: Activity) {
-  proved require at < @lessons.size and activity.minutes <= @lessons[at].free_minutes()
+  proved require at < @lessons.size and activity.minutes <= @lessons[at].time_left()
 
   proved require activity.topic < @term.topics.size
 
