@@ -3,7 +3,10 @@
 import time { Date }
 import ./progress { Progress, is_end_of }
 import ./reviews { LastVisit, day_before, gap_before }
-import ./rules { is_complete, is_named, is_true_reason, minutes_owed }
+import ./rules {
+  Steps, blames_only_misfits, builds_on, builds_on_within, is_complete, is_named, is_named_for_time,
+  is_taught_by, is_true_reason, minutes_owed,
+}
 import ./teaching { Part }
 import ./term { Activity, Lesson, Minutes, Term, Topic, TopicId, is_in_order, is_valid_order }
 import ./timetable { Timetable }
@@ -35,7 +38,12 @@ type Planner {
   missing: Map<TopicId, TopicId> = Map(),
   left_out: List<LeftOut> = [],
 }
-  claim is_taught_by(@timetable, @frontier)
+  claim is_taught_by(@timetable.term, @timetable.lessons, @frontier)
+  claim every at in 0..@frontier { not is_taught_by(@timetable.term, @timetable.lessons, at) }
+  claim blames_only_misfits(@left_out)
+  claim every id, base in @missing {
+    is_named_for_time(@left_out, base) and (base == id or builds_on(@timetable.term, id, base))
+  }
 
 fn Planner.add_topic(edit self, term: Term, id: TopicId, so_far: Progress) {
   proved require identical(@timetable.term, term) and id < term.topics.size
@@ -60,8 +68,18 @@ fn Planner.add_topic(edit self, term: Term, id: TopicId, so_far: Progress) {
   claim is_covered(@timetable, id) or @missing.has(id)
   claim every other, _ in old @missing { @missing.has(other) }
 
+  // A topic is left out for lack of time only if it can't fit in what the topics ahead of it have
+  // left, and that's the number of minutes that its reason gives.
+  claim every named in @left_out[(old @left_out).size..] {
+    if named.reason is :no_time(needed, free) | :only_scraps(needed, free) {
+      free == teaching.time_left_from((old @timetable).lessons, old @frontier)
+        and teaching.cannot_fit((old @timetable).lessons, old @frontier, needed, term.shortest_part)
+    }
+  }
+
   topic = term.topics[id]
   if topic.prerequisites.filter_map(earlier => @missing.get(earlier)).first() is some(missing) {
+    proof chains_extend(term, id, missing)
     @missing[id] = missing
     if not so_far.is_finished() {
       @left_out.push(LeftOut { topic: id, reason: :waits_for(missing) })
@@ -110,7 +128,7 @@ fn Planner.add_teaching(edit self, id: TopicId, parts: [Part]) {
 
   for index, part in parts {
     invariant changes_only(id, old @timetable, @timetable)
-    invariant is_taught_by(@timetable, @frontier)
+    invariant is_taught_by(@timetable.term, @timetable.lessons, @frontier)
     invariant every later in index..parts.size { parts[later].at >= @frontier }
     invariant every later in index..parts.size {
       teaching.has_room(@timetable.lessons, parts[later])
@@ -136,6 +154,10 @@ fn Planner.add_reviews(edit self, term: Term, id: TopicId, start: LastVisit, rev
 
   claim changes_only(id, old @timetable, @timetable)
   claim settles(id, old self, self)
+  claim every named in @left_out[(old @left_out).size..] {
+    named.reason is :term_ends(_) | :lessons_full(_)
+  }
+
   claim is_covered(@timetable, id) and identical(@missing, old @missing)
 
   if reviews_done >= term.gaps.size { return }
@@ -147,7 +169,7 @@ fn Planner.add_reviews(edit self, term: Term, id: TopicId, start: LastVisit, rev
   for index, at in chosen {
     invariant changes_only(id, before, @timetable) and done == reviews_done + index
     invariant minutes_owed(term, id, visits(@timetable.lessons, id)) <= 0
-    invariant is_taught_by(@timetable, @frontier)
+    invariant is_taught_by(@timetable.term, @timetable.lessons, @frontier)
     invariant every other, lesson in before.lessons {
       @timetable.lessons[other].date == lesson.date
     }
@@ -248,6 +270,7 @@ pub fn make_plan(term: Term) -> Plan {
   claim rules.follows_prerequisites(term, result.lessons)
   claim rules.spaces_reviews(term, result.lessons)
   claim rules.accounts_for_all(term, result.lessons, result.left_out)
+  claim blames_only_misfits(result.left_out)
   claim every named in result.left_out { is_true_reason(term, result.lessons, named) }
 
   so_far = progress.so_far(term)

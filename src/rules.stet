@@ -1,6 +1,7 @@
 // The rules in NOTES.md, as they apply to a whole plan. The planner is proved to keep them. They're
 // written apart from its code and the audit's, so that one slip can't change two of the three.
 import ./planner { Due, LeftOut }
+import ./teaching { cannot_fit }
 import ./term { Lesson, Term }
 import ./visits { Visit, last_gap, reviews_since_teaching, teaching_minutes, visits }
 
@@ -101,12 +102,54 @@ spec fn is_next_review(term: Term, id: Int, story: [Visit], due: Due) -> Bool {
     and due.since.day_number() == last.day
 }
 
+// Some of the topic is still owed, and the plan has none of it.
+spec fn is_left_out_whole(term: Term, id: Int, story: [Visit]) -> Bool {
+  minutes_owed(term, id, story) > 0 and every visit in story { not visit.is_planned }
+}
+
+// No new material is planned after the lesson at this position.
+pub spec fn is_taught_by(term: Term, planned: [Lesson], at: Int) -> Bool {
+  every id in 0..term.topics.size {
+    every visit in visits(planned, id) {
+      if visit.is_planned and visit.kind == :new { visit.at <= at }
+    }
+  }
+}
+
+// The topic needs these minutes, and they can't be split over the time that's free from the lesson
+// in which the plan's last topic ends.
+spec fn lacks_time(term: Term, planned: [Lesson], id: Int, needed: Int) -> Bool {
+  is_left_out_whole(term, id, visits(planned, id))
+    and needed == minutes_owed(term, id, visits(planned, id))
+    and every from: Size {
+      if is_taught_by(term, planned, from) { cannot_fit(planned, from, needed, term.shortest_part) }
+    }
+}
+
+pub spec data Steps { count: Int }
+
+pub spec fn builds_on_within(term: Term, id: Int, base: Int, steps: Int) -> Bool {
+  decreases max(steps, 0)
+
+  steps > 0 and term.topics.get(id) is some(topic) and any earlier in topic.prerequisites {
+    earlier == base or builds_on_within(term, earlier, base, steps - 1)
+  }
+}
+
+// Some chain of prerequisites leads from the topic to `base`.
+pub spec fn builds_on(term: Term, id: Int, base: Int) -> Bool {
+  any steps: Steps { builds_on_within(term, id, base, steps.count) }
+}
+
 // Whether the reason is true of the finished plan.
 pub spec fn is_true_reason(term: Term, planned: [Lesson], named: LeftOut) -> Bool {
   story = visits(planned, named.topic)
   named.topic < term.topics.size and match named.reason {
-    :waits_for(_) | :no_time(_, _) | :only_scraps(_, _) =>
-      is_left_out_whole(term, named.topic, story)
+    :waits_for(missing) => {
+      is_left_out_whole(term, named.topic, story) and builds_on(term, named.topic, missing)
+    }
+    :no_time(needed, free) => free < needed and lacks_time(term, planned, named.topic, needed)
+    :only_scraps(needed, free) => free >= needed and lacks_time(term, planned, named.topic, needed)
     :term_ends(due) => {
       is_next_review(term, named.topic, story, due) and every lesson in term.lessons {
         not is_late_enough(term, story, lesson.date.day_number())
@@ -123,7 +166,15 @@ pub spec fn is_true_reason(term: Term, planned: [Lesson], named: LeftOut) -> Boo
   }
 }
 
-// Some of the topic is still owed, and the plan has none of it.
-spec fn is_left_out_whole(term: Term, id: Int, story: [Visit]) -> Bool {
-  minutes_owed(term, id, story) > 0 and every visit in story { not visit.is_planned }
+pub spec fn is_named_for_time(left_out: [LeftOut], id: Int) -> Bool {
+  any named in left_out {
+    named.topic == id and named.reason is :no_time(_, _) | :only_scraps(_, _)
+  }
+}
+
+// A topic only ever waits for one that is itself named for lack of time.
+pub spec fn blames_only_misfits(left_out: [LeftOut]) -> Bool {
+  every named in left_out {
+    if named.reason is :waits_for(missing) { is_named_for_time(left_out, missing) }
+  }
 }

@@ -16,10 +16,24 @@ pub spec fn has_room(lessons: [Lesson], part: Part) -> Bool {
   part.at < lessons.size and part.minutes <= lessons[part.at].time_left()
 }
 
+pub spec fn time_left_from(lessons: [Lesson], from: Int) -> Int {
+  range_list(from, lessons.size)
+    .sum(at => if lessons.get(at) is some(lesson) { max(lesson.time_left(), 0) } else { 0 })
+}
+
 // The free time in each lesson that has any, from the lesson at `from` on.
 pub fn openings(lessons: [Lesson], from: Size) -> List<Part> {
   claim is_ascending(result) and every opening in result { has_room(lessons, opening) }
   claim every opening in result { opening.at >= from }
+
+  // No free minute is overlooked.
+  claim every at in from..lessons.size {
+    lessons[at].time_left() <= 0 or any opening in result {
+      opening.at == at and opening.minutes == lessons[at].time_left()
+    }
+  }
+
+  claim result.sum(opening => opening.minutes) == time_left_from(lessons, from)
 
   var found = List<Part>()
   for at in from..lessons.size {
@@ -39,6 +53,14 @@ pub spec fn is_split(parts: [Part], minutes: Int, shortest_part: Int) -> Bool {
   parts.sum(part => part.minutes) == minutes
     and is_ascending(parts)
     and every index in 0..parts.size - 1 { parts[index].minutes >= shortest_part }
+}
+
+// There's no way to split `minutes` over the free time from the lesson at `from` on.
+pub spec fn cannot_fit(lessons: [Lesson], from: Int, minutes: Int, shortest_part: Int) -> Bool {
+  every parts: List<Part> {
+    not (is_split(parts, minutes, shortest_part)
+      and every part in parts { part.at >= from and has_room(lessons, part) })
+  }
 }
 
 // Whether `minutes` can be taught in these openings at all, if none of their time is held back.

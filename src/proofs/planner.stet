@@ -1,14 +1,5 @@
 part of planner
 
-// No new material is planned after the lesson at this position.
-spec fn is_taught_by(table: Timetable, at: Int) -> Bool {
-  every id in 0..table.term.topics.size {
-    every visit in visits(table.lessons, id) {
-      if visit.is_planned and visit.kind == :new { visit.at <= at }
-    }
-  }
-}
-
 // All of the topic is taught or planned.
 spec fn is_covered(table: Timetable, id: Int) -> Bool {
   0 <= id < table.term.topics.size and minutes_owed(table.term, id, visits(table.lessons, id)) <= 0
@@ -18,6 +9,7 @@ spec fn is_covered(table: Timetable, id: Int) -> Bool {
 // freed.
 spec fn changes_only(id: TopicId, before: Timetable, after: Timetable) -> Bool {
   identical(after.term, before.term)
+    and visits(before.lessons, id).is_prefix_of(visits(after.lessons, id))
     and after.lessons.size == before.lessons.size
     and (every at, lesson in before.lessons { after.lessons[at].time_left() <= lesson.time_left() })
     and every other in 0..before.term.topics.size {
@@ -56,4 +48,37 @@ proof fn reasons_stay_true(id: TopicId, before: Timetable, after: Timetable, lef
   require has_true_reasons(before, left_out)
 
   claim has_true_reasons(after, left_out)
+
+  prove every from: Size {
+    if is_taught_by(after.term, after.lessons, from) {
+      is_taught_by(before.term, before.lessons, from)
+    }
+  }
+}
+
+proof fn chains_extend(term: Term, id: TopicId, base: TopicId) {
+  require id < term.topics.size
+  require any earlier in term.topics[id].prerequisites {
+    earlier == base or builds_on(term, earlier, base)
+  }
+
+  claim builds_on(term, id, base)
+
+  prove every earlier in term.topics[id].prerequisites {
+    if earlier == base { builds_on(term, id, base) }
+  } by {
+    chain_is_found(term, id, base, Steps { count: 1 })
+  }
+
+  prove every earlier in term.topics[id].prerequisites {
+    every steps: Steps {
+      if builds_on_within(term, earlier, base, steps.count) { builds_on(term, id, base) }
+    }
+  } by {
+    chain_is_found(term, id, base, Steps { count: steps.count + 1 })
+  }
+}
+
+proof fn chain_is_found(term: Term, id: TopicId, base: TopicId, steps: Steps) {
+  claim if builds_on_within(term, id, base, steps.count) { builds_on(term, id, base) }
 }
