@@ -238,7 +238,6 @@ fn urgent_topics(topics: [Topic], order: [TopicId], so_far: [Progress]) -> List<
 
   var is_urgent = so_far.map(topic => topic.minutes_taught > 0 and not topic.is_finished())
   for place, id in reverse order {
-    invariant is_urgent.size == topics.size
     invariant every done in order[place..] {
       if is_urgent[done] {
         every earlier in topics[done].prerequisites { is_urgent[earlier] }

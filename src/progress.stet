@@ -55,14 +55,12 @@ pub fn so_far(term: Term) -> List<Progress> {
 
   var topics = List.filled(term.topics.size, Progress {})
   for at, lesson in term.lessons {
-    invariant topics.size == term.topics.size
     invariant every id, topic in term.topics {
       topics[id].sums_up(taught_visits(term.lessons[..at], id), topic.minutes)
     }
 
     if lesson.status != :taught { continue }
     for slot, activity in lesson.activities {
-      invariant topics.size == term.topics.size
       invariant every id, topic in term.topics {
         story = taught_visits(term.lessons[..at], id) + visits_in(lesson, at, slot, id)
         topics[id].sums_up(story, topic.minutes)

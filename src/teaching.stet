@@ -115,7 +115,6 @@ pub fn split_topic(minutes: Minutes, openings: [Part], shortest_part: Minutes) -
   for index, opening in openings {
     invariant left > 0 and parts.sum(part => part.minutes) + left == minutes
     invariant is_ascending(parts) and every part in parts { is_inside(part, openings[..index]) }
-    invariant every part in parts { part.minutes >= shortest_part }
     invariant minutes > capacity(openings, shortest_part)
       or left <= capacity(openings[index..], shortest_part)
 

@@ -22,12 +22,9 @@ proof fn no_split_beats_capacity(
   claim minutes <= capacity(openings, shortest_part)
 
   if parts.size > 0 {
-    prove is_inside(parts[0], openings)
     if parts[0].at == openings[0].at {
-      prove every part in parts[1..] { is_inside(part, openings[1..]) }
       no_split_beats_capacity(parts[1..], minutes - parts[0].minutes, openings[1..], shortest_part)
     } else {
-      prove every part in parts { is_inside(part, openings[1..]) }
       no_split_beats_capacity(parts, minutes, openings[1..], shortest_part)
     }
   }

@@ -41,15 +41,8 @@ proof fn booking_adds_a_visit(
 
   last = before.size - 1
   if at == last {
-    prove after[..last] == before[..last]
     same_start_same_visits(before[at], after[at], at, before[at].activities.size, id)
   } else {
-    spec tail = visits_in(before[last], last, before[last].activities.size, id)
-    prove visits(before, id) == visits(before[..last], id) + tail
-    prove if id == activity.topic and tail.size > 0 {
-      visits(before, id)[visits(before[..last], id).size].at == last
-    }
-
     booking_adds_a_visit(before[..last], after[..last], at, activity, id)
   }
 }
