@@ -56,6 +56,12 @@ test "a topic isn't left out just because its last part would be short" {
     == ["1: A 50", "2: A 5"]
 }
 
+test "a topic never goes ahead of one that's listed before it, even to fit" {
+  lessons = "lesson 2027-01-01 | 9\nlesson 2027-01-02 | 50\n"
+  expect outline("topic A | 50\ntopic B | 5\n" + lessons) == ["2: A 50", "B no_time(5, 0)"]
+  expect outline("topic B | 5\ntopic A | 50\n" + lessons) == ["1: B 5", "2: A 50"]
+}
+
 test "a term may have no lessons or no topics" {
   expect outline("topic A | 5\n") == ["A no_time(5, 0)"]
   expect outline(lessons_on([1])) == []

@@ -48,17 +48,36 @@ fn missing_prerequisite(term: Term, id: TopicId) -> TopicId? {
   none
 }
 
+// The minutes that a lesson had for a topic, and those that it went on to give it.
+data Room { free: Int, given: Int }
+
 // What each lesson has left after the topics ahead, from the one in which the last of them ends.
-fn time_left(term: Term, ahead: [TopicId]) -> List<Int> {
-  var free = List<Int>()
+fn rooms(term: Term, id: TopicId, ahead: [TopicId]) -> List<Room> {
+  var found = List<Room>()
   for lesson in term.lessons {
     if lesson.status != :open { continue }
     held = lesson.activities.filter(it => ahead.has(it.topic) or owed_minutes(term, it.topic) <= 0)
-    if held.any(it => it.kind == :new) { free.clear() }
-    free.push(lesson.minutes - held.sum(it => Int(it.minutes)))
+    if held.any(it => it.kind == :new) { found.clear() }
+    free = lesson.minutes - held.sum(it => Int(it.minutes))
+    found.push(Room { free, given: new_minutes([lesson], id) })
   }
 
-  free
+  found
+}
+
+// A topic that took its time would push later ones out of the term, each with a true reason. It may
+// only pass over free minutes if using them would make a short part.
+fn expect_no_needless_delay(term: Term, id: TopicId, ahead: [TopicId]) {
+  var left = max(owed_minutes(term, id), 0)
+  for room in rooms(term, id, ahead) {
+    if room.given != min(left, room.free) {
+      expect left > room.free and min(room.free, left - room.free) < term.shortest_part
+    }
+
+    left -= room.given
+  }
+
+  expect left == 0
 }
 
 // Tries every length for every part.
@@ -79,7 +98,7 @@ fn topic_reason(term: Term, id: TopicId, ahead: [TopicId]) -> Text {
     return "has to come after {term.topics[missing].name}, which doesn't fit"
   }
 
-  (owed, free) = (owed_minutes(term, id), time_left(term, ahead))
+  (owed, free) = (owed_minutes(term, id), rooms(term, id, ahead).map(room => room.free))
   expect not can_be_split(owed, free, term.shortest_part)
   if free.sum() < owed {
     return "needs {owed} min, but the term has {free.sum()} min left for it"
@@ -163,6 +182,7 @@ fn expected_misfits(term: Term) -> List<Text> {
     }
 
     visited = visits(term, id)
+    expect_no_needless_delay(term, id, order[..place])
     expect_no_needless_slide(term, visited)
     if visited.size <= term.gaps.size { lines.push("  {name}, {reviews_reason(term, visited)}") }
   }
