@@ -6,6 +6,9 @@
   review?
 - If a taught lesson itself breaks a rule (it ran over, or took a topic before its prerequisite),
   rule 1 wins: the lesson stays and gets a note. Rules 2 to 4 bind only what is still to be taught.
+- A topic never goes ahead of one that's listed before it, even to fit. With lessons of 9 and 50 min,
+  a 50 min topic takes the second, and a 5 min topic listed after it is told that 0 min are left for
+  it, though the first lesson is empty. Should a topic that has no other place use such time?
 
 ## Rules that must always hold
 1. What I've already taught stays exactly where it was.
@@ -13,7 +16,8 @@
 3. No lesson is given more than its time allows, and a canceled lesson is given nothing.
 4. A topic's reviews are spaced from the day I really taught it, and each gap is wider than the one
    before, however far a review had to slide.
-5. Nothing vanishes: every topic and review is in the plan, or is named with the reason.
+5. Nothing vanishes: every topic and review is in the plan, or is named with the reason. What's
+   named really can't fit in the time left for it, and the reason is true.
 6. If a lesson goes as planned, marking it taught moves nothing.
 7. What I wrote in my file is never lost or changed, apart from the plan for lessons not yet taught.
 
@@ -32,5 +36,8 @@
   prerequisite.
 - When a review doesn't fit, that topic's later reviews are left out with it. When the rest of a
   half-taught topic doesn't fit, none of the rest is planned.
+- A split looks only one lesson ahead to avoid a short last part, so 30 min in three lessons of 12
+  become 12, 10 and 8. If holding time back would lose the topic, the lesson is filled instead, so
+  55 min in lessons of 50 and 8 become 50 and 5.
 - The summary compares with the plan in the file, so a lesson whose date is edited takes its lines
   along, and that isn't listed as a move.

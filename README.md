@@ -29,7 +29,7 @@ editor. With `--dry-run` it only prints.
 |-|-|-|
 | `gaps` | 2, 7, 14 days | One review for each gap. The first counts from the day the topic is finished, and each other from the review before. |
 | `review-length` | 5 min | How long each review takes. |
-| `shortest-part` | 10 min | A topic runs on from one lesson to the next, but not in parts shorter than this. Only its last part may be, if no better split is at hand. |
+| `shortest-part` | 10 min | A topic runs on from one lesson to the next, but not in parts shorter than this. Only its last part may be, if no better split is at hand, and a topic is never left out just to avoid that. |
 
 ## As the term goes on
 
@@ -52,27 +52,52 @@ the minutes on its `topic` line too. The lines under other lessons are replaced 
 - A review never comes early. It slides to the first lesson with room, however late that is, and
   later gaps grow if they must so that each is wider than the last.
 - A topic that can't be finished in the term is left out whole, with the topics that need it. Later
-  topics may use its time.
+  topics may use its time. The time that's "left for it" is what the topics ahead of it and their
+  reviews leave free, from the lesson in which the last of those topics ends.
 
 The exit code is 0 for a plan, even if something doesn't fit, 1 for a mistake in the file, 2 for a
 wrong option or a file that can't be read or saved, and 3 if the output was lost.
 
 ## What's proved, checked and tested
 
-**Proved,** for every input:
-- The planner leaves taught lessons as they were, puts nothing in a canceled lesson, and gives no
-  other lesson more than its time.
-- Given a topic's last visit, each review is at least the chosen gap after the visit before, each
-  gap is wider than the last, and a review is left out only if no lesson far enough on still has room.
-  Finding that last visit is checked as below.
-- When a topic is split, its parts add up to the minutes to be split.
-- A dry run writes no file.
+**Proved** of the planner's finished plan, for every term that the reader accepts (src/rules.stet):
+- Taught lessons are as they were, a canceled lesson has nothing, and no other lesson has more than
+  its time.
+- No part of a topic is planned until its prerequisites have had all their minutes, even within one
+  lesson.
+- A planned review follows a finished topic. It's at least the chosen gap after that topic's last
+  teaching or review, whether that was really taught or is planned, and its gap is wider than the one
+  before.
+- Every topic is either there in full with all its reviews, or is named as left out. None is planned
+  for longer than it takes, and one that doesn't fit has no part planned.
+- A review is left out only if no lesson that's late enough has room for it. The review's number,
+  the date and the gap in its reason are true.
+- A topic is left out for lack of time only if there's no way to split it, within `shortest-part`,
+  over the time left for it, and both numbers of minutes in its reason are true. Otherwise it's
+  left out only if it builds on such a topic, and its reason names that one.
 
-**Checked on every run,** by reading the new file back before it's saved: taught lessons are
-unchanged, no planned lesson is overfull, no topic is planned before its prerequisites, reviews are
-spaced from the real teaching day at widening gaps, and every topic and review is either planned or
-named as left out. If that ever fails, the command stops and the file stays as it was.
+It's also proved that a dry run writes no file.
 
-**Only tested:** reading the file, keeping your comments and layout, the printed plan, summary and
-reasons, that things go in the earliest lesson they can, that a lesson taught as planned moves
-nothing, and that a crash while saving leaves the old file or the new one.
+**Where those proofs stop:**
+- They begin with the term as it was read and end with the plan in memory. Of the reader, only the
+  order of the lessons is proved. Writing the file and wording the report aren't proved.
+- They're about runs that finish. That the planner never crashes is only tested.
+- "The time left for it" depends on which topics went ahead and where they were put, and that's only
+  tested. Nothing says that no other arrangement of the term would fit more.
+- They rely on the claims of Stet's own libraries, such as its topological sort.
+
+**Checked on every run,** by reading the new file back before it's saved: every byte that you wrote
+is unchanged apart from the plan's own lines and the ending of an unfinished last line, no planned
+lesson is overfull, no topic is planned before its prerequisites, reviews are spaced from the real
+teaching day at widening gaps, and every topic and review is either planned or named as left out. If
+that ever fails, the command stops and the file stays as it was.
+
+**Only tested:**
+- On generated terms, played from the first lesson to the last: that the printed reasons match a slow
+  model's, that topics go in the order given above, that reviews go in the earliest lesson they can,
+  that a topic passes over free time only to avoid a short part, that a lesson taught as planned
+  moves nothing, and that comments, blank lines, line endings and lessons out of date order make no
+  difference to the plan.
+- On examples: reading the file, which split is preferred, and the printed plan and summary.
+- By simulation: that a crash while saving leaves the old file or the new one, and that two runs at
+  once act as if one came after the other.

@@ -39,7 +39,9 @@ type Planner {
   left_out: List<LeftOut> = [],
 }
   claim is_taught_by(@timetable.term, @timetable.lessons, @frontier)
+  // The frontier is no later than it has to be, or topics would be refused time that's free.
   claim every at in 0..@frontier { not is_taught_by(@timetable.term, @timetable.lessons, at) }
+
   claim blames_only_misfits(@left_out)
   claim every id, base in @missing {
     is_named_for_time(@left_out, base) and (base == id or builds_on(@timetable.term, id, base))
@@ -265,10 +267,13 @@ fn planning_order(term: Term, so_far: [Progress]) -> List<TopicId> {
 pub fn make_plan(term: Term) -> Plan {
   proved require is_in_order(term.lessons)
 
+  // Rules 1 to 5 in NOTES.md hold of the finished plan.
   claim rules.respects(term.lessons, result.lessons)
   claim rules.follows_prerequisites(term, result.lessons)
   claim rules.spaces_reviews(term, result.lessons)
   claim rules.accounts_for_all(term, result.lessons, result.left_out)
+
+  // Nothing is left out without cause. A planner that left everything out couldn't prove these.
   claim blames_only_misfits(result.left_out)
   claim every named in result.left_out { is_true_reason(term, result.lessons, named) }
 

@@ -14,6 +14,7 @@ test "a topic neither starts nor ends with a scrap, if it can help it" {
   expect split(40, [35, 50]) == [(0, 30), (1, 10)]
   expect split(19, [15, 19]) == [(1, 19)]
   expect split(19, [15, 15]) == [(0, 10), (1, 9)]
+  expect split(30, [12, 12, 12]) == [(0, 12), (1, 10), (2, 8)]
   expect split(5, [5]) == [(0, 5)]
 }
 
