@@ -60,7 +60,8 @@ wrong option or a file that can't be read or saved, and 3 if the output was lost
 
 ## What's proved, checked and tested
 
-**Proved** of the planner's finished plan, for every term that the reader accepts (src/rules.stet):
+**Proved** of the planner's finished plan, for every term that the reader accepts (see
+src/rules.stet, and the claims on `make_plan` and `add_topic` in src/planner.stet):
 - Taught lessons are as they were, a canceled lesson has nothing, and no other lesson has more than
   its time.
 - No part of a topic is planned until its prerequisites have had all their minutes, even within one
