@@ -56,6 +56,10 @@ test "a topic isn't left out just because its last part would be short" {
     == ["1: A 50", "2: A 5"]
 }
 
+test "a topic isn't left out just because an earlier one's last part would be short" {
+  expect outline("topic A | 55\ntopic B | 45\n" + lessons_on([1, 2])) == ["1: A 50", "2: A 5, B 45"]
+}
+
 test "a topic never goes ahead of one that's listed before it, even to fit" {
   lessons = "lesson 2027-01-01 | 9\nlesson 2027-01-02 | 50\n"
   expect outline("topic A | 50\ntopic B | 5\n" + lessons) == ["2: A 50", "B no_time(5, 0)"]
