@@ -131,9 +131,13 @@ fn least_gap(term: Term, visited: [Size], number: Int) -> Int {
   max(wanted, days_between(term, visited[number - 2], visited[number - 1]) + 1)
 }
 
+fn free_minutes(lesson: Lesson) -> Int {
+  if lesson.status != :open { return 0 }
+  lesson.minutes - lesson.activities.sum(it => Int(it.minutes))
+}
+
 fn has_room_for_review(term: Term, lesson: Lesson) -> Bool {
-  used = lesson.activities.sum(it => Int(it.minutes))
-  lesson.status == :open and lesson.minutes - used >= term.review_minutes
+  free_minutes(lesson) >= term.review_minutes
 }
 
 // The lessons that are late enough for this review.
@@ -190,6 +194,63 @@ fn expected_misfits(term: Term) -> List<Text> {
   lines
 }
 
+// Gives a topic every free minute that it may use from the lesson at `from` on. Returns the lesson
+// in which it ends, or none, with nothing changed, if it doesn't fit.
+fn fill_in_topic(edit term: Term, id: TopicId, from: Size) -> Size? {
+  var lessons = term.lessons, left = owed_minutes(term, id)
+  for at in from..lessons.size {
+    minutes = min(left, free_minutes(lessons[at]))
+    if minutes < min(left, term.shortest_part) { continue }
+    lessons[at].activities.push(Activity { kind: :new, topic: id, minutes })
+    left -= minutes
+    if left == 0 {
+      term.lessons = lessons
+      return at
+    }
+  }
+
+  none
+}
+
+fn fill_in_reviews(edit term: Term, id: TopicId) {
+  for number in 1..=term.gaps.size {
+    late = late_enough(term, visits(term, id), number)
+    at = late.first_where(it => has_room_for_review(term, term.lessons[it])) else return
+    review = Activity { kind: :review, topic: id, minutes: term.review_minutes }
+    term.lessons[at].activities.push(review)
+  }
+}
+
+// The plan if these topics, which come last, had filled each lesson and not minded a short last
+// part.
+fn filled_plan(planned: Term, last_topics: [TopicId]) -> Term {
+  redone = last_topics.filter(id => owed_minutes(planned, id) > 0)
+  var term = planned, from: Size = 0
+  for at, edit lesson in term.lessons {
+    if lesson.status != :open { continue }
+    lesson.activities.retain(it => not redone.has(it.topic))
+    if lesson.activities.any(it => it.kind == :new) { from = at }
+  }
+
+  for id in redone {
+    if missing_prerequisite(term, id) is not none { continue }
+    from = fill_in_topic(edit term, id, from) else continue
+    fill_in_reviews(edit term, id)
+  }
+
+  term
+}
+
+// No topic is lost to the time that others held back, however far ahead of it they are.
+fn expect_no_needless_loss(term: Term) {
+  order = model_order(term)
+  lost = order.filter(id => not is_covered(term, id))
+  for place in 0..order.size {
+    filled = filled_plan(term, order[place..])
+    expect lost.filter(id => is_covered(filled, id)) == []
+  }
+}
+
 // Checks each run of a whole term, and returns all the reasons that were printed.
 fn check_term(seed: u64) -> List<Text> {
   var rng = random.new(seed), printed = List<Text>()
@@ -197,7 +258,9 @@ fn check_term(seed: u64) -> List<Text> {
   loop {
     run = revision.revise(file)
     misfits = lines_of(run.report.cut_text("Doesn't fit\n").1 else "")
-    expect misfits.sorted() == expected_misfits(reader.read_term(run.file)).sorted()
+    saved = reader.read_term(run.file)
+    expect misfits.sorted() == expected_misfits(saved).sorted()
+    expect_no_needless_loss(saved)
     expect misfits.is_empty() == run.report.ends_with("Everything fits.\n")
     printed.append(misfits)
     if not file.lines().any(is_open_lesson) { return printed }
