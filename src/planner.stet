@@ -47,7 +47,7 @@ type Planner {
     is_named_for_time(@left_out, base) and (base == id or builds_on(@timetable.term, id, base))
   }
 
-fn Planner.add_topic(edit self, term: Term, id: TopicId, so_far: Progress) {
+fn Planner.add_topic(edit self, term: Term, id: TopicId, so_far: Progress, may_hold_back: Bool) {
   proved require identical(@timetable.term, term) and id < term.topics.size
   proved require so_far.sums_up(taught_visits(term.lessons, id), term.topics[id].minutes)
   proved require if so_far.is_finished() {
@@ -94,7 +94,7 @@ fn Planner.add_topic(edit self, term: Term, id: TopicId, so_far: Progress) {
 
   needed = Minutes(topic.minutes - so_far.minutes_taught)
   openings = teaching.openings(@timetable.lessons, @frontier)
-  parts = teaching.split_topic(needed, openings, term.shortest_part) else {
+  parts = teaching.split_topic(needed, openings, term.shortest_part, may_hold_back) else {
     free = openings.sum(opening => Int(opening.minutes))
     reason: Reason = if free < needed { :no_time(needed, free) } else { :only_scraps(needed, free) }
     @missing[id] = id
@@ -264,18 +264,11 @@ fn planning_order(term: Term, so_far: [Progress]) -> List<TopicId> {
   order.sorted_by(id => not is_urgent[id])
 }
 
-pub fn make_plan(term: Term) -> Plan {
+// The plan in which only these topics hold time back to avoid a short last part.
+fn plan_with(term: Term, holding_back: Set<TopicId>) -> Plan {
   proved require is_in_order(term.lessons)
 
-  // Rules 1 to 5 in NOTES.md hold of the finished plan.
-  claim rules.respects(term.lessons, result.lessons)
-  claim rules.follows_prerequisites(term, result.lessons)
-  claim rules.spaces_reviews(term, result.lessons)
-  claim rules.accounts_for_all(term, result.lessons, result.left_out)
-
-  // Nothing is left out without cause. A planner that left everything out couldn't prove these.
-  claim blames_only_misfits(result.left_out)
-  claim every named in result.left_out { is_true_reason(term, result.lessons, named) }
+  claim rules.is_sound(term, result)
 
   so_far = progress.so_far(term)
   var planner = Planner { timetable: Timetable(term) }
@@ -313,7 +306,7 @@ pub fn make_plan(term: Term) -> Plan {
     }
 
     spec before = planner
-    planner.add_topic(term, id, so_far[id])
+    planner.add_topic(term, id, so_far[id], holding_back.has(id))
     prove if not so_far[id].is_finished() {
       has_true_reasons(planner.timetable, before.left_out)
     } by {
@@ -322,4 +315,56 @@ pub fn make_plan(term: Term) -> Plan {
   }
 
   Plan { lessons: planner.timetable.lessons, left_out: planner.left_out }
+}
+
+// The topics that are split, and whose last part is short.
+fn ending_in_scraps(term: Term, plan: Plan) -> Set<TopicId> {
+  var begun = Set<TopicId>(), found = Set<TopicId>()
+  for lesson in plan.lessons {
+    if lesson.status != :open { continue }
+    for activity in lesson.activities {
+      if activity.kind != :new { continue }
+      is_first_part = begun.add(activity.topic)
+      if not is_first_part and activity.minutes < term.shortest_part {
+        _ = found.add(activity.topic)
+      }
+    }
+  }
+
+  found
+}
+
+fn Plan.lost_topics(self) -> Set<TopicId> {
+  Set.of(@left_out.filter_map(named => match named.reason {
+    :waits_for(_) | :no_time(_, _) | :only_scraps(_, _) => some(named.topic)
+    :term_ends(_) | :lessons_full(_) => none
+  }))
+}
+
+// Time that a topic holds back is lost to the ones after it. So this starts by filling every
+// lesson, and lets each topic in turn hold time back only if no topic then drops out. Each choice
+// looks only at what comes after it, so it's made the same way once the earlier lessons have been
+// taught.
+pub fn make_plan(term: Term) -> Plan {
+  proved require is_in_order(term.lessons)
+
+  claim rules.is_sound(term, result)
+
+  var holding_back = Set<TopicId>(), plan = plan_with(term, holding_back)
+  var scrappy = ending_in_scraps(term, plan)
+  for id in planning_order(term, progress.so_far(term)) {
+    invariant rules.is_sound(term, plan)
+
+    if not scrappy.has(id) { continue }
+    _ = holding_back.add(id)
+    tidier = plan_with(term, holding_back)
+    if plan.lost_topics().has_all(tidier.lost_topics()) {
+      plan = tidier
+      scrappy = ending_in_scraps(term, plan)
+    } else {
+      _ = holding_back.swap_remove(id)
+    }
+  }
+
+  plan
 }

@@ -60,6 +60,16 @@ test "a topic isn't left out just because an earlier one's last part would be sh
   expect outline("topic A | 55\ntopic B | 45\n" + lessons_on([1, 2])) == ["1: A 50", "2: A 5, B 45"]
 }
 
+test "a topic holds time back wherever that loses no other" {
+  expect outline("topic A | 55\ntopic B | 40\n" + lessons_on([1, 2]))
+    == ["1: A 45", "2: A 10, B 40"]
+
+  // There's time for one of A and B to avoid a short part, and D doesn't fit either way.
+  topics = "gaps 30\ntopic A | 55\ntopic B | 45\ntopic C | 45\ntopic D | 60\n"
+  expect outline(topics + lessons_on([1, 2, 3]))
+    == ["1: A 45", "2: A 10, B 40", "3: B 5, C 45", "D no_time(60, 0)"]
+}
+
 test "a topic never goes ahead of one that's listed before it, even to fit" {
   lessons = "lesson 2027-01-01 | 9\nlesson 2027-01-02 | 50\n"
   expect outline("topic A | 50\ntopic B | 5\n" + lessons) == ["2: A 50", "B no_time(5, 0)"]

@@ -1,6 +1,6 @@
 // The rules in NOTES.md, as they apply to a whole plan. The planner is proved to keep them. They're
 // written apart from its code and the audit's, so that one slip can't change two of the three.
-import ./planner { Due, LeftOut }
+import ./planner { Due, LeftOut, Plan }
 import ./teaching { cannot_fit }
 import ./term { Lesson, Term }
 import ./visits { Visit, last_gap, reviews_since_teaching, teaching_minutes, visits }
@@ -177,4 +177,15 @@ pub spec fn blames_only_misfits(left_out: [LeftOut]) -> Bool {
   every named in left_out {
     if named.reason is :waits_for(missing) { is_named_for_time(left_out, missing) }
   }
+}
+
+// Rules 1 to 5 hold, and nothing is left out without cause. A plan that left everything out would
+// fail the last two parts.
+pub spec fn is_sound(term: Term, plan: Plan) -> Bool {
+  respects(term.lessons, plan.lessons)
+    and follows_prerequisites(term, plan.lessons)
+    and spaces_reviews(term, plan.lessons)
+    and accounts_for_all(term, plan.lessons, plan.left_out)
+    and blames_only_misfits(plan.left_out)
+    and every named in plan.left_out { is_true_reason(term, plan.lessons, named) }
 }

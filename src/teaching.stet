@@ -94,8 +94,15 @@ fn minutes_to_teach(left: Int, free: Int, free_next: Int, shortest_part: Minutes
   if left <= free_next { 0 } else { shortest_part }
 }
 
-// Spreads a topic over the earliest openings. Returns none if it can't be finished in them.
-pub fn split_topic(minutes: Minutes, openings: [Part], shortest_part: Minutes) -> List<Part>? {
+// Spreads a topic over the earliest openings. Returns none if it can't be finished in them. Unless
+// it may hold time back, it fills each opening that it uses, however short that leaves its last
+// part.
+pub fn split_topic(
+  minutes: Minutes,
+  openings: [Part],
+  shortest_part: Minutes,
+  may_hold_back: Bool,
+) -> List<Part>? {
   proved require is_ascending(openings)
 
   // A topic that's planned gets exactly the time that it takes, in time that was free.
@@ -124,7 +131,7 @@ pub fn split_topic(minutes: Minutes, openings: [Part], shortest_part: Minutes) -
 
     // A short last part is better than losing the topic.
     is_holding_back = shortest_part <= opening.minutes and now < min(left, opening.minutes)
-    if is_holding_back and not can_finish(left - now, later, shortest_part) {
+    if is_holding_back and not (may_hold_back and can_finish(left - now, later, shortest_part)) {
       now = opening.minutes
     }
 
