@@ -93,7 +93,7 @@ fn Planner.add_topic(edit self, term: Term, id: TopicId, so_far: Progress, may_h
   if so_far.is_finished() { return }
 
   needed = Minutes(topic.minutes - so_far.minutes_taught)
-  openings = teaching.openings(@timetable.lessons, @frontier)
+  openings = teaching.openings(@timetable.lessons, @frontier, needed, term.shortest_part)
   parts = teaching.split_topic(needed, openings, term.shortest_part, may_hold_back) else {
     free = openings.sum(opening => Int(opening.minutes))
     reason: Reason = if free < needed { :no_time(needed, free) } else { :only_scraps(needed, free) }
@@ -190,7 +190,7 @@ fn Planner.add_reviews(edit self, term: Term, id: TopicId, start: LastVisit, rev
 
   wanted = term.gaps.get(done) else return
   due = Due { number: done + 1, since: last.date, gap: last.least_gap(wanted) }
-  is_in_term = term.lessons.any(lesson => last.days_until(lesson.date) >= due.gap)
+  is_in_term = term.lessons.last() is some(lesson) and last.days_until(lesson.date) >= due.gap
   reason: Reason = if is_in_term { :lessons_full(due) } else { :term_ends(due) }
   @left_out.push(LeftOut { topic: id, reason })
 }

@@ -1,6 +1,6 @@
 // Decides which lessons a topic's reviews go in.
 import time { Date }
-import ./term { Days, Lesson, Minutes }
+import ./term { Days, Lesson, Minutes, is_in_order }
 
 // The day a topic was last taught or reviewed, and the gap that led up to it (0 after teaching).
 pub data LastVisit { date: Date, gap: i32 = 0 }
@@ -17,9 +17,8 @@ pub fn LastVisit.least_gap(self, wanted: Days) -> Int { max(wanted, Int(@gap) + 
 // The earliest lesson that's far enough from the last visit and has room.
 fn next_review(lessons: [Lesson], last: LastVisit, wanted: Days, minutes: Minutes) -> Size? {
   least_gap = last.least_gap(wanted)
-  lessons.find_where(lesson => {
-    last.days_until(lesson.date) >= least_gap and lesson.free_minutes() >= minutes
-  })
+  first = lessons.partition_point(lesson => last.days_until(lesson.date) < least_gap)
+  first + try lessons[first..].find_where(lesson => lesson.free_minutes() >= minutes)
 }
 
 // The day of the visit before review `index`, and the gap before that review, for the claims below.
@@ -39,6 +38,8 @@ pub fn space_reviews(
   gaps: [Days],
   minutes: Minutes,
 ) -> List<Size> {
+  proved require is_in_order(lessons)
+
   claim result.size <= gaps.size and every at in result { at < lessons.size }
 
   // Each review has a lesson to itself, with room for it.

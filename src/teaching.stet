@@ -21,24 +21,42 @@ pub spec fn time_left_from(lessons: [Lesson], from: Int) -> Int {
     .sum(at => if lessons.get(at) is some(lesson) { max(lesson.time_left(), 0) } else { 0 })
 }
 
-// The free time in each lesson that has any, from the lesson at `from` on.
-pub fn openings(lessons: [Lesson], from: Size) -> List<Part> {
+// The minutes in those openings that are long enough for any part.
+pub spec fn usable_time(openings: [Part], shortest_part: Int) -> Int {
+  openings.sum(opening => if opening.minutes >= shortest_part { opening.minutes } else { 0 })
+}
+
+// The free time in each lesson that has any, from the lesson at `from` on. It stops at twice what a
+// topic of `minutes` needs, since no split holds back as much as the topic's own length.
+pub fn openings(
+  lessons: [Lesson],
+  from: Size,
+  minutes: Minutes,
+  shortest_part: Minutes,
+) -> List<Part> {
   claim is_ascending(result) and every opening in result { has_room(lessons, opening) }
   claim every opening in result { opening.at >= from }
 
-  // No free minute is overlooked.
-  claim every at in from..lessons.size {
-    lessons[at].time_left() <= 0 or any opening in result {
-      opening.at == at and opening.minutes == lessons[at].time_left()
-    }
+  // No free minute is overlooked, unless there's plenty.
+  claim if usable_time(result, shortest_part) < 2 * minutes {
+    result.sum(opening => opening.minutes) == time_left_from(lessons, from)
+      and every at in from..lessons.size {
+        lessons[at].time_left() <= 0 or any opening in result {
+          opening.at == at and opening.minutes == lessons[at].time_left()
+        }
+      }
   }
 
-  claim result.sum(opening => opening.minutes) == time_left_from(lessons, from)
-
-  var found = List<Part>()
+  var found = List<Part>(), usable = 0
   for at in from..lessons.size {
+    invariant usable == usable_time(found, shortest_part)
+    invariant found.sum(opening => opening.minutes) + time_left_from(lessons, at)
+      == time_left_from(lessons, from)
+
     free = lessons[at].free_minutes()
     if free > 0 { found.push(Part { at, minutes: free }) }
+    if free >= shortest_part { usable += free }
+    if usable >= 2 * minutes { break }
   }
 
   found
@@ -111,6 +129,7 @@ pub fn split_topic(
   }
 
   // It gives up only if there's no way at all to split the topic over these openings.
+  claim if result is none { usable_time(openings, shortest_part) < minutes }
   claim if result is none {
     every parts: List<Part> {
       not (is_split(parts, minutes, shortest_part)

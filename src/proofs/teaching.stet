@@ -3,7 +3,7 @@ part of teaching
 // The longest topic that these openings can hold. One that's too short for a part is only of use
 // as the last.
 spec fn capacity(openings: [Part], shortest_part: Int) -> Int {
-  claim result >= 0
+  claim result >= 0 and result >= usable_time(openings, shortest_part)
 
   first = openings.first() else return 0
   later = capacity(openings[1..], shortest_part)
