@@ -101,3 +101,14 @@ test "refuses a record of teaching that it would have to guess at" {
   expect mistake_in(taught + "lesson 2027-01-10 | 50")
     == "3: mark this lesson taught or canceled, since a later one (2027-01-11) is taught"
 }
+
+test "a lesson that's commented out doesn't hand its plan to the taught one before it" {
+  term = """
+    topic A | 45
+      lesson 2027-01-11 | 50 | taught
+      new A | 45 min
+      # lesson 2027-01-13 | 50
+      review A | 5 min
+    """
+  expect mistake_in(term) == "5: a \"review\" line has to be right under its lesson"
+}
