@@ -124,6 +124,24 @@ test "an untidy file gets the same plan as a tidy one, and keeps every other byt
   }
 }
 
+fn refused_line(file: Str) -> Int? {
+  _ = revise(file) catch e { return e.line_number }
+  none
+}
+
+test "no lesson takes over the lines of one that's commented out, however that's done" (seed: u64) {
+  var rng = random.new(seed)
+  var lines = lines_of(revise(random_term(edit rng)).file)
+  for _ in 0..rng.below(10) { live_through_a_lesson(edit rng, edit lines) }
+  marks: List<Text> = ["#", "# ", "  # ", "\t#", "    ## ", "\u{a0}# # "]
+  for at in 1..lines.size {
+    if not (lines[at - 1].starts_with("lesson") and lines[at].starts_with("  ")) { continue }
+    var edited = copy lines
+    edited[at - 1] = marks[rng.below(marks.size)] + respelled(edit rng, lines[at - 1])
+    expect refused_line(edited.join("\n")) == at + 1
+  }
+}
+
 // A planner that left everything out would pass the audit.
 test "everything fits in a term that has ample time" (seed: u64) {
   var rng = random.new(seed)
