@@ -27,8 +27,8 @@
 - Lessons may be listed in any order. Two on one date are taken in the file's order.
 - Gaps are in calendar days. Minutes and gaps are whole numbers from 1 to 1,000,000.
 - Topic names match whatever their case and spacing, and can't contain `|`.
-- A lesson's `new` and `review` lines end at a blank line or a comment at the margin. An indented
-  comment may stand among them.
+- A lesson's `new` and `review` lines end at a blank line, a comment at the margin or a lesson
+  that's commented out. Any other indented comment may stand among them.
 - A taught lesson that names an unknown topic is refused, so a renamed topic isn't taught twice.
 - A review taught before its topic was finished doesn't count. Teaching a topic again restarts its
   reviews.

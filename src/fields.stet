@@ -20,6 +20,12 @@ pub fn is_indented_comment(text: Str) -> Bool {
   unicode.trim(text).starts_with("#") and not text.starts_with("#")
 }
 
+// Whether a comment is a lesson's line that has been commented out.
+pub fn hides_lesson(comment: Str) -> Bool {
+  some(("lesson", date)) = cut_keyword(comment.cut('|').0.replace("#", " ")) else return false
+  Date.parse(date) is not none
+}
+
 // Returns the first word in lower case and the words after it, or none if there are no words.
 pub fn cut_keyword(text: Str) -> (Text, Text)? {
   words = single_spaced(text)

@@ -106,12 +106,12 @@ fn refuse_unmarked_past(lessons: [Lesson]) {
   }
 }
 
-// A blank line or a comment at the margin ends a lesson's list. Otherwise, commenting out a
-// lesson's line would hand its topics to the lesson before.
+// A blank line, a comment at the margin or a lesson that's commented out ends a lesson's list.
+// Otherwise, commenting out a lesson's line would hand its topics to the lesson before.
 fn read_lines(text: Str) -> List<Line> {
   var lines = List<Line>(), is_under_lesson = false
   for index, line_text in text.lines() {
-    if fields.is_indented_comment(line_text) { continue }
+    if fields.is_indented_comment(line_text) and not fields.hides_lesson(line_text) { continue }
     line = fields.split_line(index + 1, line_text) else {
       is_under_lesson = false
       continue

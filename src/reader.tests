@@ -73,6 +73,7 @@ test "reads each lesson's mark, and the lines under it" {
     lesson 2027-01-11 | 50 | Taught
       new angles | 30 min
       # They found this hard.
+      # Lesson 2027-01-12 was meant for more of it.
       review Angles | 5
     lesson 2027-01-12 | 50 | cancelled
     lesson 2027-01-13 | 50 | canceled
