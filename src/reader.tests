@@ -113,3 +113,8 @@ test "a lesson that's commented out doesn't hand its plan to the taught one befo
     """
   expect mistake_in(term) == "5: a \"review\" line has to be right under its lesson"
 }
+
+test "a comment that ends in a bare carriage return doesn't hide the lines after it" {
+  expect mistake_in("# Spring\rtopic A | 45\rlesson 2027-01-11 | 50\r")
+    == "1: this line has an unusual line break in it; save the file with LF or CRLF line endings"
+}
