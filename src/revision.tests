@@ -142,6 +142,22 @@ test "no lesson takes over the lines of one that's commented out, however that's
   }
 }
 
+// These are all the others that Unicode says must break a line, so an editor may show them so.
+test "no line is passed over because of the break before it" (seed: u64) {
+  var rng = random.new(seed)
+  lines = lines_of(revise(random_term(edit rng)).file)
+  at = rng.below(lines.size)
+  before = each("# A note", "  # A note", "topic Extra")
+  odd_break = each("\r", "\u{b}", "\u{c}", "\u{85}", "\u{2028}", "\u{2029}")
+  var edited = copy lines
+  edited[at] = before + odd_break + lines[at]
+  expect refused_line(edited.join("\n")) == at + 1
+
+  // At either end of a line, it hides nothing.
+  edited[at] = odd_break + lines[at] + odd_break
+  expect revise(edited.join("\n")).report == revise(lines.join("\n")).report
+}
+
 // A planner that left everything out would pass the audit.
 test "everything fits in a term that has ample time" (seed: u64) {
   var rng = random.new(seed)
