@@ -29,6 +29,8 @@
 - Topic names match whatever their case and spacing, and can't contain `|`.
 - A lesson's `new` and `review` lines end at a blank line, a comment at the margin or a lesson
   that's commented out. Any other indented comment may stand among them.
+- Lines end with LF or CRLF. Any other line break inside a line is refused, since a comment would
+  hide what follows it.
 - A taught lesson that names an unknown topic is refused, so a renamed topic isn't taught twice.
 - A review taught before its topic was finished doesn't count. Teaching a topic again restarts its
   reviews.

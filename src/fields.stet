@@ -26,6 +26,12 @@ pub fn hides_lesson(comment: Str) -> Bool {
   Date.parse(date) is not none
 }
 
+// Whether an editor may show this one line as several.
+pub fn has_inner_break(text: Str) -> Bool {
+  unicode.trim(text).chars
+    .any(c => c is '\r' | '\u{b}' | '\u{c}' | '\u{85}' | '\u{2028}' | '\u{2029}')
+}
+
 // Returns the first word in lower case and the words after it, or none if there are no words.
 pub fn cut_keyword(text: Str) -> (Text, Text)? {
   words = single_spaced(text)

@@ -111,6 +111,13 @@ fn refuse_unmarked_past(lessons: [Lesson]) {
 fn read_lines(text: Str) -> List<Line> {
   var lines = List<Line>(), is_under_lesson = false
   for index, line_text in text.lines() {
+    if fields.has_inner_break(line_text) {
+      fail Mistake {
+        line_number: index + 1,
+        message: "this line has an unusual line break in it; save the file with LF or CRLF line endings",
+      }
+    }
+
     if fields.is_indented_comment(line_text) and not fields.hides_lesson(line_text) { continue }
     line = fields.split_line(index + 1, line_text) else {
       is_under_lesson = false
