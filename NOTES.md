@@ -8,7 +8,19 @@
   rule 1 wins: the lesson stays and gets a note. Rules 2 to 4 bind only what is still to be taught.
 - A topic never goes ahead of one that's listed before it, even to fit. With lessons of 9 and 50 min,
   a 50 min topic takes the second, and a 5 min topic listed after it is told that 0 min are left for
-  it, though the first lesson is empty. Should a topic that has no other place use such time?
+  it, though the first lesson is empty. With `shortest-part 40`, a whole 35 min lesson can go unused
+  like that. Should a topic that has no other place use such time? Its reviews would then go first
+  once it was taught, so rule 6 would have to give way.
+- Each review takes the first lesson it can, even if that costs a later one. With the default gaps
+  and lessons on days 0, 2, 7, 21 and 37, reviews go on days 2 and 21 and the third is left out,
+  though 7, 21 and 37 would hold all three. Should a review wait so that a later one fits?
+- Avoiding a short last part never costs a topic, but it can cost a review. With `gaps 1`, topics of
+  55 and 45 min and three daily lessons of 50, the second topic ends in the last lesson and has no
+  review. A first split of 50 + 5 would have left room. Which would teachers rather have?
+- A taught review counts however early it was, with no note. A recap in the topic's own lesson uses
+  up the 2-day review, and a line pasted twice uses up two. Should these count, or get a note?
+- The file is saved before the report is printed, so if the output is lost, so is the summary of
+  what moved. A file that's marked read-only is replaced too. Should either stop the save?
 
 ## Rules that must always hold
 1. What I've already taught stays exactly where it was.
@@ -39,7 +51,8 @@
 - When a review doesn't fit, that topic's later reviews are left out with it. When the rest of a
   half-taught topic doesn't fit, none of the rest is planned.
 - A split looks only one lesson ahead to avoid a short last part, so 30 min in three lessons of 12
-  become 12, 10 and 8. If holding time back would lose the topic, the lesson is filled instead, so
-  55 min in lessons of 50 and 8 become 50 and 5.
+  become 12, 10 and 8. If holding time back would lose that topic or a later one, the lesson is
+  filled instead, so 55 min in lessons of 50 and 8 become 50 and 5. If there's time for only some
+  topics to hold back, the earlier ones do.
 - The summary compares with the plan in the file, so a lesson whose date is edited takes its lines
   along, and that isn't listed as a move.

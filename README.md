@@ -29,7 +29,7 @@ editor. With `--dry-run` it only prints.
 |-|-|-|
 | `gaps` | 2, 7, 14 days | One review for each gap. The first counts from the day the topic is finished, and each other from the review before. |
 | `review-length` | 5 min | How long each review takes. |
-| `shortest-part` | 10 min | A topic runs on from one lesson to the next, but not in parts shorter than this. Only its last part may be, if no better split is at hand, and a topic is never left out just to avoid that. |
+| `shortest-part` | 10 min | A topic runs on from one lesson to the next, but not in parts shorter than this. Only its last part may be, if no better split is at hand, and neither it nor a later topic is ever left out just to avoid that. |
 
 ## As the term goes on
 
@@ -61,7 +61,7 @@ wrong option or a file that can't be read or saved, and 3 if the output was lost
 ## What's proved, checked and tested
 
 **Proved** of the planner's finished plan, for every term that the reader accepts (see
-src/rules.stet, and the claims on `make_plan` and `add_topic` in src/planner.stet):
+`is_sound` in src/rules.stet, and the claims on `add_topic` in src/planner.stet):
 - Taught lessons are as they were, a canceled lesson has nothing, and no other lesson has more than
   its time.
 - No part of a topic is planned until its prerequisites have had all their minutes, even within one
@@ -71,20 +71,21 @@ src/rules.stet, and the claims on `make_plan` and `add_topic` in src/planner.ste
   before.
 - Every topic is either there in full with all its reviews, or is named as left out. None is planned
   for longer than it takes, and one that doesn't fit has no part planned.
-- A review is left out only if no lesson that's late enough has room for it. The review's number,
-  the date and the gap in its reason are true.
+- A review is left out only if no lesson that's late enough has room for it, or if the one before it
+  is left out. The review's number, the date and the gap in its reason are true.
 - A topic is left out for lack of time only if there's no way to split it, within `shortest-part`,
   over the time left for it, and both numbers of minutes in its reason are true. Otherwise it's
   left out only if it builds on such a topic, and its reason names that one.
 
-It's also proved that a dry run writes no file.
+It's also proved that a dry run writes no file. That `--dry-run` asks for one is only tested.
 
 **Where those proofs stop:**
 - They begin with the term as it was read and end with the plan in memory. Of the reader, only the
   order of the lessons is proved. Writing the file and wording the report aren't proved.
 - They're about runs that finish. That the planner never crashes is only tested.
 - "The time left for it" depends on which topics went ahead and where they were put, and that's only
-  tested. Nothing says that no other arrangement of the term would fit more.
+  tested. "Late enough" counts from where the review before was put. Another arrangement of the term
+  may fit more, and NOTES.md has examples.
 - They rely on the claims of Stet's own libraries, such as its topological sort.
 
 **Checked on every run,** by reading the new file back before it's saved: every byte that you wrote
@@ -96,9 +97,10 @@ that ever fails, the command stops and the file stays as it was.
 **Only tested:**
 - On generated terms, played from the first lesson to the last: that the printed reasons match a slow
   model's, that topics go in the order given above, that reviews go in the earliest lesson they can,
-  that a topic passes over free time only to avoid a short part, that a lesson taught as planned
-  moves nothing, and that comments, blank lines, line endings and lessons out of date order make no
-  difference to the plan.
+  that a topic passes over time that's left for it only to avoid a short part, that no topic is left
+  out if filling each lesson would have fitted it, that a lesson taught as planned moves nothing, and
+  that comments, blank lines, LF or CRLF and lessons out of date order make no difference to the plan.
+- On generated files: that neither a commented-out lesson nor an unusual line break is misread.
 - On examples: reading the file, which split is preferred, and the printed plan and summary.
 - By simulation: that a crash while saving leaves the old file or the new one, and that two runs at
   once act as if one came after the other.
