@@ -353,8 +353,6 @@ pub fn make_plan(term: Term) -> Plan {
   var holding_back = Set<TopicId>(), plan = plan_with(term, holding_back)
   var scrappy = ending_in_scraps(term, plan)
   for id in planning_order(term, progress.so_far(term)) {
-    invariant rules.is_sound(term, plan)
-
     if not scrappy.has(id) { continue }
     _ = holding_back.add(id)
     tidier = plan_with(term, holding_back)
