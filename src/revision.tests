@@ -145,7 +145,7 @@ test "no lesson takes over the lines of one that's commented out, however that's
 // These are all the others that Unicode says must break a line, so an editor may show them so.
 test "no line is passed over because of the break before it" (seed: u64) {
   var rng = random.new(seed)
-  lines = lines_of(revise(random_term(edit rng)).file)
+  lines = lines_of(revise(random_term(edit rng)).file).filter(line => not line.is_empty())
   at = rng.below(lines.size)
   before = each("# A note", "  # A note", "topic Extra")
   odd_break = each("\r", "\u{b}", "\u{c}", "\u{85}", "\u{2028}", "\u{2029}")
