@@ -3,6 +3,8 @@ import server/scenarios {
   CommandResult, check_all_or_nothing, check_concurrent, read_file, run_command, write_file,
 }
 
+import ./reader
+
 fn with_term(text: Str, scene: fn()) {
   scenarios.run(main, autostart: false, files: [("term.txt", text)], scene)
 }
@@ -175,5 +177,106 @@ test "says when the time that's left is too broken up, or too full for a review"
         B: needs 12 min, but the 18 min left for it can't be used without a part shorter than 10 min
 
       """)
+  })
+}
+
+// All that a run prints, which has to succeed.
+fn printed_plan() -> Text {
+  run = run_command("term.txt")
+  expect (run.exit_code, run.stderr) == (0, "")
+  run.stdout
+}
+
+// What the file lists under each lesson, in brief.
+fn saved_plan() -> List<Text> {
+  term = reader.read_term(read_file("term.txt") else panic("the term file is there"))
+  term.lessons.map(lesson => {
+    lesson.activities.map(it => "{it.kind} {term.topics[it.topic].name} {it.minutes}").join(", ")
+  })
+}
+
+test "a recap in a topic's own lesson doesn't use up a review" with scenarios {
+  term = """
+    topic Fractions | 30 min
+    lesson 2027-01-11 | 50 min | taught
+      new Fractions | 30 min
+      review Fractions | 5 min
+    lesson 2027-01-13 | 50 min
+      review Fractions | 5 min
+    lesson 2027-01-20 | 50 min
+      review Fractions | 5 min
+    lesson 2027-02-03 | 50 min
+      review Fractions | 5 min
+    """
+  with_term(term, () => {
+    expect printed_plan() == """
+      Mon 2027-01-11  (taught, 35 of 50 min)
+         30 min  new       Fractions
+          5 min  review    Fractions (too early to count)
+      Wed 2027-01-13  (5 of 50 min)
+          5 min  review 1  Fractions (after 2 days)
+      Wed 2027-01-20  (5 of 50 min)
+          5 min  review 2  Fractions (after 7 days)
+      Wed 2027-02-03  (5 of 50 min)
+          5 min  review 3  Fractions (after 14 days)
+
+      Kept as taught, but worth checking
+        Mon 2027-01-11 reviews Fractions again on the same day, so that review doesn't count
+
+      Nothing moved.
+
+      Everything fits.
+
+      """
+    expect saved_plan() == [
+      "new Fractions 30, review Fractions 5",
+      "review Fractions 5",
+      "review Fractions 5",
+      "review Fractions 5",
+    ]
+  })
+}
+
+test "a review counts once a day, however many lines or lessons repeat it" with scenarios {
+  term = """
+    gaps 2, 7 days
+    topic Ratio | 30 min
+    lesson 2027-01-11 | 50 min | taught
+      new Ratio | 30 min
+    lesson 2027-01-20 | 50 min | taught
+      review Ratio | 5 min
+      review Ratio | 5 min
+    lesson 2027-01-20 | 30 min | taught
+      review Ratio | 5 min
+    lesson 2027-01-27 | 50 min
+    lesson 2027-02-01 | 50 min
+    """
+  with_term(term, () => {
+    expect printed_plan() == """
+      Mon 2027-01-11  (taught, 30 of 50 min)
+         30 min  new       Ratio
+      Wed 2027-01-20  (taught, 10 of 50 min)
+          5 min  review 1  Ratio (after 9 days)
+          5 min  review    Ratio (too early to count)
+      Wed 2027-01-20 #2  (taught, 5 of 30 min)
+          5 min  review    Ratio (too early to count)
+      Wed 2027-01-27  (0 of 50 min)
+      Mon 2027-02-01  (5 of 50 min)
+          5 min  review 2  Ratio (after 12 days)
+
+      Kept as taught, but worth checking
+        Wed 2027-01-20 reviews Ratio again on the same day, so that review doesn't count
+        Wed 2027-01-20 #2 reviews Ratio again on the same day, so that review doesn't count
+
+      What moved
+        Ratio
+          reviews   was  not planned
+                    now  Mon 2027-02-01
+
+      Everything fits.
+
+      """
+    expect saved_plan()
+      == ["new Ratio 30", "review Ratio 5, review Ratio 5", "review Ratio 5", "", "review Ratio 5"]
   })
 }
