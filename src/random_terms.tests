@@ -46,6 +46,9 @@ pub fn lines_of(text: Str) -> List<Text> { text.lines().map(line => copy line) }
 
 pub fn is_open_lesson(line: Str) -> Bool { line.starts_with("lesson") and line.count("|") == 1 }
 
+// A review of the topic on a "new" or "review" line.
+pub fn recap_of(line: Str) -> Text { line.replace("new", "review") }
+
 // Marks the next lesson or cancels a later one, and sometimes records that it went differently.
 pub fn live_through_a_lesson(edit rng: Rng, edit lines: List<Text>) {
   next = lines.find_where(line => is_open_lesson(line)) else return
@@ -56,6 +59,10 @@ pub fn live_through_a_lesson(edit rng: Rng, edit lines: List<Text>) {
   }
 
   lines[next].add(" | taught")
+  if lines.get(next + 1) is some(first) and first.starts_with("  ") and rng.below(4) == 0 {
+    lines.insert(next + 2, recap_of(first))
+  }
+
   has_activity = lines.get(next + 1) is some(line) and line.starts_with("  ")
   if has_activity and rng.below(4) == 0 { _ = lines.remove(next + 1) }
   if lines.any(line => line.starts_with("topic T1 ")) and rng.below(4) == 0 {

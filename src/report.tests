@@ -108,13 +108,13 @@ fn topic_reason(term: Term, id: TopicId, ahead: [TopicId]) -> Text {
     + "without a part shorter than {term.shortest_part} min"
 }
 
-// The lessons of a topic's last teaching and of each review since.
+// The lessons of a topic's last teaching and of each review since that counts.
 fn visits(term: Term, id: TopicId) -> List<Size> {
   var found = List<Size>()
   for at, lesson in term.lessons {
     for activity in lesson.activities.filter(it => it.topic == id) {
       if activity.kind == :new { found.clear() }
-      found.push(at)
+      if not found.any(earlier => term.lessons[earlier].date == lesson.date) { found.push(at) }
     }
   }
 

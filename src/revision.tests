@@ -3,6 +3,7 @@
 import random { Rng }
 import ./random_terms {
   is_open_lesson, lines_of, live_through_a_lesson, random_lessons, random_term, random_topics,
+  recap_of,
 }
 
 // All of the file but the plan for lessons that haven't been taught.
@@ -37,6 +38,48 @@ test "all term, the record is kept, and a lesson that goes as planned moves noth
     expect teachers_lines(file) == teachers_lines(marked)
     expect revise(file).file == file
     expect_steady(file)
+  }
+}
+
+fn misfits(report: Str) -> Str? { report.cut_text("Doesn't fit\n").1 }
+
+// The position of a taught line, and a later one in that day's record where a recap could go.
+data Recap { of: Size, at: Size }
+
+fn possible_recaps(lines: [Text]) -> List<Recap> {
+  var found = List<Recap>(), that_day = List<Size>(), day = "", is_taught = false
+  for at, line in lines {
+    if line.starts_with("lesson") {
+      if line.first_bytes(17) != day { that_day.clear() }
+      day = line.first_bytes(17)
+      is_taught = line.ends_with("taught")
+    } else if is_taught {
+      that_day.push(at)
+    }
+
+    if is_taught { found.append(that_day.map(of => Recap { of, at: at + 1 })) }
+  }
+
+  found
+}
+
+test "a review on the day of its topic's last visit is kept, and changes no plan" (seed: u64) {
+  set_time_limit(120s)
+  var rng = random.new(seed)
+  var lines = lines_of(revise(random_term(edit rng)).file)
+  while lines.any(line => is_open_lesson(line)) {
+    for _ in 0..1 + rng.below(3) { live_through_a_lesson(edit rng, edit lines) }
+    without = revise(lines.join("\n") + "\n")
+    lines = lines_of(without.file)
+    recaps = possible_recaps(lines)
+    recap = rng.choice(recaps) else continue
+
+    var recapped = copy lines
+    recapped.insert(recap.at, recap_of(lines[recap.of]))
+    file = recapped.join("\n") + "\n"
+    run = revise(file)
+    expect run.file == file
+    expect misfits(run.report) == misfits(without.report)
   }
 }
 

@@ -62,15 +62,23 @@ pub spec fn teaching_minutes(story: [Visit]) -> Int {
   story.sum(visit => if visit.kind == :new { visit.minutes } else { 0 })
 }
 
+// Whether the last visit is on the same day as the one before it.
+spec fn ends_in_repeat(story: [Visit]) -> Bool {
+  story.size >= 2 and story[story.size - 1].day == story[story.size - 2].day
+}
+
+// The reviews that count, which are those that come on a day of their own.
 pub spec fn reviews_since_teaching(story: [Visit]) -> Int {
   claim result >= 0
 
   last = story.last() else return 0
-  if last.kind == :new { 0 } else { reviews_since_teaching(story[..story.size - 1]) + 1 }
+  if last.kind == :new { return 0 }
+  reviews_since_teaching(story[..story.size - 1]) + if ends_in_repeat(story) { 0 } else { 1 }
 }
 
-// The days that led up to the last visit, if it was a review.
+// The days that led up to the last review that counts, if there's been one since any teaching.
 pub spec fn last_gap(story: [Visit]) -> Int {
   if story.size < 2 or story[story.size - 1].kind == :new { return 0 }
+  if ends_in_repeat(story) { return last_gap(story[..story.size - 1]) }
   story[story.size - 1].day - story[story.size - 2].day
 }
