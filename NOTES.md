@@ -17,8 +17,7 @@
 - Avoiding a short last part never costs a topic, but it can cost a review. With `gaps 1`, topics of
   55 and 45 min and three daily lessons of 50, the second topic ends in the last lesson and has no
   review. A first split of 50 + 5 would have left room. Which would teachers rather have?
-- A taught review counts however early it was, with no note. A recap in the topic's own lesson uses
-  up the 2-day review, and a line pasted twice uses up two. Should these count, or get a note?
+- A taught review on a later day counts however early it was, with no note. Should it get one?
 - The file is saved before the report is printed, so if the output is lost, so is the summary of
   what moved. A file that's marked read-only is replaced too. Should either stop the save?
 
@@ -32,6 +31,8 @@
    named really can't fit in the time left for it, and the reason is true.
 6. If a lesson goes as planned, marking it taught moves nothing.
 7. What I wrote in my file is never lost or changed, apart from the plan for lessons not yet taught.
+8. Recording a review on the same day as that topic's previous teaching or review never changes
+   what's planned.
 
 ## Other rules
 - The clock is never read. Only the marks say what's past, so an unmarked lesson before a taught one
@@ -44,8 +45,7 @@
 - Lines end with LF or CRLF. Any other line break inside a line is refused, since a comment would
   hide what follows it.
 - A taught lesson that names an unknown topic is refused, so a renamed topic isn't taught twice.
-- A review taught before its topic was finished doesn't count. Teaching a topic again restarts its
-  reviews.
+- Teaching a topic again restarts its reviews.
 - If a topic was taught before its prerequisite, the topics that build on it still wait for that
   prerequisite.
 - When a review doesn't fit, that topic's later reviews are left out with it. When the rest of a

@@ -44,6 +44,11 @@ went differently, correct them: delete what you didn't get to, add what you did,
 minutes, and the rest of that topic is planned again. If a topic went faster than expected, lower
 the minutes on its `topic` line too. The lines under other lessons are replaced on every run.
 
+A review that you taught doesn't count if its topic wasn't finished, or if it's on the same date as
+that topic's last teaching or last counted review, even in another lesson. It stays in your record
+and uses its minutes, but it's shown as "too early to count" and gets a note, and the topic's reviews
+are numbered and planned without it.
+
 ## How it plans
 
 - Topics go in the order you list them, with prerequisites pulled ahead where needed. A half-taught

@@ -71,12 +71,15 @@ fn follows_prerequisites(term: Term) -> Bool {
 
 data Visit { day: Int, is_planned: Bool, activity: Activity }
 
+// Leaves out a taught review on the same day as the visit before, since that doesn't count.
 fn visits_by_topic(term: Term) -> List<List<Visit>> {
   var topics = List.filled(term.topics.size, List<Visit>())
   for lesson in term.lessons {
     for activity in lesson.activities {
-      is_planned = lesson.status != :taught
-      topics[activity.topic].push(Visit { day: lesson.date.day_number(), is_planned, activity })
+      (day, is_planned) = (lesson.date.day_number(), lesson.status != :taught)
+      is_repeat = topics[activity.topic].last() is some(last) and last.day == day
+      if is_repeat and activity.kind == :review and not is_planned { continue }
+      topics[activity.topic].push(Visit { day, is_planned, activity })
     }
   }
 

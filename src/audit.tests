@@ -82,6 +82,14 @@ test "catches reviews that are early, don't widen or weren't asked for" {
   expect verdict("new B | 20", "new B | 19") == :spacing
 }
 
+test "passes over a recap on the same day, but only if it was taught" {
+  recapped = "gaps 2\ntopic A | 20\nlesson 2027-01-01 | 30 | taught\nnew A | 20\nreview A | 5\n"
+  reviewed = recapped + "lesson 2027-01-03 | 30\nreview A | 5\n"
+  expect audit_texts(reviewed, reviewed) is none
+  expect audit_texts(recapped, recapped) == :accounting
+  expect audit_texts(reviewed, reviewed + "review A | 5\n") == :spacing
+}
+
 test "catches what's lost, doubled or wrongly named" {
   extra_topic = "topic C | 5\nlesson 2027-01-01"
   no_time = LeftOut { topic: 2, reason: :no_time(5, 0) }

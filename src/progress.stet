@@ -28,8 +28,8 @@ pub spec fn Progress.sums_up(self, story: [Visit], minutes: Int) -> Bool {
     and if @last_visit is some(last) { is_end_of(story, last, @reviews_done) } else { true }
 }
 
-// Teaching a topic again starts its reviews afresh, and a review doesn't count until the whole
-// topic has been taught.
+// Teaching a topic again starts its reviews afresh. A review doesn't count until the whole topic
+// has been taught, nor on the day of its last visit.
 pub fn Progress.record(edit self, term: Term, activity: Activity, date: Date) {
   match activity.kind {
     :new => {
@@ -37,7 +37,7 @@ pub fn Progress.record(edit self, term: Term, activity: Activity, date: Date) {
       @reviews_done = 0
       if @minutes_taught >= term.topics[activity.topic].minutes { @last_visit = LastVisit { date } }
     }
-    :review => if @last_visit is some(last) {
+    :review => if @last_visit is some(last) and last.days_until(date) != 0 {
       @last_visit = last.followed_on(date)
       @reviews_done += 1
     }

@@ -34,17 +34,18 @@ fn lesson_heading(lessons: [Lesson], at: Size) -> Text {
   "{lesson_label(lessons, at)}  ({state})"
 }
 
-// `after` is the topic's progress once the activity is over.
-fn activity_text(term: Term, activity: Activity, after: Progress) -> Text {
+// `before` and `after` are the topic's progress on either side of the activity.
+fn activity_text(term: Term, activity: Activity, before: Progress, after: Progress) -> Text {
   name = topic_name(term, activity.topic)
   match activity.kind {
     :new => {
       label = if after.minutes_taught == activity.minutes { "new" } else { "more" }
       "{label.pad_end(8)}  {name}{if after.is_finished() { "" } else { " (to be continued)" }}"
     }
-    :review => {
-      visit = after.last_visit else return "review    {name} (too early to count)"
+    :review => if after.reviews_done > before.reviews_done and after.last_visit is some(visit) {
       "review {after.reviews_done}  {name} (after {Int(visit.gap).with_noun("day", "days")})"
+    } else {
+      "review    {name} (too early to count)"
     }
   }
 }
@@ -54,9 +55,10 @@ fn lessons_text(term: Term, lessons: [Lesson]) -> Text {
   for at, lesson in lessons {
     text.add("{lesson_heading(lessons, at)}\n")
     for activity in lesson.activities {
+      before = topics[activity.topic]
       topics[activity.topic].record(term, activity, lesson.date)
       length = "{activity.minutes}".pad_start(5)
-      text.add("{length} min  {activity_text(term, activity, topics[activity.topic])}\n")
+      text.add("{length} min  {activity_text(term, activity, before, topics[activity.topic])}\n")
     }
   }
 
@@ -138,6 +140,13 @@ fn misfits_text(term: Term, plan: Plan) -> Text {
   "Doesn't fit\n" + plan.left_out.map(each => "  {left_out_text(term, each)}\n").join("")
 }
 
+// What's wrong with a review on this date, of a topic that had got this far.
+fn review_doubt(before: Progress, date: Date) -> Text? {
+  last = before.last_visit else return "before it was finished, so that review doesn't count"
+  if last.days_until(date) == 0 { return "again on the same day, so that review doesn't count" }
+  none
+}
+
 // Taught lessons that break a rule. They stay as they are, but the cause may be a slip, such as
 // marking a lesson taught without replanning after an earlier one was canceled.
 fn doubts(term: Term) -> List<Text> {
@@ -160,8 +169,8 @@ fn doubts(term: Term) -> List<Text> {
           if topics[earlier].is_finished() { continue }
           found.push("{label} teaches {name} before {topic_name(term, earlier)} was finished")
         }
-        :review => if not topics[activity.topic].is_finished() {
-          found.push("{label} reviews {name} before it was finished, so that review doesn't count")
+        :review => if review_doubt(topics[activity.topic], lesson.date) is some(doubt) {
+          found.push("{label} reviews {name} {doubt}")
         }
       }
 
