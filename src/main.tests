@@ -280,3 +280,108 @@ test "a review counts once a day, however many lines or lessons repeat it" with 
       == ["new Ratio 30", "review Ratio 5, review Ratio 5", "review Ratio 5", "", "review Ratio 5"]
   })
 }
+
+test "a review that came too soon still counts, but gets a note" with scenarios {
+  term = """
+    gaps 2, 7 days
+    topic Angles | 30 min
+    lesson 2027-01-11 | 50 min | taught
+      new Angles | 30 min
+    lesson 2027-01-12 | 50 min | taught
+      review Angles | 5 min
+    lesson 2027-01-13 | 50 min
+      review Angles | 5 min
+    lesson 2027-01-19 | 50 min
+    lesson 2027-01-20 | 50 min
+      review Angles | 5 min
+    """
+  with_term(term, () => {
+    expect printed_plan() == """
+      Mon 2027-01-11  (taught, 30 of 50 min)
+         30 min  new       Angles
+      Tue 2027-01-12  (taught, 5 of 50 min)
+          5 min  review 1  Angles (after 1 day)
+      Wed 2027-01-13  (0 of 50 min)
+      Tue 2027-01-19  (5 of 50 min)
+          5 min  review 2  Angles (after 7 days)
+      Wed 2027-01-20  (0 of 50 min)
+
+      Kept as taught, but worth checking
+        Tue 2027-01-12 reviews Angles after 1 day, though it needed a gap of 2 days
+
+      What moved
+        Angles
+          reviews   was  Wed 2027-01-13, Wed 2027-01-20
+                    now  Tue 2027-01-19
+
+      Everything fits.
+
+      """
+    expect saved_plan() == ["new Angles 30", "review Angles 5", "", "review Angles 5", ""]
+  })
+}
+
+test "a gap that didn't widen gets a note, unless the review was an extra one" with scenarios {
+  term = """
+    gaps 2, 7 days
+    topic Area | 30 min
+    lesson 2027-01-11 | 50 min | taught
+      new Area | 30 min
+    lesson 2027-01-20 | 50 min | taught
+      review Area | 5 min
+    lesson 2027-01-29 | 50 min | taught
+      review Area | 5 min
+    lesson 2027-02-01 | 50 min | taught
+      review Area | 5 min
+    """
+  with_term(term, () => {
+    expect printed_plan() == """
+      Mon 2027-01-11  (taught, 30 of 50 min)
+         30 min  new       Area
+      Wed 2027-01-20  (taught, 5 of 50 min)
+          5 min  review 1  Area (after 9 days)
+      Fri 2027-01-29  (taught, 5 of 50 min)
+          5 min  review 2  Area (after 9 days)
+      Mon 2027-02-01  (taught, 5 of 50 min)
+          5 min  review 3  Area (after 3 days)
+
+      Kept as taught, but worth checking
+        Fri 2027-01-29 reviews Area after 9 days, though it needed a gap of 10 days
+
+      Nothing moved.
+
+      Everything fits.
+
+      """
+    expect saved_plan() == ["new Area 30", "review Area 5", "review Area 5", "review Area 5"]
+  })
+}
+
+test "notes follow the order of the lessons and their lines, one for each review" with scenarios {
+  term = """
+    gaps 2
+    topic A | 10
+    topic B | 10 | after C
+    topic C | 10
+    lesson 2027-01-12 | 30 | taught
+      review A | 5
+      new B | 5
+      review B | 5
+      review A | 5
+    lesson 2027-01-11 | 30 | taught
+      new A | 10
+      review A | 5
+    """
+  with_term(term, () => {
+    expect summary().starts_with("""
+      Kept as taught, but worth checking
+        Mon 2027-01-11 reviews A again on the same day, so that review doesn't count
+        Tue 2027-01-12 reviews A after 1 day, though it needed a gap of 2 days
+        Tue 2027-01-12 teaches B before C was finished
+        Tue 2027-01-12 reviews B before it was finished, so that review doesn't count
+        Tue 2027-01-12 reviews A again on the same day, so that review doesn't count
+
+      Nothing moved.
+      """)
+  })
+}
