@@ -1,5 +1,6 @@
-// Works out from a saved file what "Doesn't fit" has to say, slowly and from README.md alone, and
-// compares that with what was printed. Only the reader is shared with the program.
+// Works out from a saved file what the lessons, the notes on reviews and "Doesn't fit" have to say,
+// slowly and from README.md alone, and compares that with what was printed. Only the reader is
+// shared with the program.
 import random
 import ./random_terms { is_open_lesson, lines_of, live_through_a_lesson, random_term }
 import ./reader
@@ -147,13 +148,19 @@ fn late_enough(term: Term, visited: [Size], number: Int) -> List<Int> {
     .filter(at => days_between(term, visited[number - 1], at) >= least_gap(term, visited, number))
 }
 
+fn day_text(date: Date) -> Text {
+  weekday = ["Mon", "Tue", "Wed", "Thu", "Fri", "Sat", "Sun"][(date.day_number() + 3) % 7]
+  "{weekday} {date}"
+}
+
+fn days_text(days: Int) -> Text { "{days} day{if days == 1 { "" } else { "s" }}" }
+
 fn reviews_reason(term: Term, visited: [Size]) -> Text {
   (number, last) = (visited.size, term.gaps.size)
   late = late_enough(term, visited, number)
   expect not late.any(at => has_room_for_review(term, term.lessons[at]))
 
   since = term.lessons[visited[number - 1]].date
-  weekday = ["Mon", "Tue", "Wed", "Thu", "Fri", "Sat", "Sun"][(since.day_number() + 3) % 7]
   gap = least_gap(term, visited, number)
   which = if number == last { "review {last}" } else { "reviews {number} to {last}" }
   widened = if gap == term.gaps[number - 1] { "" } else { " to keep widening" }
@@ -163,7 +170,7 @@ fn reviews_reason(term: Term, visited: [Size]) -> Text {
     "that late has {term.review_minutes} min free"
   }
 
-  "{which}: needs a gap of {gap} day{if gap == 1 { "" } else { "s" }} from {weekday} {since}"
+  "{which}: needs a gap of {days_text(gap)} from {day_text(since)}"
     + "{widened}, but no lesson {lacking}"
 }
 
@@ -251,7 +258,73 @@ fn expect_no_needless_loss(term: Term) {
   }
 }
 
-// Checks each run of a whole term, and returns all the reasons that were printed.
+// How an activity is shown, and what a note would say of it if it was taught.
+data Wording { text: Text, note: Text? = none }
+
+// `past` is the term up to the activity, which comes next in its last lesson.
+fn wording(past: Term, activity: Activity) -> Wording {
+  (id, topic) = (activity.topic, past.topics[activity.topic])
+  if activity.kind == :new {
+    had = new_minutes(past.lessons, id)
+    rest = if had + activity.minutes < topic.minutes { " (to be continued)" } else { "" }
+    return Wording { text: "{if had == 0 { "new " } else { "more" }}      {topic.name}{rest}" }
+  }
+
+  uncounted = "review    {topic.name} (too early to count)"
+  if not is_covered(past, id) {
+    return Wording { text: uncounted, note: "before it was finished, so that review doesn't count" }
+  }
+
+  visited = visits(past, id)
+  (number, gap) =
+    (visited.size, days_between(past, visited[visited.size - 1], past.lessons.size - 1))
+  if gap == 0 {
+    return Wording { text: uncounted, note: "again on the same day, so that review doesn't count" }
+  }
+
+  text = "review {number}  {topic.name} (after {days_text(gap)})"
+  if number > past.gaps.size or gap >= least_gap(past, visited, number) { return Wording { text } }
+  needed = days_text(least_gap(past, visited, number))
+  Wording { text, note: "after {days_text(gap)}, though it needed a gap of {needed}" }
+}
+
+// `lessons` has each lesson's label, followed by a line for each of its activities.
+data Listing { lessons: List<Text> = [], review_notes: List<Text> = [] }
+
+fn printed_listing(report: Str) -> Listing {
+  var listing = Listing {}
+  for line in report.lines() {
+    if line.contains(" min  ") { listing.lessons.push(line) }
+    if line.cut_text("  (") is (label, some(_)) { listing.lessons.push(label) }
+    if line.contains(" reviews T") { listing.review_notes.push(line) }
+  }
+
+  listing
+}
+
+fn expected_listing(term: Term) -> Listing {
+  var listing = Listing {}, past = Term { ..term, lessons: [] }
+  for at, lesson in term.lessons {
+    past.lessons.push(Lesson { ..lesson, activities: [] })
+    that_day = past.lessons.count(it => it.date == lesson.date)
+    label = day_text(lesson.date) + if that_day > 1 { " #{that_day}" } else { "" }
+    listing.lessons.push(label)
+    for activity in lesson.activities {
+      Wording { text, note } = wording(past, activity)
+      listing.lessons.push("{"{activity.minutes}".pad_start(5)} min  {text}")
+      if note is some(words) {
+        expect lesson.status == :taught
+        listing.review_notes.push("  {label} reviews {term.topics[activity.topic].name} {words}")
+      }
+
+      past.lessons[at].activities.push(activity)
+    }
+  }
+
+  listing
+}
+
+// Checks each run of a whole term, and returns all the reasons and notes that were printed.
 fn check_term(seed: u64) -> List<Text> {
   var rng = random.new(seed), printed = List<Text>()
   var file = random_term(edit rng)
@@ -262,7 +335,9 @@ fn check_term(seed: u64) -> List<Text> {
     expect misfits.sorted() == expected_misfits(saved).sorted()
     expect_no_needless_loss(saved)
     expect misfits.is_empty() == run.report.ends_with("Everything fits.\n")
-    printed.append(misfits)
+    listing = printed_listing(run.report)
+    expect listing == expected_listing(saved)
+    printed.append(misfits + listing.review_notes)
     if not file.lines().any(is_open_lesson) { return printed }
 
     var lines = lines_of(run.file)
@@ -271,16 +346,20 @@ fn check_term(seed: u64) -> List<Text> {
   }
 }
 
-test "all term, what's named can't fit, and each reason's minutes and dates are true" (seed: u64) {
+test "all term, what's named can't fit, and the report is true of the saved file" (seed: u64) {
   set_time_limit(120s)
   _ = check_term(seed)
 }
 
-test "generated terms reach every kind of reason" {
+test "generated terms reach every kind of reason, and of note on a review" {
   set_time_limit(120s)
   var printed = List<Text>()
   for seed in 0..60 { printed.append(check_term(u64(seed))) }
   for words in ["come after", "term has", "shorter than", "is that late", "min free", "widening"] {
+    expect printed.any(line => line.contains(words))
+  }
+
+  for words in ["was finished", "same day", "though it needed"] {
     expect printed.any(line => line.contains(words))
   }
 }
