@@ -17,7 +17,6 @@
 - Avoiding a short last part never costs a topic, but it can cost a review. With `gaps 1`, topics of
   55 and 45 min and three daily lessons of 50, the second topic ends in the last lesson and has no
   review. A first split of 50 + 5 would have left room. Which would teachers rather have?
-- A taught review on a later day counts however early it was, with no note. Should it get one?
 - The file is saved before the report is printed, so if the output is lost, so is the summary of
   what moved. A file that's marked read-only is replaced too. Should either stop the save?
 
@@ -33,6 +32,7 @@
 7. What I wrote in my file is never lost or changed, apart from the plan for lessons not yet taught.
 8. Recording a review on the same day as that topic's previous teaching or review never changes
    what's planned.
+9. Every taught review that doesn't count, or that came too soon, is pointed out to me.
 
 ## Other rules
 - The clock is never read. Only the marks say what's past, so an unmarked lesson before a taught one
@@ -45,7 +45,9 @@
 - Lines end with LF or CRLF. Any other line break inside a line is refused, since a comment would
   hide what follows it.
 - A taught lesson that names an unknown topic is refused, so a renamed topic isn't taught twice.
-- Teaching a topic again restarts its reviews.
+- Teaching a topic again restarts its reviews. Those before it keep their numbers and any notes.
+- Notes on taught lessons come in the order of the lessons and their lines. A review gets at most
+  one, and if its topic wasn't finished, that's what the note says.
 - If a topic was taught before its prerequisite, the topics that build on it still wait for that
   prerequisite.
 - When a review doesn't fit, that topic's later reviews are left out with it. When the rest of a

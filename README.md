@@ -49,6 +49,10 @@ that topic's last teaching or last counted review, even in another lesson. It st
 and uses its minutes, but it's shown as "too early to count" and gets a note, and the topic's reviews
 are numbered and planned without it.
 
+A review on a later date counts however soon it came, and the next is spaced from it. It gets a note
+if it came sooner than a planned one could have, which is your gap for it or one day more than the
+gap before, whichever is larger. An extra review, beyond your last gap, is never too soon.
+
 ## How it plans
 
 - Topics go in the order you list them, with prerequisites pulled ahead where needed. A half-taught

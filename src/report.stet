@@ -10,6 +10,8 @@ import ./term { Activity, Lesson, Term, TopicId }
 
 fn date_label(date: Date) -> Text { zone.format("%a %F", date.start_of_day()) }
 
+fn days_label(days: Int) -> Text { days.with_noun("day", "days") }
+
 // Lessons that share a date are numbered from the second on.
 fn lesson_label(lessons: [Lesson], at: Size) -> Text {
   date = lessons[at].date
@@ -43,7 +45,7 @@ fn activity_text(term: Term, activity: Activity, before: Progress, after: Progre
       "{label.pad_end(8)}  {name}{if after.is_finished() { "" } else { " (to be continued)" }}"
     }
     :review => if after.reviews_done > before.reviews_done and after.last_visit is some(visit) {
-      "review {after.reviews_done}  {name} (after {Int(visit.gap).with_noun("day", "days")})"
+      "review {after.reviews_done}  {name} (after {days_label(visit.gap)})"
     } else {
       "review    {name} (too early to count)"
     }
@@ -72,7 +74,7 @@ fn reviews_label(term: Term, due: Due) -> Text {
 
 fn due_text(term: Term, due: Due) -> Text {
   widened = if due.gap > term.gaps[due.number - 1] { " to keep widening" } else { "" }
-  "needs a gap of {due.gap.with_noun("day", "days")} from {date_label(due.since)}{widened}"
+  "needs a gap of {days_label(due.gap)} from {date_label(due.since)}{widened}"
 }
 
 fn left_out_text(term: Term, left_out: LeftOut) -> Text {
@@ -141,10 +143,15 @@ fn misfits_text(term: Term, plan: Plan) -> Text {
 }
 
 // What's wrong with a review on this date, of a topic that had got this far.
-fn review_doubt(before: Progress, date: Date) -> Text? {
+fn review_doubt(term: Term, before: Progress, date: Date) -> Text? {
   last = before.last_visit else return "before it was finished, so that review doesn't count"
-  if last.days_until(date) == 0 { return "again on the same day, so that review doesn't count" }
-  none
+  gap = last.days_until(date)
+  if gap == 0 { return "again on the same day, so that review doesn't count" }
+
+  wanted = try term.gaps.get(before.reviews_done)  // An extra review is never too soon.
+  needed = last.least_gap(wanted)
+  if gap >= needed { return none }
+  "after {days_label(gap)}, though it needed a gap of {days_label(needed)}"
 }
 
 // Taught lessons that break a rule. They stay as they are, but the cause may be a slip, such as
@@ -169,7 +176,7 @@ fn doubts(term: Term) -> List<Text> {
           if topics[earlier].is_finished() { continue }
           found.push("{label} teaches {name} before {topic_name(term, earlier)} was finished")
         }
-        :review => if review_doubt(topics[activity.topic], lesson.date) is some(doubt) {
+        :review => if review_doubt(term, topics[activity.topic], lesson.date) is some(doubt) {
           found.push("{label} reviews {name} {doubt}")
         }
       }
