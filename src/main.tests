@@ -385,3 +385,61 @@ test "notes follow the order of the lessons and their lines, one for each review
       """)
   })
 }
+
+test "a topic that lacks time is told which one it comes after" with scenarios {
+  term = """
+    gaps 2 days
+    shortest-part 40 min
+    topic Algebra | 100 min
+    topic Fractions | 50 min
+    topic Ratio | 30 min
+    topic Angles | 20 min
+    lesson 2027-01-11 | 35 min
+    lesson 2027-01-13 | 50 min
+    """
+  with_term(term, () => {
+    expect printed_plan() == """
+      Mon 2027-01-11  (0 of 35 min)
+      Wed 2027-01-13  (50 of 50 min)
+         50 min  new       Fractions
+
+      There was no earlier plan to compare with.
+
+      Doesn't fit
+        Algebra: needs 100 min, but the term has 85 min left for it
+        Fractions, review 1: needs a gap of 2 days from Wed 2027-01-13, but no lesson is that late
+        Ratio: needs 30 min, but the term has 0 min left for it after Fractions
+        Angles: needs 20 min, but the term has 0 min left for it after Fractions
+
+      """
+    expect saved_plan() == ["", "new Fractions 50"]
+  })
+}
+
+test "a topic whose time is too broken up is told which one it comes after" with scenarios {
+  term = """
+    gaps 2 days
+    topic Angles | 20 min
+    topic Area | 22 min
+    topic Volume | 12 min
+    lesson 2027-01-11 | 50 min
+    lesson 2027-01-13 | 18 min
+    """
+  with_term(term, () => {
+    expect printed_plan() == """
+      Mon 2027-01-11  (42 of 50 min)
+         20 min  new       Angles
+         22 min  new       Area
+      Wed 2027-01-13  (10 of 18 min)
+          5 min  review 1  Angles (after 2 days)
+          5 min  review 1  Area (after 2 days)
+
+      There was no earlier plan to compare with.
+
+      Doesn't fit
+        Volume: needs 12 min, but the 16 min left for it after Area can't be used without a part shorter than 10 min
+
+      """
+    expect saved_plan() == ["new Angles 20, new Area 22", "review Angles 5, review Area 5"]
+  })
+}
