@@ -101,11 +101,14 @@ fn topic_reason(term: Term, id: TopicId, ahead: [TopicId]) -> Text {
 
   (owed, free) = (owed_minutes(term, id), rooms(term, id, ahead).map(room => room.free))
   expect not can_be_split(owed, free, term.shortest_part)
+  still_to_teach = term.lessons.filter(it => it.status != :taught)
+  last_ahead = ahead.last_where(other => new_minutes(still_to_teach, other) > 0)
+  after = if last_ahead is some(other) { " after {term.topics[other].name}" } else { "" }
   if free.sum() < owed {
-    return "needs {owed} min, but the term has {free.sum()} min left for it"
+    return "needs {owed} min, but the term has {free.sum()} min left for it{after}"
   }
 
-  "needs {owed} min, but the {free.sum()} min left for it can't be used "
+  "needs {owed} min, but the {free.sum()} min left for it{after} can't be used "
     + "without a part shorter than {term.shortest_part} min"
 }
 
@@ -359,7 +362,7 @@ test "generated terms reach every kind of reason, and of note on a review" {
     expect printed.any(line => line.contains(words))
   }
 
-  for words in ["was finished", "same day", "though it needed"] {
+  for words in ["for it after", "for it can't", "was finished", "same day", "though it needed"] {
     expect printed.any(line => line.contains(words))
   }
 }
