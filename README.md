@@ -62,7 +62,9 @@ gap before, whichever is larger. An extra review, beyond your last gap, is never
   later gaps grow if they must so that each is wider than the last.
 - A topic that can't be finished in the term is left out whole, with the topics that need it. Later
   topics may use its time. The time that's "left for it" is what the topics ahead of it and their
-  reviews leave free, from the lesson in which the last of those topics ends.
+  reviews leave free, from the lesson in which the last of those topics ends. The reason names that
+  topic, as in "0 min left for it after Fractions", so moving yours ahead of it may help. It names
+  none if no topic ahead has teaching planned.
 
 The exit code is 0 for a plan, even if something doesn't fit, 1 for a mistake in the file, 2 for a
 wrong option or a file that can't be read or saved, and 3 if the output was lost.

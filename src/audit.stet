@@ -113,7 +113,7 @@ fn is_well_spaced(term: Term, id: TopicId, visits: [Visit]) -> Bool {
 fn is_accounted_for(term: Term, id: TopicId, visits: [Visit], named: [LeftOut]) -> Bool {
   first_reviews_named = named.map(each => match each.reason {
     :term_ends(due) | :lessons_full(due) => due.number
-    :waits_for(_) | :no_time(_, _) | :only_scraps(_, _) => 0  // the topic itself
+    :waits_for(_) | :no_time(_, _, _) | :only_scraps(_, _, _) => 0  // the topic itself
   })
 
   start = last_teaching(term, id, visits)

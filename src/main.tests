@@ -40,7 +40,7 @@ test "prints each lesson, and what doesn't fit" with scenarios {
 
       Doesn't fit
         Angles, reviews 2 to 3: needs a gap of 3 days from Wed 2027-01-13 to keep widening, but no lesson is that late
-        Circles: needs 90 min, but the term has 45 min left for it
+        Circles: needs 90 min, but the term has 45 min left for it after Angles
         Spheres: has to come after Circles, which doesn't fit
 
       """
@@ -174,7 +174,7 @@ test "says when the time that's left is too broken up, or too full for a review"
     expect summary().ends_with("""
       Doesn't fit
         A, review 1: needs a gap of 1 day from Mon 2027-01-11, but no lesson that late has 10 min free
-        B: needs 12 min, but the 18 min left for it can't be used without a part shorter than 10 min
+        B: needs 12 min, but the 18 min left for it after A can't be used without a part shorter than 10 min
 
       """)
   })

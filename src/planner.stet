@@ -5,7 +5,7 @@ import ./progress { Progress, is_end_of }
 import ./reviews { LastVisit, day_before, gap_before }
 import ./rules {
   Steps, blames_only_misfits, builds_on, builds_on_within, is_complete, is_named, is_named_for_time,
-  is_taught_by, is_true_reason, minutes_owed,
+  is_planned_last, is_taught_by, is_true_reason, minutes_owed,
 }
 import ./teaching { Part }
 import ./term { Activity, Lesson, Minutes, Term, Topic, TopicId, is_in_order, is_valid_order }
@@ -14,11 +14,12 @@ import ./visits { taught_visits, teaching_minutes, visits, visits_in }
 
 part proofs/planner
 
-// Why something isn't in the plan.
+// Why something isn't in the plan. `after` is the last topic ahead that has teaching planned, and
+// the free minutes are counted from the lesson in which it ends.
 pub type Reason =
   | waits_for(prerequisite: TopicId)
-  | no_time(needed: Int, free: Int)
-  | only_scraps(needed: Int, free: Int)
+  | no_time(needed: Int, free: Int, after: TopicId?)
+  | only_scraps(needed: Int, free: Int, after: TopicId?)
   | term_ends(Due)
   | lessons_full(Due)
 
@@ -31,6 +32,7 @@ pub data Plan { lessons: List<Lesson>, left_out: List<LeftOut> }
 
 type Planner {
   timetable: Timetable,
+  latest_topic: TopicId? = none,  // the last whose teaching was booked
   // The lesson in which the latest topic ends. No topic starts before it, so prerequisites, which
   // are planned first, are also taught first.
   frontier: Size = 0,
@@ -41,6 +43,8 @@ type Planner {
   claim is_taught_by(@timetable.term, @timetable.lessons, @frontier)
   // The frontier is no later than it has to be, or topics would be refused time that's free.
   claim every at in 0..@frontier { not is_taught_by(@timetable.term, @timetable.lessons, at) }
+
+  claim is_planned_last(@timetable.term, @timetable.lessons, @latest_topic)
 
   claim blames_only_misfits(@left_out)
   claim every id, base in @missing {
@@ -71,11 +75,12 @@ fn Planner.add_topic(edit self, term: Term, id: TopicId, so_far: Progress, may_h
   claim every other, _ in old @missing { @missing.has(other) }
 
   // A topic is left out for lack of time only if it can't fit in what the topics ahead of it have
-  // left, and that's the number of minutes that its reason gives.
+  // left. Its reason gives that number of minutes, and names the last of those topics.
   claim every named in @left_out[(old @left_out).size..] {
-    if named.reason is :no_time(needed, free) | :only_scraps(needed, free) {
+    if named.reason is :no_time(needed, free, after) | :only_scraps(needed, free, after) {
       free == teaching.time_left_from((old @timetable).lessons, old @frontier)
         and teaching.cannot_fit((old @timetable).lessons, old @frontier, needed, term.shortest_part)
+        and is_planned_last(term, (old @timetable).lessons, after)
     }
   }
 
@@ -96,7 +101,12 @@ fn Planner.add_topic(edit self, term: Term, id: TopicId, so_far: Progress, may_h
   openings = teaching.openings(@timetable.lessons, @frontier, needed, term.shortest_part)
   parts = teaching.split_topic(needed, openings, term.shortest_part, may_hold_back) else {
     free = openings.sum(opening => Int(opening.minutes))
-    reason: Reason = if free < needed { :no_time(needed, free) } else { :only_scraps(needed, free) }
+    reason: Reason = if free < needed {
+      :no_time(needed, free, @latest_topic)
+    } else {
+      :only_scraps(needed, free, @latest_topic)
+    }
+
     @missing[id] = id
     @left_out.push(LeftOut { topic: id, reason })
     return
@@ -146,6 +156,7 @@ fn Planner.add_teaching(edit self, id: TopicId, parts: [Part]) {
 
     @timetable.book(part.at, Activity { kind: :new, topic: id, minutes: part.minutes })
     @frontier = part.at
+    @latest_topic = id
   }
 }
 
@@ -172,6 +183,7 @@ fn Planner.add_reviews(edit self, term: Term, id: TopicId, start: LastVisit, rev
     invariant changes_only(id, before, @timetable) and done == reviews_done + index
     invariant minutes_owed(term, id, visits(@timetable.lessons, id)) <= 0
     invariant is_taught_by(@timetable.term, @timetable.lessons, @frontier)
+    invariant is_planned_last(@timetable.term, @timetable.lessons, @latest_topic)
     invariant every other, lesson in before.lessons {
       @timetable.lessons[other].date == lesson.date
     }
@@ -336,7 +348,7 @@ fn ending_in_scraps(term: Term, plan: Plan) -> Set<TopicId> {
 
 fn Plan.lost_topics(self) -> Set<TopicId> {
   Set.of(@left_out.filter_map(named => match named.reason {
-    :waits_for(_) | :no_time(_, _) | :only_scraps(_, _) => some(named.topic)
+    :waits_for(_) | :no_time(_, _, _) | :only_scraps(_, _, _) => some(named.topic)
     :term_ends(_) | :lessons_full(_) => none
   }))
 }

@@ -42,13 +42,13 @@ test "topics fill the lessons in order, after their prerequisites" {
 test "a topic that doesn't fit takes its dependents with it, but no others" {
   topics = "topic A | 60\ntopic B | 5 | after A\ntopic C | 5 | after B\ntopic D | 40\n"
   expect outline(topics + lessons_on([1]))
-    == ["1: D 40", "A no_time(60, 50)", "B waits_for(0)", "C waits_for(0)"]
+    == ["1: D 40", "A no_time(60, 50, none)", "B waits_for(0)", "C waits_for(0)"]
 }
 
 test "shortest-part sets how finely a topic may be split" {
   term = "topic A | 20\ntopic B | 70\n" + lessons_on([1, 2])
   expect outline(term) == ["1: A 20, B 30", "2: B 40"]
-  expect outline("shortest-part 35\n" + term) == ["1: A 20", "B only_scraps(70, 80)"]
+  expect outline("shortest-part 35\n" + term) == ["1: A 20", "B only_scraps(70, 80, some(0))"]
 }
 
 test "a topic isn't left out just because its last part would be short" {
@@ -67,17 +67,32 @@ test "a topic holds time back wherever that loses no other" {
   // There's time for one of A and B to avoid a short part, and D doesn't fit either way.
   topics = "gaps 30\ntopic A | 55\ntopic B | 45\ntopic C | 45\ntopic D | 60\n"
   expect outline(topics + lessons_on([1, 2, 3]))
-    == ["1: A 45", "2: A 10, B 40", "3: B 5, C 45", "D no_time(60, 0)"]
+    == ["1: A 45", "2: A 10, B 40", "3: B 5, C 45", "D no_time(60, 0, some(2))"]
 }
 
 test "a topic never goes ahead of one that's listed before it, even to fit" {
   lessons = "lesson 2027-01-01 | 9\nlesson 2027-01-02 | 50\n"
-  expect outline("topic A | 50\ntopic B | 5\n" + lessons) == ["2: A 50", "B no_time(5, 0)"]
+  expect outline("topic A | 50\ntopic B | 5\n" + lessons) == ["2: A 50", "B no_time(5, 0, some(0))"]
   expect outline("topic B | 5\ntopic A | 50\n" + lessons) == ["1: B 5", "2: A 50"]
 }
 
+test "the topic ahead is the last that's planned, which may be listed later" {
+  pulled_ahead = "gaps 30\ntopic A | 10 | after C\ntopic B | 60\ntopic C | 10\ntopic D | 10\n"
+  expect outline(pulled_ahead + lessons_on([1]))
+    == ["1: C 10, A 10, D 10", "B no_time(60, 30, some(0))"]
+
+  half_taught = "gaps 30\ntopic A | 60\ntopic B | 20\n" + taught_on(1, ["new B | 10"])
+  expect outline(half_taught + lessons_on([2]))
+    == ["1: B 10", "2: B 10", "A no_time(60, 40, some(1))"]
+}
+
+test "a topic that has only reviews planned isn't named as the one ahead" {
+  start = "gaps 1\ntopic A | 20\ntopic B | 60\n" + taught_on(1, ["new A | 20"])
+  expect outline(start + lessons_on([2])) == ["1: A 20", "2: review A", "B no_time(60, 45, none)"]
+}
+
 test "a term may have no lessons or no topics" {
-  expect outline("topic A | 5\n") == ["A no_time(5, 0)"]
+  expect outline("topic A | 5\n") == ["A no_time(5, 0, none)"]
   expect outline(lessons_on([1])) == []
 }
 
@@ -150,5 +165,5 @@ test "a topic taught too early stays, and what builds on it still waits for the 
   lessons = taught_on(1, ["new B | 60"]) + lessons_on([2])
   expect outline(topics + "topic A | 20\n" + lessons) == ["1: B 60", "2: A 20, C 10"]
   expect outline(topics + "topic A | 90\n" + lessons)
-    == ["1: B 60", "A no_time(90, 50)", "C waits_for(2)"]
+    == ["1: B 60", "A no_time(90, 50, none)", "C waits_for(2)"]
 }

@@ -77,14 +77,20 @@ fn due_text(term: Term, due: Due) -> Text {
   "needs a gap of {days_label(due.gap)} from {date_label(due.since)}{widened}"
 }
 
+fn time_left_text(term: Term, free: Int, after: TopicId?) -> Text {
+  ahead = if after is some(id) { " after {topic_name(term, id)}" } else { "" }
+  "{free} min left for it{ahead}"
+}
+
 fn left_out_text(term: Term, left_out: LeftOut) -> Text {
   name = topic_name(term, left_out.topic)
   match left_out.reason {
     :waits_for(missing) =>
       "{name}: has to come after {topic_name(term, missing)}, which doesn't fit"
-    :no_time(needed, free) => "{name}: needs {needed} min, but the term has {free} min left for it"
-    :only_scraps(needed, free) => {
-      "{name}: needs {needed} min, but the {free} min left for it can't be used "
+    :no_time(needed, free, after) =>
+      "{name}: needs {needed} min, but the term has {time_left_text(term, free, after)}"
+    :only_scraps(needed, free, after) => {
+      "{name}: needs {needed} min, but the {time_left_text(term, free, after)} can't be used "
         + "without a part shorter than {term.shortest_part} min"
     }
     :term_ends(due) => {

@@ -357,7 +357,7 @@ test "all term, what's named can't fit, and the report is true of the saved file
 test "generated terms reach every kind of reason, and of note on a review" {
   set_time_limit(120s)
   var printed = List<Text>()
-  for seed in 0..60 { printed.append(check_term(u64(seed))) }
+  for seed in 0..130 { printed.append(check_term(u64(seed))) }
   for words in ["come after", "term has", "shorter than", "is that late", "min free", "widening"] {
     expect printed.any(line => line.contains(words))
   }

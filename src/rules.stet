@@ -2,7 +2,7 @@
 // written apart from its code and the audit's, so that one slip can't change two of the three.
 import ./planner { Due, LeftOut, Plan }
 import ./teaching { cannot_fit }
-import ./term { Lesson, Term }
+import ./term { Lesson, Term, TopicId }
 import ./visits { Visit, last_gap, reviews_since_teaching, teaching_minutes, visits }
 
 // What a plan may make of a lesson that it was given.
@@ -116,6 +116,21 @@ pub spec fn is_taught_by(term: Term, planned: [Lesson], at: Int) -> Bool {
   }
 }
 
+// The last new material that's planned is this topic's, or there's no such topic and none is
+// planned.
+pub spec fn is_planned_last(term: Term, planned: [Lesson], topic: TopicId?) -> Bool {
+  id = topic else return is_taught_by(term, planned, -1)
+  id < term.topics.size and any last in visits(planned, id) {
+    last.is_planned and last.kind == :new and every other in 0..term.topics.size {
+      every visit in visits(planned, other) {
+        if visit.is_planned and visit.kind == :new {
+          visit.at < last.at or (visit.at == last.at and visit.slot <= last.slot)
+        }
+      }
+    }
+  }
+}
+
 // The topic needs these minutes, and they can't be split over the time that's free from the lesson
 // in which the plan's last topic ends.
 spec fn lacks_time(term: Term, planned: [Lesson], id: Int, needed: Int) -> Bool {
@@ -148,8 +163,9 @@ pub spec fn is_true_reason(term: Term, planned: [Lesson], named: LeftOut) -> Boo
     :waits_for(missing) => {
       is_left_out_whole(term, named.topic, story) and builds_on(term, named.topic, missing)
     }
-    :no_time(needed, free) => free < needed and lacks_time(term, planned, named.topic, needed)
-    :only_scraps(needed, free) => free >= needed and lacks_time(term, planned, named.topic, needed)
+    :no_time(needed, free, _) => free < needed and lacks_time(term, planned, named.topic, needed)
+    :only_scraps(needed, free, _) =>
+      free >= needed and lacks_time(term, planned, named.topic, needed)
     :term_ends(due) => {
       is_next_review(term, named.topic, story, due) and every lesson in term.lessons {
         not is_late_enough(term, story, lesson.date.day_number())
@@ -168,7 +184,7 @@ pub spec fn is_true_reason(term: Term, planned: [Lesson], named: LeftOut) -> Boo
 
 pub spec fn is_named_for_time(left_out: [LeftOut], id: Int) -> Bool {
   any named in left_out {
-    named.topic == id and named.reason is :no_time(_, _) | :only_scraps(_, _)
+    named.topic == id and named.reason is :no_time(_, _, _) | :only_scraps(_, _, _)
   }
 }
 
