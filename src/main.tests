@@ -443,3 +443,26 @@ test "a topic whose time is too broken up is told which one it comes after" with
     expect saved_plan() == ["new Angles 20, new Area 22", "review Angles 5, review Area 5"]
   })
 }
+
+test "a gap may be given as 1 day" with scenarios {
+  term = """
+    gaps 1 day
+    topic Angles | 30 min
+    lesson 2027-01-11 | 50 min
+    lesson 2027-01-12 | 50 min
+    """
+  with_term(term, () => {
+    expect printed_plan() == """
+      Mon 2027-01-11  (30 of 50 min)
+         30 min  new       Angles
+      Tue 2027-01-12  (5 of 50 min)
+          5 min  review 1  Angles (after 1 day)
+
+      There was no earlier plan to compare with.
+
+      Everything fits.
+
+      """
+    expect saved_plan() == ["new Angles 30", "review Angles 5"]
+  })
+}
