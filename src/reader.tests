@@ -68,6 +68,17 @@ test "gaps have to widen" {
   expect mistake_in("gaps") == "1: expected \"gaps 2, 7, 14 days\""
 }
 
+test "a line of gaps means the same with day as with days, even if it's refused" {
+  numbers = each("", "1", "7", "1, 3", "1 3,9", "3, 1", "0", "1 day", "1 days", "1 days, 3")
+  start = "gaps {numbers}{each("", " ", ", ", "\t")}"
+  end = each("", " ", "\r\n", " | 2")
+  (singular, plural) = ("{start}day{end}", "{start}days{end}")
+  expect mistake_in(singular) == mistake_in(plural)
+  if mistake_in(plural) == "no mistake" {
+    expect read_term(singular).gaps == read_term(plural).gaps
+  }
+}
+
 test "reads each lesson's mark, and the lines under it" {
   term = read_term("""
     lesson 2027-01-11 | 50 | Taught
