@@ -27,7 +27,7 @@ editor. With `--dry-run` it only prints.
 
 | Setting | Default | Meaning |
 |-|-|-|
-| `gaps` | 2, 7, 14 days | One review for each gap. The first counts from the day the topic is finished, and each other from the review before. |
+| `gaps` | 2, 7, 14 days | One review for each gap. The first counts from the day the topic is finished, and each other from the review before. The line may end in `days` or `day`. |
 | `review-length` | 5 min | How long each review takes. |
 | `shortest-part` | 10 min | A topic runs on from one lesson to the next, but not in parts shorter than this. Only its last part may be, if no better split is at hand, and neither it nor a later topic is ever left out just to avoid that. |
 

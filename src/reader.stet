@@ -23,8 +23,10 @@ fn TopicNames.of(lines: [Line]) -> TopicNames {
 fn TopicNames.find(self, name: Str) -> TopicId? { @positions.get(unicode.name_key(name)) }
 
 fn read_gaps(line: Line) -> List<Days> {
+  field = line.only_field()
+  numbers = field.strip_suffix("days") else field.trim_suffix("day")
   var gaps = List<Days>()
-  for word in line.only_field().trim_suffix("days").replace(",", " ").words() {
+  for word in numbers.replace(",", " ").words() {
     gap = line.days(word)
     if gaps.last() is some(before) and gap <= before {
       fail line.mistake("gaps have to widen, but {gap} comes after {before}")
