@@ -466,3 +466,35 @@ test "a gap may be given as 1 day" with scenarios {
     expect saved_plan() == ["new Angles 30", "review Angles 5"]
   })
 }
+
+test "a prerequisite that's named twice gets its note once" with scenarios {
+  term = """
+    gaps 2 days
+    topic Fractions | 60 min
+    topic Ratio | 30 min | after Fractions | after Fractions
+    lesson 2027-01-11 | 50 min | taught
+      new Ratio | 30 min
+    lesson 2027-01-13 | 50 min
+    """
+  with_term(term, () => {
+    expect printed_plan() == """
+      Mon 2027-01-11  (taught, 30 of 50 min)
+         30 min  new       Ratio
+      Wed 2027-01-13  (5 of 50 min)
+          5 min  review 1  Ratio (after 2 days)
+
+      Kept as taught, but worth checking
+        Mon 2027-01-11 teaches Ratio before Fractions was finished
+
+      What moved
+        Ratio
+          reviews   was  not planned
+                    now  Wed 2027-01-13
+
+      Doesn't fit
+        Fractions: needs 60 min, but the term has 45 min left for it
+
+      """
+    expect saved_plan() == ["new Ratio 30", "review Ratio 5"]
+  })
+}

@@ -46,6 +46,12 @@ test "keeps the teacher's order, but pulls prerequisites ahead" {
   expect term.teaching_order().map(id => term.topics[id].name).join("") == "ADFEBC"
 }
 
+test "naming a prerequisite twice is the same as naming it once" {
+  topics = "topic A | 5\ntopic B | 5\ntopic C | 5 | after A | after B"
+  again = each("B", "A", "a", "b | after A")
+  expect read_term("{topics} | after {again}") == read_term(topics)
+}
+
 test "refuses prerequisites that are unknown or circular" {
   expect mistake_in("topic A | 5 | after B") == "1: there's no topic \"B\""
   expect mistake_in("topic A | 5 | B") == "1: expected \"after TOPIC\", not \"B\""
