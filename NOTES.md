@@ -40,6 +40,7 @@
 - Lessons may be listed in any order. Two on one date are taken in the file's order.
 - Gaps are in calendar days. Minutes and gaps are whole numbers from 1 to 1,000,000.
 - Topic names match whatever their case and spacing, and can't contain `|`.
+- Naming a prerequisite twice is the same as naming it once.
 - A lesson's `new` and `review` lines end at a blank line, a comment at the margin or a lesson
   that's commented out. Any other indented comment may stand among them.
 - Lines end with LF or CRLF. Any other line break inside a line is refused, since a comment would

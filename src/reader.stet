@@ -52,6 +52,7 @@ fn read_topic(line: Line, names: TopicNames) -> Topic {
   }
 
   topic.prerequisites.sort()
+  topic.prerequisites.dedup()
   topic
 }
 
