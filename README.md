@@ -11,6 +11,11 @@ It prints the plan lesson by lesson, what moved since the last run, and what doe
 **It also writes the plan into your file,** under each lesson, so reload the file if it's open in an
 editor. With `--dry-run` it only prints.
 
+The file is saved before the report is printed, so if the output is lost, so is the summary of what
+moved. Saving replaces the file, even if it has a hard link, whose other name keeps the old contents.
+It's replaced even if it's read-only, when you run the command as root. Other users are refused a
+file that they may not write.
+
 ## The file
 
     # A line that starts with # is a comment.

@@ -1,8 +1,10 @@
 // These tests run the real main on a simulated machine.
+import file_details
 import server/scenarios {
   CommandResult, check_all_or_nothing, check_concurrent, read_file, run_command, write_file,
 }
 
+import system { FakeDisk }
 import ./reader
 
 fn with_term(text: Str, scene: fn()) {
@@ -75,6 +77,18 @@ test "a file that's refused is left as it is" with scenarios {
     expect run_command("term.txt")
       == CommandResult { exit_code: 1, stderr: "sequencer: term.txt: save it as UTF-8 text\n" }
   })
+}
+
+test "only a user such as root can replace a read-only file"
+    with Fs, Disk, FileInfo, FileControl = FakeDisk.new() {
+  io.save("term.txt", small_term)
+  file_details.chmod("term.txt", 0o444)
+  expect replan("term.txt", is_dry_run: false) fails io.Error { reason: :denied, .. }
+  expect io.read_text("term.txt") == small_term
+
+  Fs.ignores_modes = true
+  _ = replan("term.txt", is_dry_run: false)
+  expect io.read_text("term.txt") == small_term + "  new A | 30 min\n"
 }
 
 test "whatever fails, the file is the old one or the new one" with scenarios {

@@ -39,3 +39,12 @@ code=0
 "$PROGRAM" missing.txt 2> err || code=$?
 test "$code" = 2
 test ! -e missing.txt
+
+# Saving comes before printing, and replaces the file, so a hard link keeps the old contents.
+printf 'topic Angles | 50 min\nlesson 2027-01-11 | 50 min\n' > first.txt
+ln first.txt second.txt
+code=0
+"$PROGRAM" first.txt > /dev/full 2> err || code=$?
+test "$code" = 3
+grep -q 'new Angles' first.txt
+test "$(grep -c 'new Angles' second.txt)" = 0
