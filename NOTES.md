@@ -1,24 +1,9 @@
 # Notes
 
 ## Open questions
-- When time is short, reviews of earlier topics win over new material, so a crowded term loses a
-  topic before it loses a review. SPEC.md leaves this to the builder. Would teachers rather lose the
-  review?
-- If a taught lesson itself breaks a rule (it ran over, or took a topic before its prerequisite),
-  rule 1 wins: the lesson stays and gets a note. Rules 2 to 4 bind only what is still to be taught.
-- A topic never goes ahead of one that's listed before it, even to fit. With lessons of 9 and 50 min,
-  a 50 min topic takes the second, and a 5 min topic listed after it is told that 0 min are left for
-  it, though the first lesson is empty. With `shortest-part 40`, a whole 35 min lesson can go unused
-  like that. Should a topic that has no other place use such time? Its reviews would then go first
-  once it was taught, so rule 6 would have to give way.
-- Each review takes the first lesson it can, even if that costs a later one. With the default gaps
-  and lessons on days 0, 2, 7, 21 and 37, reviews go on days 2 and 21 and the third is left out,
-  though 7, 21 and 37 would hold all three. Should a review wait so that a later one fits?
-- Avoiding a short last part never costs a topic, but it can cost a review. With `gaps 1`, topics of
-  55 and 45 min and three daily lessons of 50, the second topic ends in the last lesson and has no
-  review. A first split of 50 + 5 would have left room. Which would teachers rather have?
-- The file is saved before the report is printed, so if the output is lost, so is the summary of
-  what moved. A file that's marked read-only is replaced too. Should either stop the save?
+- The owner settled saving as it behaves today, in the belief that a read-only file is always
+  replaced. That's so only for root, and other users are refused with exit code 2. Should it be
+  replaced for them too?
 
 ## Rules that must always hold
 1. What I've already taught stays exactly where it was.
@@ -46,11 +31,22 @@
 - Lines end with LF or CRLF. Any other line break inside a line is refused, since a comment would
   hide what follows it.
 - A taught lesson that names an unknown topic is refused, so a renamed topic isn't taught twice.
+- If a taught lesson itself breaks a rule (it ran over, or took a topic before its prerequisite),
+  rule 1 wins: the lesson stays and gets a note. Rules 2 to 4 bind only what is still to be taught.
 - Teaching a topic again restarts its reviews. Those before it keep their numbers and any notes.
 - Notes on taught lessons come in the order of the lessons and their lines. A review gets at most
   one, and if its topic wasn't finished, that's what the note says.
 - If a topic was taught before its prerequisite, the topics that build on it still wait for that
   prerequisite.
+- Reviews of earlier topics win over new material, so a crowded term loses a topic before it loses
+  a review.
+- A topic never goes ahead of an earlier one just to fit. With lessons of 9 and 50 min, a 50 min
+  topic takes the second, and a 5 min topic listed after it is left out, though the first is empty.
+- Each review takes the first lesson it can, even if that costs a later one. With the default gaps
+  and lessons on days 0, 2, 7, 21 and 37, reviews go on days 2 and 21 and the third is left out,
+  though 7, 21 and 37 would hold all three.
+- Avoiding a short last part never costs a topic, but it may cost a review. With `gaps 1`, topics of
+  55 and 45 min and three daily lessons of 50, the second ends in the last lesson and has no review.
 - When a review doesn't fit, that topic's later reviews are left out with it. When the rest of a
   half-taught topic doesn't fit, none of the rest is planned.
 - A split looks only one lesson ahead to avoid a short last part, so 30 min in three lessons of 12
