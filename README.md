@@ -85,13 +85,17 @@ wrong option or a file that can't be read or saved, and 3 if the output was lost
 - A planned review follows a finished topic. It's at least the chosen gap after that topic's last
   teaching or review, whether that was really taught or is planned, and its gap is wider than the one
   before.
+- A review on the same date as its topic's last teaching or review isn't one of that topic's reviews,
+  and has no gap of its own. All of these rules count without it.
 - Every topic is either there in full with all its reviews, or is named as left out. None is planned
   for longer than it takes, and one that doesn't fit has no part planned.
 - A review is left out only if no lesson that's late enough has room for it, or if the one before it
   is left out. The review's number, the date and the gap in its reason are true.
 - A topic is left out for lack of time only if there's no way to split it, within `shortest-part`,
-  over the time left for it, and both numbers of minutes in its reason are true. Otherwise it's
-  left out only if it builds on such a topic, and its reason names that one.
+  over the time left for it, and both numbers of minutes in its reason are true. The topic that it's
+  said to come after is the last with teaching planned when its turn came, and none is named only if
+  there was none. A topic that doesn't lack time is left out only if it builds on one that does, and
+  its reason names that one.
 
 It's also proved that a dry run writes no file. That `--dry-run` asks for one is only tested.
 
@@ -116,7 +120,11 @@ that ever fails, the command stops and the file stays as it was.
   that a topic passes over time that's left for it only to avoid a short part, that no topic is left
   out if filling each lesson would have fitted it, that a lesson taught as planned moves nothing, and
   that comments, blank lines, LF or CRLF and lessons out of date order make no difference to the plan.
+- On those terms too: that the saved file holds the plan that's printed, that every taught review
+  that doesn't count or came too soon gets its note, and that adding a review on the day of its
+  topic's last teaching or review changes nothing that's planned.
 - On generated files: that neither a commented-out lesson nor an unusual line break is misread.
-- On examples: reading the file, which split is preferred, and the printed plan and summary.
-- By simulation: that a crash while saving leaves the old file or the new one, and that two runs at
-  once act as if one came after the other.
+- On examples: reading the file, which split is preferred, the printed plan and summary, and saving
+  a file that has a hard link or whose report is lost.
+- By simulation: that a crash while saving leaves the old file or the new one, that two runs at once
+  act as if one came after the other, and who may replace a read-only file.
