@@ -1,9 +1,11 @@
 # Notes
 
 ## Open questions
-- The owner settled saving as it behaves today, in the belief that a read-only file is always
-  replaced. That's so only for root, and other users are refused with exit code 2. Should it be
-  replaced for them too?
+- A removed test is "treated like a removed topic". So it's listed with those, at the end of "What
+  moved", but it says "removed, as it's no longer a test". Should it come first, with the other tests?
+- A review may not push out a topic that's ahead of an unfinished covered one. That's taken to hold
+  even if the covered topic can't fit either way, so a review may give way and gain the test nothing.
+  Should such a topic stop protecting the ones ahead of it?
 
 ## Rules that must always hold
 1. What I've already taught stays exactly where it was.
@@ -13,20 +15,26 @@
    before, however far a review had to slide.
 5. Nothing vanishes: every topic and review is in the plan, or is named with the reason. What's
    named really can't fit in the time left for it, and the reason is true.
-6. If a lesson goes as planned, marking it taught moves nothing.
+6. If a lesson goes as planned, marking it taught moves nothing, even when it held a test.
 7. What I wrote in my file is never lost or changed, apart from the plan for lessons not yet taught.
 8. Recording a review on the same day as that topic's previous teaching or review never changes
    what's planned.
 9. Every taught review that doesn't count, or that came too soon, is pointed out to me.
+10. Reviews never cost me a test: no covered topic is shorter for it, or left out of the term, unless
+    it would be so with no reviews planned.
+11. Every test is done, planned whole and no earlier than its date, or named with the reason, and I'm
+    told of every topic that's short for one.
 
 ## Other rules
 - The clock is never read. Only the marks say what's past, so an unmarked lesson before a taught one
   is refused.
 - Lessons may be listed in any order. Two on one date are taken in the file's order.
 - Gaps are in calendar days. Minutes and gaps are whole numbers from 1 to 1,000,000.
-- Topic names match whatever their case and spacing, and can't contain `|`.
-- Naming a prerequisite twice is the same as naming it once.
-- A lesson's `new` and `review` lines end at a blank line, a comment at the margin or a lesson
+- The names of topics and tests match whatever their case and spacing, and can't contain `|`.
+- Naming a prerequisite or a covered topic twice is the same as naming it once, and so is saying
+  `all topics` twice.
+- A file that the user may not write is refused, with exit code 2.
+- A lesson's `new`, `review` and `sit` lines end at a blank line, a comment at the margin or a lesson
   that's commented out. Any other indented comment may stand among them.
 - Lines end with LF or CRLF. Any other line break inside a line is refused, since a comment would
   hide what follows it.
@@ -35,23 +43,27 @@
   rule 1 wins: the lesson stays and gets a note. Rules 2 to 4 bind only what is still to be taught.
 - Teaching a topic again restarts its reviews. Those before it keep their numbers and any notes.
 - Notes on taught lessons come in the order of the lessons and their lines. A review gets at most
-  one, and if its topic wasn't finished, that's what the note says.
+  one, and if its topic wasn't finished, that's what the note says. A test's notes come in the
+  topics' listed order, and one that's recorded twice gets them for each line.
+- A covered topic that's left out of the term is short by all that's left of it. Nothing is short for
+  a test that's done or has no lesson.
 - If a topic was taught before its prerequisite, the topics that build on it still wait for that
   prerequisite.
 - Reviews of earlier topics win over new material, so a crowded term loses a topic before it loses
-  a review.
+  a review, unless a test covers that topic or an unfinished one after it.
 - A topic never goes ahead of an earlier one just to fit. With lessons of 9 and 50 min, a 50 min
   topic takes the second, and a 5 min topic listed after it is left out, though the first is empty.
 - Each review takes the first lesson it can, even if that costs a later one. With the default gaps
   and lessons on days 0, 2, 7, 21 and 37, reviews go on days 2 and 21 and the third is left out,
   though 7, 21 and 37 would hold all three.
-- Avoiding a short last part never costs a topic, but it may cost a review. With `gaps 1`, topics of
-  55 and 45 min and three daily lessons of 50, the second ends in the last lesson and has no review.
+- Avoiding a short last part never costs a topic or makes one shorter for a test, but it may cost a
+  review. With `gaps 1`, topics of 55 and 45 min and three daily lessons of 50, the second ends in the
+  last lesson and has no review.
 - When a review doesn't fit, that topic's later reviews are left out with it. When the rest of a
   half-taught topic doesn't fit, none of the rest is planned.
 - A split looks only one lesson ahead to avoid a short last part, so 30 min in three lessons of 12
-  become 12, 10 and 8. If holding time back would lose that topic or a later one, the lesson is
-  filled instead, so 55 min in lessons of 50 and 8 become 50 and 5. If there's time for only some
-  topics to hold back, the earlier ones do.
+  become 12, 10 and 8. If holding time back would lose that topic or a later one, or make one shorter
+  for a test, the lesson is filled instead, so 55 min in lessons of 50 and 8 become 50 and 5. If
+  there's time for only some topics to hold back, the earlier ones do.
 - The summary compares with the plan in the file, so a lesson whose date is edited takes its lines
-  along, and that isn't listed as a move.
+  along, and that isn't listed as a move. Nor is a change to a test's length.
