@@ -59,10 +59,10 @@ fn follows_prerequisites(term: Term) -> Bool {
   var owed = term.topics.map(topic => Int(topic.minutes))
   for lesson in term.lessons {
     for activity in lesson.activities {
-      if activity.kind != :new { continue }
-      is_early = term.topics[activity.topic].prerequisites.any(earlier => owed[earlier] > 0)
+      :new(id) = activity.work else continue
+      is_early = term.topics[id].prerequisites.any(earlier => owed[earlier] > 0)
       if is_early and lesson.status != :taught { return false }
-      owed[activity.topic] -= activity.minutes
+      owed[id] -= activity.minutes
     }
   }
 
@@ -76,10 +76,11 @@ fn visits_by_topic(term: Term) -> List<List<Visit>> {
   var topics = List.filled(term.topics.size, List<Visit>())
   for lesson in term.lessons {
     for activity in lesson.activities {
+      id = activity.topic() else continue
       (day, is_planned) = (lesson.date.day_number(), lesson.status != :taught)
-      is_repeat = topics[activity.topic].last() is some(last) and last.day == day
-      if is_repeat and activity.kind == :review and not is_planned { continue }
-      topics[activity.topic].push(Visit { day, is_planned, activity })
+      is_repeat = topics[id].last() is some(last) and last.day == day
+      if is_repeat and activity.work is :review(_) and not is_planned { continue }
+      topics[id].push(Visit { day, is_planned, activity })
     }
   }
 
@@ -87,18 +88,18 @@ fn visits_by_topic(term: Term) -> List<List<Visit>> {
 }
 
 fn teaching_minutes(visits: [Visit]) -> Int {
-  visits.sum(visit => if visit.activity.kind == :new { Int(visit.activity.minutes) } else { 0 })
+  visits.sum(visit => if visit.activity.work is :new(_) { Int(visit.activity.minutes) } else { 0 })
 }
 
 // The position of the visit that reviews are spaced from, if the topic is ever taught in full.
 fn last_teaching(term: Term, id: TopicId, visits: [Visit]) -> Size? {
   if teaching_minutes(visits) < term.topics[id].minutes { return none }
-  visits.find_last_where(visit => visit.activity.kind == :new)
+  visits.find_last_where(visit => visit.activity.work is :new(_))
 }
 
 fn is_well_spaced(term: Term, id: TopicId, visits: [Visit]) -> Bool {
   for at, visit in visits {
-    if not visit.is_planned or visit.activity.kind != :review { continue }
+    if not visit.is_planned or visit.activity.work is not :review(_) { continue }
     start = last_teaching(term, id, visits) else return false
     wanted = term.gaps.get(at - start - 1) else return false
     gap = visit.day - visits[at - 1].day

@@ -205,7 +205,12 @@ fn printed_plan() -> Text {
 fn saved_plan() -> List<Text> {
   term = reader.read_term(read_file("term.txt") else panic("the term file is there"))
   term.lessons.map(lesson => {
-    lesson.activities.map(it => "{it.kind} {term.topics[it.topic].name} {it.minutes}").join(", ")
+    lesson.activities
+      .map(it => match it.work {
+        :new(id) => "new {term.topics[id].name} {it.minutes}"
+        :review(id) => "review {term.topics[id].name} {it.minutes}"
+      })
+      .join(", ")
   })
 }
 

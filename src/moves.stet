@@ -12,10 +12,9 @@ fn planned_places(topic_count: Size, lessons: [Lesson]) -> List<Places> {
   for at, lesson in lessons {
     if lesson.status == :taught { continue }
     for activity in lesson.activities {
-      edit places = topics[activity.topic]
-      match activity.kind {
-        :new => places.teaching.push(Part { at, minutes: activity.minutes })
-        :review => places.reviews.push(at)
+      match activity.work {
+        :new(id) => topics[id].teaching.push(Part { at, minutes: activity.minutes })
+        :review(id) => topics[id].reviews.push(at)
       }
     }
   }

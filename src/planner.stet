@@ -154,7 +154,7 @@ fn Planner.add_teaching(edit self, id: TopicId, parts: [Part]) {
         and visit.kind == :new
         and visit.at == @frontier)
 
-    @timetable.book(part.at, Activity { kind: :new, topic: id, minutes: part.minutes })
+    @timetable.book(part.at, Activity { work: :new(id), minutes: part.minutes })
     @frontier = part.at
     @latest_topic = id
   }
@@ -195,7 +195,7 @@ fn Planner.add_reviews(edit self, term: Term, id: TopicId, start: LastVisit, rev
       teaching.has_room(@timetable.lessons, Part { at: chosen[later], minutes })
     }
 
-    @timetable.book(at, Activity { kind: :review, topic: id, minutes })
+    @timetable.book(at, Activity { work: :review(id), minutes })
     last = last.followed_on(term.lessons[at].date)
     done += 1
   }
@@ -232,7 +232,7 @@ fn taught_order(term: Term) -> List<TopicId> {
           )
       }
 
-      if activity.kind == :new { _ = seen.add(activity.topic) }
+      if activity.work is :new(id) { _ = seen.add(id) }
     }
   }
 
@@ -335,11 +335,9 @@ fn ending_in_scraps(term: Term, plan: Plan) -> Set<TopicId> {
   for lesson in plan.lessons {
     if lesson.status != :open { continue }
     for activity in lesson.activities {
-      if activity.kind != :new { continue }
-      is_first_part = begun.add(activity.topic)
-      if not is_first_part and activity.minutes < term.shortest_part {
-        _ = found.add(activity.topic)
-      }
+      :new(id) = activity.work else continue
+      is_first_part = begun.add(id)
+      if not is_first_part and activity.minutes < term.shortest_part { _ = found.add(id) }
     }
   }
 

@@ -7,9 +7,9 @@ fn outline(text: Str) -> List<Text> {
   plan = make_plan(term)
   var lines = List<Text>()
   for lesson in plan.lessons {
-    held = lesson.activities.map(each => {
-      name = term.topics[each.topic].name
-      if each.kind == :new { "{name} {each.minutes}" } else { "review {name}" }
+    held = lesson.activities.map(each => match each.work {
+      :new(id) => "{term.topics[id].name} {each.minutes}"
+      :review(id) => "review {term.topics[id].name}"
     })
 
     if held.size > 0 { lines.push("{lesson.date.day}: {held.join(", ")}") }

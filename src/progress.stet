@@ -1,7 +1,7 @@
 // How far each topic has got.
 import time { Date }
 import ./reviews { LastVisit }
-import ./term { Activity, Term }
+import ./term { Activity, Minutes, Term, Topic }
 import ./visits {
   Visit, last_gap, reviews_since_teaching, taught_visits, teaching_minutes, visits_in,
 }
@@ -28,19 +28,25 @@ pub spec fn Progress.sums_up(self, story: [Visit], minutes: Int) -> Bool {
     and if @last_visit is some(last) { is_end_of(story, last, @reviews_done) } else { true }
 }
 
-// Teaching a topic again starts its reviews afresh. A review doesn't count until the whole topic
-// has been taught, nor on the day of its last visit.
-pub fn Progress.record(edit self, term: Term, activity: Activity, date: Date) {
-  match activity.kind {
-    :new => {
-      @minutes_taught += activity.minutes
-      @reviews_done = 0
-      if @minutes_taught >= term.topics[activity.topic].minutes { @last_visit = LastVisit { date } }
-    }
-    :review => if @last_visit is some(last) and last.days_until(date) != 0 {
-      @last_visit = last.followed_on(date)
-      @reviews_done += 1
-    }
+// Teaching a topic again starts its reviews afresh.
+pub fn Progress.record_teaching(edit self, minutes: Minutes, topic: Topic, date: Date) {
+  @minutes_taught += minutes
+  @reviews_done = 0
+  if @minutes_taught >= topic.minutes { @last_visit = LastVisit { date } }
+}
+
+// A review doesn't count until the whole topic has been taught, nor on the day of its last visit.
+pub fn Progress.record_review(edit self, date: Date) {
+  if @last_visit is some(last) and last.days_until(date) != 0 {
+    @last_visit = last.followed_on(date)
+    @reviews_done += 1
+  }
+}
+
+pub fn record(edit topics: List<Progress>, term: Term, activity: Activity, date: Date) {
+  match activity.work {
+    :new(id) => topics[id].record_teaching(activity.minutes, term.topics[id], date)
+    :review(id) => topics[id].record_review(date)
   }
 }
 
@@ -66,7 +72,7 @@ pub fn so_far(term: Term) -> List<Progress> {
         topics[id].sums_up(story, topic.minutes)
       }
 
-      topics[activity.topic].record(term, activity, lesson.date)
+      record(edit topics, term, activity, lesson.date)
     }
   }
 

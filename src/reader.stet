@@ -1,7 +1,7 @@
 // Reads a term file. README.md describes the format.
 import unicode
 import ./fields { Line, Mistake }
-import ./term { Activity, Days, Kind, Lesson, Status, Term, Topic, TopicId, is_in_order }
+import ./term { Activity, Days, Keyword, Lesson, Status, Term, Topic, TopicId, Work, is_in_order }
 
 const settings: List<Text> = ["gaps", "review-length", "shortest-part"]
 
@@ -21,6 +21,13 @@ fn TopicNames.of(lines: [Line]) -> TopicNames {
 }
 
 fn TopicNames.find(self, name: Str) -> TopicId? { @positions.get(unicode.name_key(name)) }
+
+fn TopicNames.work(self, keyword: Keyword, name: Str) -> Work? {
+  match keyword {
+    :new => :new(try @find(name))
+    :review => :review(try @find(name))
+  }
+}
 
 fn read_gaps(line: Line) -> List<Days> {
   field = line.only_field()
@@ -85,13 +92,13 @@ fn read_lesson(line: Line) -> Lesson {
 }
 
 // Adds a "new" or "review" line to the latest lesson.
-fn read_activity(edit term: Term, kind: Kind, line: Line, names: TopicNames) {
+fn read_activity(edit term: Term, keyword: Keyword, line: Line, names: TopicNames) {
   edit lesson = term.lessons[term.lessons.size - 1]
-  [name, length] = line.fields else fail line.mistake("expected \"{kind} TOPIC | 10 min\"")
+  [name, length] = line.fields else fail line.mistake("expected \"{keyword} TOPIC | 10 min\"")
   minutes = line.minutes(length)
   if lesson.status != :taught { _ = term.plan_lines.add(line.number) }
-  if names.find(name) is some(topic) {
-    lesson.activities.push(Activity { kind, topic, minutes })
+  if names.work(keyword, name) is some(work) {
+    lesson.activities.push(Activity { work, minutes })
   } else if lesson.status == :taught {
     fail line.mistake("\"{name}\" was taught, but there's no such topic; was it renamed?")
   } else {
@@ -127,7 +134,7 @@ fn read_lines(text: Str) -> List<Line> {
       continue
     }
 
-    if Kind.from_name(line.keyword) is none {
+    if Keyword.from_name(line.keyword) is none {
       is_under_lesson = line.keyword == "lesson"
     } else if not is_under_lesson {
       fail line.mistake("a \"{line.keyword}\" line has to be right under its lesson")

@@ -99,10 +99,8 @@ test "reads each lesson's mark, and the lines under it" {
     topic Angles | 30
     """)
   expect term.lessons.map(lesson => lesson.status) == [:taught, :canceled, :canceled, :open]
-  expect term.lessons[0].activities == [
-    Activity { kind: :new, topic: 0, minutes: 30 },
-    Activity { kind: :review, topic: 0, minutes: 5 },
-  ]
+  expect term.lessons[0].activities
+    == [Activity { work: :new(0), minutes: 30 }, Activity { work: :review(0), minutes: 5 }]
   expect term.dropped_topics.keys() == ["Circles"]
 }
 

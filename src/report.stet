@@ -36,18 +36,24 @@ fn lesson_heading(lessons: [Lesson], at: Size) -> Text {
   "{lesson_label(lessons, at)}  ({state})"
 }
 
-// `before` and `after` are the topic's progress on either side of the activity.
-fn activity_text(term: Term, activity: Activity, before: Progress, after: Progress) -> Text {
-  name = topic_name(term, activity.topic)
-  match activity.kind {
-    :new => {
-      label = if after.minutes_taught == activity.minutes { "new" } else { "more" }
-      "{label.pad_end(8)}  {name}{if after.is_finished() { "" } else { " (to be continued)" }}"
+// Words the next activity, and records it in its topic's progress.
+fn activity_text(term: Term, edit topics: List<Progress>, activity: Activity, date: Date) -> Text {
+  match activity.work {
+    :new(id) => {
+      label = if topics[id].minutes_taught == 0 { "new" } else { "more" }
+      topics[id].record_teaching(activity.minutes, term.topics[id], date)
+      rest = if topics[id].is_finished() { "" } else { " (to be continued)" }
+      "{label.pad_end(8)}  {topic_name(term, id)}{rest}"
     }
-    :review => if after.reviews_done > before.reviews_done and after.last_visit is some(visit) {
-      "review {after.reviews_done}  {name} (after {days_label(visit.gap)})"
-    } else {
-      "review    {name} (too early to count)"
+    :review(id) => {
+      done_before = topics[id].reviews_done
+      topics[id].record_review(date)
+      (name, after) = (topic_name(term, id), topics[id])
+      if after.reviews_done > done_before and after.last_visit is some(visit) {
+        "review {after.reviews_done}  {name} (after {days_label(visit.gap)})"
+      } else {
+        "review    {name} (too early to count)"
+      }
     }
   }
 }
@@ -57,10 +63,8 @@ fn lessons_text(term: Term, lessons: [Lesson]) -> Text {
   for at, lesson in lessons {
     text.add("{lesson_heading(lessons, at)}\n")
     for activity in lesson.activities {
-      before = topics[activity.topic]
-      topics[activity.topic].record(term, activity, lesson.date)
       length = "{activity.minutes}".pad_start(5)
-      text.add("{length} min  {activity_text(term, activity, before, topics[activity.topic])}\n")
+      text.add("{length} min  {activity_text(term, edit topics, activity, lesson.date)}\n")
     }
   }
 
@@ -176,18 +180,18 @@ fn doubts(term: Term) -> List<Text> {
     }
 
     for activity in lesson.activities {
-      name = topic_name(term, activity.topic)
-      match activity.kind {
-        :new => for earlier in term.topics[activity.topic].prerequisites {
+      match activity.work {
+        :new(id) => for earlier in term.topics[id].prerequisites {
           if topics[earlier].is_finished() { continue }
+          name = topic_name(term, id)
           found.push("{label} teaches {name} before {topic_name(term, earlier)} was finished")
         }
-        :review => if review_doubt(term, topics[activity.topic], lesson.date) is some(doubt) {
-          found.push("{label} reviews {name} {doubt}")
+        :review(id) => if review_doubt(term, topics[id], lesson.date) is some(doubt) {
+          found.push("{label} reviews {topic_name(term, id)} {doubt}")
         }
       }
 
-      topics[activity.topic].record(term, activity, lesson.date)
+      progress.record(edit topics, term, activity, lesson.date)
     }
   }
 

@@ -8,11 +8,7 @@ import ./revision
 
 fn new_minutes(lessons: [Lesson], id: TopicId) -> Int {
   lessons.sum(lesson => {
-    lesson.activities.sum(it => if it.topic == id and it.kind == :new {
-      Int(it.minutes)
-    } else {
-      0
-    })
+    lesson.activities.sum(it => if it.work == :new(id) { Int(it.minutes) } else { 0 })
   })
 }
 
@@ -57,8 +53,12 @@ fn rooms(term: Term, id: TopicId, ahead: [TopicId]) -> List<Room> {
   var found = List<Room>()
   for lesson in term.lessons {
     if lesson.status != :open { continue }
-    held = lesson.activities.filter(it => ahead.has(it.topic) or owed_minutes(term, it.topic) <= 0)
-    if held.any(it => it.kind == :new) { found.clear() }
+    held = lesson.activities.filter(it => {
+      other = it.topic() else return true
+      ahead.has(other) or owed_minutes(term, other) <= 0
+    })
+
+    if held.any(it => it.work is :new(_)) { found.clear() }
     free = lesson.minutes - held.sum(it => Int(it.minutes))
     found.push(Room { free, given: new_minutes([lesson], id) })
   }
@@ -116,8 +116,8 @@ fn topic_reason(term: Term, id: TopicId, ahead: [TopicId]) -> Text {
 fn visits(term: Term, id: TopicId) -> List<Size> {
   var found = List<Size>()
   for at, lesson in term.lessons {
-    for activity in lesson.activities.filter(it => it.topic == id) {
-      if activity.kind == :new { found.clear() }
+    for activity in lesson.activities.filter(it => it.topic() == id) {
+      if activity.work is :new(_) { found.clear() }
       if not found.any(earlier => term.lessons[earlier].date == lesson.date) { found.push(at) }
     }
   }
@@ -211,7 +211,7 @@ fn fill_in_topic(edit term: Term, id: TopicId, from: Size) -> Size? {
   for at in from..lessons.size {
     minutes = min(left, free_minutes(lessons[at]))
     if minutes < min(left, term.shortest_part) { continue }
-    lessons[at].activities.push(Activity { kind: :new, topic: id, minutes })
+    lessons[at].activities.push(Activity { work: :new(id), minutes })
     left -= minutes
     if left == 0 {
       term.lessons = lessons
@@ -226,7 +226,7 @@ fn fill_in_reviews(edit term: Term, id: TopicId) {
   for number in 1..=term.gaps.size {
     late = late_enough(term, visits(term, id), number)
     at = late.first_where(it => has_room_for_review(term, term.lessons[it])) else return
-    review = Activity { kind: :review, topic: id, minutes: term.review_minutes }
+    review = Activity { work: :review(id), minutes: term.review_minutes }
     term.lessons[at].activities.push(review)
   }
 }
@@ -238,8 +238,8 @@ fn filled_plan(planned: Term, last_topics: [TopicId]) -> Term {
   var term = planned, from: Size = 0
   for at, edit lesson in term.lessons {
     if lesson.status != :open { continue }
-    lesson.activities.retain(it => not redone.has(it.topic))
-    if lesson.activities.any(it => it.kind == :new) { from = at }
+    lesson.activities.retain(it => not (it.topic() is some(id) and redone.has(id)))
+    if lesson.activities.any(it => it.work is :new(_)) { from = at }
   }
 
   for id in redone {
@@ -266,13 +266,20 @@ data Wording { text: Text, note: Text? = none }
 
 // `past` is the term up to the activity, which comes next in its last lesson.
 fn wording(past: Term, activity: Activity) -> Wording {
-  (id, topic) = (activity.topic, past.topics[activity.topic])
-  if activity.kind == :new {
-    had = new_minutes(past.lessons, id)
-    rest = if had + activity.minutes < topic.minutes { " (to be continued)" } else { "" }
-    return Wording { text: "{if had == 0 { "new " } else { "more" }}      {topic.name}{rest}" }
+  match activity.work {
+    :new(id) => teaching_wording(past, id, activity.minutes)
+    :review(id) => review_wording(past, id)
   }
+}
 
+fn teaching_wording(past: Term, id: TopicId, minutes: Int) -> Wording {
+  (topic, had) = (past.topics[id], new_minutes(past.lessons, id))
+  rest = if had + minutes < topic.minutes { " (to be continued)" } else { "" }
+  Wording { text: "{if had == 0 { "new " } else { "more" }}      {topic.name}{rest}" }
+}
+
+fn review_wording(past: Term, id: TopicId) -> Wording {
+  topic = past.topics[id]
   uncounted = "review    {topic.name} (too early to count)"
   if not is_covered(past, id) {
     return Wording { text: uncounted, note: "before it was finished, so that review doesn't count" }
@@ -315,9 +322,9 @@ fn expected_listing(term: Term) -> Listing {
     for activity in lesson.activities {
       Wording { text, note } = wording(past, activity)
       listing.lessons.push("{"{activity.minutes}".pad_start(5)} min  {text}")
-      if note is some(words) {
+      if note is some(words) and activity.work is :review(id) {
         expect lesson.status == :taught
-        listing.review_notes.push("  {label} reviews {term.topics[activity.topic].name} {words}")
+        listing.review_notes.push("  {label} reviews {term.topics[id].name} {words}")
       }
 
       past.lessons[at].activities.push(activity)

@@ -13,8 +13,22 @@ pub type TopicId = Size
 
 pub data Topic { name: Text, minutes: Minutes, prerequisites: List<TopicId> = [] }
 
-pub type Kind = new | review
-pub data Activity { kind: Kind, topic: TopicId, minutes: Minutes }
+// What some of a lesson's time is spent on.
+pub type Work = new(TopicId) | review(TopicId)
+pub data Activity { work: Work, minutes: Minutes }
+
+// The word that begins an activity's line in the file.
+pub type Keyword = new | review
+
+pub fn Activity.topic(self) -> TopicId? {
+  match @work {
+    :new(id) | :review(id) => id
+  }
+}
+
+pub spec fn Activity.is_visit_to(self, id: Int) -> Bool {
+  @work is :new(topic) | :review(topic) and topic == id
+}
 
 pub type Status = open | taught | canceled
 

@@ -50,36 +50,38 @@ pub spec fn is_booking(before: [Lesson], after: [Lesson], at: Int, activity: Act
 }
 
 pub fn Timetable.book(edit self, at: Size, activity: Activity) {
+  proved require activity.topic() is not none
+  spec topic = activity.topic() else 0
   proved require at < @lessons.size and activity.minutes <= @lessons[at].time_left()
 
-  proved require activity.topic < @term.topics.size
+  proved require topic < @term.topics.size
 
   // A topic's visits are booked in order, and each one keeps the rules.
-  proved require every visit in visits(@lessons, activity.topic) { visit.at <= at }
+  proved require every visit in visits(@lessons, topic) { visit.at <= at }
   proved require may_follow(
     @term,
-    activity.topic,
-    visits(@lessons, activity.topic),
+    topic,
+    visits(@lessons, topic),
     next_visit(@lessons, at, activity),
   )
 
-  proved require activity.kind != :new
-    or every earlier in @term.topics[activity.topic].prerequisites {
+  proved require activity.work is not :new(_)
+    or every earlier in @term.topics[topic].prerequisites {
       is_finished_before(@term, @lessons, earlier, next_visit(@lessons, at, activity))
     }
 
   claim identical(@term, old @term) and is_booking(old @lessons, @lessons, at, activity)
-  claim visits(@lessons, activity.topic)
-    == visits(old @lessons, activity.topic) + [next_visit(old @lessons, at, activity)]
+  claim visits(@lessons, topic)
+    == visits(old @lessons, topic) + [next_visit(old @lessons, at, activity)]
   claim every id in 0..@term.topics.size {
-    id == activity.topic or visits(@lessons, id) == visits(old @lessons, id)
+    id == topic or visits(@lessons, id) == visits(old @lessons, id)
   }
 
   spec before = @lessons
   @lessons[at].activities.push(activity)
-  proof booking_adds_a_visit(before, @lessons, at, activity, activity.topic)
+  proof booking_adds_a_visit(before, @lessons, at, activity, topic)
   prove every id in 0..@term.topics.size {
-    id == activity.topic or visits(@lessons, id) == visits(before, id)
+    id == topic or visits(@lessons, id) == visits(before, id)
   } by {
     booking_adds_a_visit(before, @lessons, at, activity, id)
   }

@@ -1,6 +1,8 @@
 // A topic's story in some lessons: each time that it's taught or reviewed, in order. This is what
 // the claims about a plan are written in, and none of it runs.
-import ./term { Activity, Kind, Lesson }
+import ./term { Activity, Lesson }
+
+pub type Kind = new | review
 
 // `at` is the lesson's position in the term, and `slot` is the activity's in that lesson.
 pub spec data Visit { at: Int, slot: Int, day: Int, is_planned: Bool, kind: Kind, minutes: Int }
@@ -11,7 +13,7 @@ pub spec fn Visit.of(lesson: Lesson, at: Int, slot: Int, activity: Activity) -> 
     slot,
     day: lesson.date.day_number(),
     is_planned: lesson.status != :taught,
-    kind: activity.kind,
+    kind: if activity.work is :new(_) { :new } else { :review },
     minutes: activity.minutes,
   }
 }
@@ -29,7 +31,11 @@ pub spec fn visits_in(lesson: Lesson, at: Int, count: Int, id: Int) -> [Visit] {
 
   activity = lesson.activities.get(count - 1) else return []
   earlier = visits_in(lesson, at, count - 1, id)
-  if activity.topic == id { earlier + [Visit.of(lesson, at, count - 1, activity)] } else { earlier }
+  if activity.is_visit_to(id) {
+    earlier + [Visit.of(lesson, at, count - 1, activity)]
+  } else {
+    earlier
+  }
 }
 
 pub spec fn visits(lessons: [Lesson], id: Int) -> [Visit] {

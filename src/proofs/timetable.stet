@@ -31,9 +31,9 @@ proof fn booking_adds_a_visit(
   id: Int,
 ) {
   require is_booking(before, after, at, activity)
-  require id != activity.topic or every visit in visits(before, id) { visit.at <= at }
+  require not activity.is_visit_to(id) or every visit in visits(before, id) { visit.at <= at }
 
-  claim if id == activity.topic {
+  claim if activity.is_visit_to(id) {
     visits(after, id) == visits(before, id) + [next_visit(before, at, activity)]
   } else {
     visits(after, id) == visits(before, id)
