@@ -517,3 +517,21 @@ test "a prerequisite that's named twice gets its note once" with scenarios {
     expect saved_plan() == ["new Ratio 30", "review Ratio 5"]
   })
 }
+
+test "a test that covers an unknown topic is refused" with scenarios {
+  term = """
+    topic Fractions | 45 min
+    test Unit 1 | 2027-01-13 | 20 min | covers Fractoins
+
+    lesson 2027-01-11 | 50 min
+    lesson 2027-01-13 | 50 min
+    """
+  with_term(term, () => {
+    expect run_command("term.txt") == CommandResult {
+      exit_code: 1,
+      stderr: "sequencer: term.txt:2: there's no topic \"Fractoins\"\n",
+    }
+
+    expect read_file("term.txt") == term
+  })
+}

@@ -1,7 +1,9 @@
 // Reads a term file. README.md describes the format.
 import unicode
 import ./fields { Line, Mistake }
-import ./term { Activity, Days, Keyword, Lesson, Status, Term, Topic, TopicId, Work, is_in_order }
+import ./term {
+  Activity, Days, Exam, Keyword, Lesson, Status, Term, Topic, TopicId, Work, is_in_order,
+}
 
 const settings: List<Text> = ["gaps", "review-length", "shortest-part"]
 
@@ -61,6 +63,59 @@ fn read_topic(line: Line, names: TopicNames) -> Topic {
   topic.prerequisites.sort()
   topic.prerequisites.dedup()
   topic
+}
+
+// `choices` are the fields after a test's length.
+fn read_coverage(line: Line, choices: [Text], names: TopicNames) -> List<TopicId> {
+  var covers = List<TopicId>(), is_all = false
+  for field in choices {
+    if field.lower_ascii() == "all topics" {
+      is_all = true
+    } else if fields.cut_keyword(field) is some(("covers", name)) {
+      covers.push(names.find(name) else fail line.mistake("there's no topic \"{name}\""))
+    } else {
+      fail line.mistake("expected \"covers TOPIC\" or \"all topics\", not \"{field}\"")
+    }
+  }
+
+  if is_all {
+    if not covers.is_empty() { fail line.mistake("\"covers\" can't go with \"all topics\"") }
+    return names.positions.values()
+  }
+
+  covers.sort()
+  covers.dedup()
+  covers
+}
+
+fn read_exam(line: Line, names: TopicNames) -> Exam {
+  [name, date, length, ..] =
+    line.fields else fail line.mistake("expected \"test NAME | 2027-01-31 | 30 min\"")
+  if name.is_empty() { fail line.mistake("the test has no name") }
+  if names.find(name) is not none { fail line.mistake("there's already a topic \"{name}\"") }
+
+  Exam {
+    name,
+    date: line.date(date),
+    minutes: line.minutes(length),
+    covers: read_coverage(line, line.fields[3..], names),
+  }
+}
+
+fn read_exams(lines: [Line], names: TopicNames) -> List<Exam> {
+  var exams = List<Exam>(), seen = Set<Text>()
+  for line in lines {
+    if line.keyword != "test" { continue }
+    exam = read_exam(line, names)
+    if not seen.add(unicode.name_key(exam.name)) {
+      fail line.mistake("there's already a test \"{exam.name}\"")
+    }
+
+    exams.push(exam)
+  }
+
+  exams.sort_by(exam => exam.date.day_number())
+  exams
 }
 
 fn refuse_circles(term: Term) {
@@ -151,7 +206,7 @@ pub fn read_term(text: Str) -> Term {
 
   lines = read_lines(text)
   names = TopicNames.of(lines)
-  var term = Term {}, settings_seen = Set<Text>()
+  var term = Term { exams: read_exams(lines, names) }, settings_seen = Set<Text>()
   for line in lines {
     if settings.has(line.keyword) and not settings_seen.add(line.keyword) {
       fail line.mistake("\"{line.keyword}\" is set twice")
@@ -162,6 +217,7 @@ pub fn read_term(text: Str) -> Term {
       "review-length" => term.review_minutes = line.minutes(line.only_field())
       "shortest-part" => term.shortest_part = line.minutes(line.only_field())
       "topic" => term.topics.push(read_topic(line, names))
+      "test" => {}  // These are read first, since a lesson may name one that's listed later.
       "lesson" => term.lessons.push(read_lesson(line))
       "new" => read_activity(edit term, :new, line, names)
       "review" => read_activity(edit term, :review, line, names)

@@ -133,3 +133,38 @@ test "a comment that ends in a bare carriage return doesn't hide the lines after
   expect mistake_in("# Spring\rtopic A | 45\rlesson 2027-01-11 | 50\r")
     == "1: this line has an unusual line break in it; save the file with LF or CRLF line endings"
 }
+
+test "reads tests in order of date and then as listed, with the topics that each covers" {
+  term = read_term("""
+    test Final | 2027-03-26 | 45 min | All  Topics | all topics
+    topic A | 5
+    Test Unit  1|2027-01-15|30|covers c | Covers A | covers C
+    test Quiz | 2027-01-15 | 10 min
+    topic B | 5
+    topic C | 5
+    """)
+  expect term.exams.map(exam => "{exam.name}, {exam.date}, {exam.minutes}, {exam.covers}") == [
+    "Unit 1, 2027-01-15, 30, [0, 2]",
+    "Quiz, 2027-01-15, 10, []",
+    "Final, 2027-03-26, 45, [0, 1, 2]",
+  ]
+}
+
+test "refuses a test that's incomplete, or unclear about what it covers" {
+  start = "topic A | 5\ntest X | 2027-01-15 | 30"
+  expect mistake_in("test X | 30 min") == "1: expected \"test NAME | 2027-01-31 | 30 min\""
+  expect mistake_in("test | 2027-01-15 | 30") == "1: the test has no name"
+  expect mistake_in("test X | 30 min | 2027-01-15").starts_with("1: expected a real date")
+  expect mistake_in("test X | 2027-01-15 | 0").starts_with("1: expected minutes")
+  expect mistake_in("{start} | covers B") == "2: there's no topic \"B\""
+  expect mistake_in("{start} | covers X") == "2: there's no topic \"X\""
+  expect mistake_in("{start} | A") == "2: expected \"covers TOPIC\" or \"all topics\", not \"A\""
+  expect mistake_in("{start} | {each("covers A | all topics", "all topics | covers A")}")
+    == "2: \"covers\" can't go with \"all topics\""
+}
+
+test "refuses a test whose name a topic or another test has" {
+  exam = "test Unit 1 | 2027-01-15 | 30\n"
+  expect mistake_in(exam + "topic unit  1 | 5") == "1: there's already a topic \"Unit 1\""
+  expect mistake_in(exam + "test UNIT 1 | 2027-01-01 | 5") == "2: there's already a test \"UNIT 1\""
+}

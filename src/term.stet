@@ -1,4 +1,4 @@
-// What a teacher says about a term: its lessons, its topics and how to review them.
+// What a teacher says about a term: its lessons, its topics, how to review them and its tests.
 import graph
 import time { Date }
 
@@ -12,6 +12,14 @@ pub type Days = Int where 1 <= it <= max_number
 pub type TopicId = Size
 
 pub data Topic { name: Text, minutes: Minutes, prerequisites: List<TopicId> = [] }
+
+// What the teacher calls a test. The code says "exam", since "test" is Stet's word for its own.
+pub data Exam {
+  name: Text,
+  date: Date,  // the earliest that it may be sat
+  minutes: Minutes,
+  covers: List<TopicId> = [],  // each once, in the order that the topics are listed
+}
 
 // What some of a lesson's time is spent on.
 pub type Work = new(TopicId) | review(TopicId)
@@ -70,6 +78,7 @@ pub data Term {
   review_minutes: Minutes = 5,
   shortest_part: Minutes = 10,  // the least of a topic that's worth splitting off
   topics: List<Topic> = [],
+  exams: List<Exam> = [],             // in order of date, and then as listed
   lessons: List<Lesson> = [],         // in date order
   dropped_topics: Set<Text> = Set(),  // in the last plan, but no longer among the topics
   plan_lines: Set<Int> = Set(),       // the numbers of the lines that hold the last plan
