@@ -209,6 +209,7 @@ fn saved_plan() -> List<Text> {
       .map(it => match it.work {
         :new(id) => "new {term.topics[id].name} {it.minutes}"
         :review(id) => "review {term.topics[id].name} {it.minutes}"
+        :sit(id) => "sit {term.exams[id].name} {it.minutes}"
       })
       .join(", ")
   })
@@ -533,5 +534,54 @@ test "a test that covers an unknown topic is refused" with scenarios {
     }
 
     expect read_file("term.txt") == term
+  })
+}
+
+test "a test that was sat gets a note for each topic that wasn't finished by its line"
+    with scenarios {
+  term = """
+    topic A | 10
+    topic B | 10
+    topic C | 10
+    test Quiz\u{1b} | 2027-03-01 | 30 | covers C | covers B | covers A
+    lesson 2027-01-11 | 50 | taught
+      new A | 10
+      new C | 5
+      sit quiz\u{1b} | 20
+      new B | 10
+      new C | 5
+    """
+  with_term(term, () => {
+    expect printed_plan().starts_with("""
+      Mon 2027-01-11  (taught, 50 of 50 min)
+         10 min  new       A
+          5 min  new       C (to be continued)
+         20 min  test      Quiz\u{fffd}
+         10 min  new       B
+          5 min  more      C
+
+      Kept as taught, but worth checking
+        Mon 2027-01-11 has Quiz\u{fffd} before B was finished
+        Mon 2027-01-11 has Quiz\u{fffd} before C was finished
+
+      Nothing moved.
+      """)
+    expect read_file("term.txt") == term
+  })
+}
+
+test "a test that's removed leaves the plan, as a removed topic does" with scenarios {
+  with_term("lesson 2027-01-11 | 50\n  sit Quiz | 20 min\n  new A | 30 min\n", () => {
+    expect summary() == """
+      What moved
+        Quiz
+          removed, as it's no longer a test
+        A
+          removed, as it's no longer a topic
+
+      Everything fits.
+
+      """
+    expect read_file("term.txt") == "lesson 2027-01-11 | 50\n"
   })
 }

@@ -15,6 +15,7 @@ fn planned_places(topic_count: Size, lessons: [Lesson]) -> List<Places> {
       match activity.work {
         :new(id) => topics[id].teaching.push(Part { at, minutes: activity.minutes })
         :review(id) => topics[id].reviews.push(at)
+        :sit(_) => {}
       }
     }
   }

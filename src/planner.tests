@@ -10,6 +10,7 @@ fn outline(text: Str) -> List<Text> {
     held = lesson.activities.map(each => match each.work {
       :new(id) => "{term.topics[id].name} {each.minutes}"
       :review(id) => "review {term.topics[id].name}"
+      :sit(id) => "sit {term.exams[id].name}"
     })
 
     if held.size > 0 { lines.push("{lesson.date.day}: {held.join(", ")}") }

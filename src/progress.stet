@@ -47,6 +47,7 @@ pub fn record(edit topics: List<Progress>, term: Term, activity: Activity, date:
   match activity.work {
     :new(id) => topics[id].record_teaching(activity.minutes, term.topics[id], date)
     :review(id) => topics[id].record_review(date)
+    :sit(_) => {}
   }
 }
 

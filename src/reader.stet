@@ -2,7 +2,8 @@
 import unicode
 import ./fields { Line, Mistake }
 import ./term {
-  Activity, Days, Exam, Keyword, Lesson, Status, Term, Topic, TopicId, Work, is_in_order,
+  Activity, Days, Dropped, Exam, ExamId, Keyword, Lesson, Status, Term, Topic, TopicId, Work,
+  is_in_order,
 }
 
 const settings: List<Text> = ["gaps", "review-length", "shortest-part"]
@@ -24,10 +25,20 @@ fn TopicNames.of(lines: [Line]) -> TopicNames {
 
 fn TopicNames.find(self, name: Str) -> TopicId? { @positions.get(unicode.name_key(name)) }
 
-fn TopicNames.work(self, keyword: Keyword, name: Str) -> Work? {
+// Finds what an activity's line names.
+type Names { topics: TopicNames, exams: Map<Text, ExamId> = Map() }
+
+fn Names.of(topics: TopicNames, exams: [Exam]) -> Names {
+  var names = Names { topics }
+  for id, exam in exams { names.exams[unicode.name_key(exam.name)] = id }
+  names
+}
+
+fn Names.work(self, keyword: Keyword, name: Str) -> Work? {
   match keyword {
-    :new => :new(try @find(name))
-    :review => :review(try @find(name))
+    :new => :new(try @topics.find(name))
+    :review => :review(try @topics.find(name))
+    :sit => :sit(try @exams.get(unicode.name_key(name)))
   }
 }
 
@@ -146,18 +157,21 @@ fn read_lesson(line: Line) -> Lesson {
   }
 }
 
-// Adds a "new" or "review" line to the latest lesson.
-fn read_activity(edit term: Term, keyword: Keyword, line: Line, names: TopicNames) {
+// Adds a "new", "review" or "sit" line to the latest lesson.
+fn read_activity(edit term: Term, keyword: Keyword, line: Line, names: Names) {
   edit lesson = term.lessons[term.lessons.size - 1]
-  [name, length] = line.fields else fail line.mistake("expected \"{keyword} TOPIC | 10 min\"")
+  noun = keyword.noun
+  [name, length] =
+    line.fields else fail line.mistake("expected \"{keyword} {noun.upper_ascii()} | 10 min\"")
   minutes = line.minutes(length)
   if lesson.status != :taught { _ = term.plan_lines.add(line.number) }
   if names.work(keyword, name) is some(work) {
     lesson.activities.push(Activity { work, minutes })
   } else if lesson.status == :taught {
-    fail line.mistake("\"{name}\" was taught, but there's no such topic; was it renamed?")
+    verb = if keyword == :sit { "sat" } else { "taught" }
+    fail line.mistake("\"{name}\" was {verb}, but there's no such {noun}; was it renamed?")
   } else {
-    _ = term.dropped_topics.add(name)
+    _ = term.dropped.add(Dropped { name, noun })
   }
 }
 
@@ -205,8 +219,10 @@ pub fn read_term(text: Str) -> Term {
   claim if succeeds { is_in_order(result.lessons) }
 
   lines = read_lines(text)
-  names = TopicNames.of(lines)
-  var term = Term { exams: read_exams(lines, names) }, settings_seen = Set<Text>()
+  topic_names = TopicNames.of(lines)
+  exams = read_exams(lines, topic_names)
+  names = Names.of(topic_names, exams)
+  var term = Term { exams }, settings_seen = Set<Text>()
   for line in lines {
     if settings.has(line.keyword) and not settings_seen.add(line.keyword) {
       fail line.mistake("\"{line.keyword}\" is set twice")
@@ -216,11 +232,12 @@ pub fn read_term(text: Str) -> Term {
       "gaps" => term.gaps = read_gaps(line)
       "review-length" => term.review_minutes = line.minutes(line.only_field())
       "shortest-part" => term.shortest_part = line.minutes(line.only_field())
-      "topic" => term.topics.push(read_topic(line, names))
+      "topic" => term.topics.push(read_topic(line, names.topics))
       "test" => {}  // These are read first, since a lesson may name one that's listed later.
       "lesson" => term.lessons.push(read_lesson(line))
       "new" => read_activity(edit term, :new, line, names)
       "review" => read_activity(edit term, :review, line, names)
+      "sit" => read_activity(edit term, :sit, line, names)
       else => fail line.mistake("a line can't begin with \"{line.keyword}\"")
     }
   }

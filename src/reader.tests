@@ -101,7 +101,7 @@ test "reads each lesson's mark, and the lines under it" {
   expect term.lessons.map(lesson => lesson.status) == [:taught, :canceled, :canceled, :open]
   expect term.lessons[0].activities
     == [Activity { work: :new(0), minutes: 30 }, Activity { work: :review(0), minutes: 5 }]
-  expect term.dropped_topics.keys() == ["Circles"]
+  expect term.dropped.keys() == [Dropped { name: "Circles", noun: "topic" }]
 }
 
 test "refuses a record of teaching that it would have to guess at" {
@@ -167,4 +167,17 @@ test "refuses a test whose name a topic or another test has" {
   exam = "test Unit 1 | 2027-01-15 | 30\n"
   expect mistake_in(exam + "topic unit  1 | 5") == "1: there's already a topic \"Unit 1\""
   expect mistake_in(exam + "test UNIT 1 | 2027-01-01 | 5") == "2: there's already a test \"UNIT 1\""
+}
+
+test "a sit line names a test, and has to name a known one if its lesson is taught" {
+  start = "topic A | 5\ntest Y | 2027-02-01 | 9\ntest X | 2027-01-15 | 30\nlesson 2027-01-11 | 50"
+  expect read_term("{start} | taught\nSit y | 7").lessons[0].activities
+    == [Activity { work: :sit(1), minutes: 7 }]
+  expect read_term("{start}\nsit Z | 7").dropped.keys() == [Dropped { name: "Z", noun: "test" }]
+  expect mistake_in("{start} | taught\nsit A | 7")
+    == "5: \"A\" was sat, but there's no such test; was it renamed?"
+  expect mistake_in("{start} | taught\nnew X | 7")
+    == "5: \"X\" was taught, but there's no such topic; was it renamed?"
+  expect mistake_in("{start}\nsit X") == "5: expected \"sit TEST | 10 min\""
+  expect mistake_in("{start}\n\nsit X | 7") == "6: a \"sit\" line has to be right under its lesson"
 }

@@ -6,7 +6,7 @@ import ./moves { Move }
 import ./planner { Due, LeftOut, Plan }
 import ./progress { Progress }
 import ./teaching { Part }
-import ./term { Activity, Lesson, Term, TopicId }
+import ./term { Activity, ExamId, Lesson, Term, TopicId }
 
 fn date_label(date: Date) -> Text { zone.format("%a %F", date.start_of_day()) }
 
@@ -23,6 +23,8 @@ fn lesson_label(lessons: [Lesson], at: Size) -> Text {
 fn topic_name(term: Term, id: TopicId) -> Text {
   printf.replace_control_chars(term.topics[id].name)
 }
+
+fn exam_name(term: Term, id: ExamId) -> Text { printf.replace_control_chars(term.exams[id].name) }
 
 fn lesson_heading(lessons: [Lesson], at: Size) -> Text {
   lesson = lessons[at]
@@ -55,6 +57,7 @@ fn activity_text(term: Term, edit topics: List<Progress>, activity: Activity, da
         "review    {name} (too early to count)"
       }
     }
+    :sit(id) => "test      {exam_name(term, id)}"
   }
 }
 
@@ -135,13 +138,14 @@ fn move_text(term: Term, move: Move) -> Text {
 }
 
 fn moves_text(term: Term, plan: Plan) -> Text {
-  if term.dropped_topics.is_empty() and term.lessons.all(lesson => lesson.activities.is_empty()) {
+  if term.dropped.is_empty() and term.lessons.all(lesson => lesson.activities.is_empty()) {
     return "There was no earlier plan to compare with.\n"
   }
 
   var text = moves.find_moves(term, plan.lessons).map(move => move_text(term, move)).join("")
-  for name in term.dropped_topics {
-    text.add("  {printf.replace_control_chars(name)}\n    removed, as it's no longer a topic\n")
+  for dropped in term.dropped {
+    name = printf.replace_control_chars(dropped.name)
+    text.add("  {name}\n    removed, as it's no longer a {dropped.noun}\n")
   }
 
   if text.is_empty() { "Nothing moved.\n" } else { "What moved\n{text}" }
@@ -188,6 +192,11 @@ fn doubts(term: Term) -> List<Text> {
         }
         :review(id) => if review_doubt(term, topics[id], lesson.date) is some(doubt) {
           found.push("{label} reviews {topic_name(term, id)} {doubt}")
+        }
+        :sit(id) => for covered in term.exams[id].covers {
+          if topics[covered].is_finished() { continue }
+          name = exam_name(term, id)
+          found.push("{label} has {name} before {topic_name(term, covered)} was finished")
         }
       }
 

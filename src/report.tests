@@ -269,6 +269,7 @@ fn wording(past: Term, activity: Activity) -> Wording {
   match activity.work {
     :new(id) => teaching_wording(past, id, activity.minutes)
     :review(id) => review_wording(past, id)
+    :sit(id) => Wording { text: "test      {past.exams[id].name}" }
   }
 }
 

@@ -13,6 +13,9 @@ pub type TopicId = Size
 
 pub data Topic { name: Text, minutes: Minutes, prerequisites: List<TopicId> = [] }
 
+// A test's position in `Term.exams`.
+pub type ExamId = Size
+
 // What the teacher calls a test. The code says "exam", since "test" is Stet's word for its own.
 pub data Exam {
   name: Text,
@@ -22,15 +25,20 @@ pub data Exam {
 }
 
 // What some of a lesson's time is spent on.
-pub type Work = new(TopicId) | review(TopicId)
+pub type Work = new(TopicId) | review(TopicId) | sit(ExamId)
 pub data Activity { work: Work, minutes: Minutes }
 
-// The word that begins an activity's line in the file.
-pub type Keyword = new | review
+// The word that begins an activity's line in the file, and what that line names.
+pub table Keyword | noun: Str {
+  new             | "topic"
+  review          | "topic"
+  sit             | "test"
+}
 
 pub fn Activity.topic(self) -> TopicId? {
   match @work {
     :new(id) | :review(id) => id
+    :sit(_) => none
   }
 }
 
@@ -73,15 +81,18 @@ pub spec fn is_in_order(lessons: [Lesson]) -> Bool {
   }
 }
 
+// A topic or a test that's in the last plan, but no longer in the file. `noun` says which.
+pub data Dropped { name: Text, noun: Text }
+
 pub data Term {
   gaps: List<Days> = [2, 7, 14],  // before each review, counted from the visit before it
   review_minutes: Minutes = 5,
   shortest_part: Minutes = 10,  // the least of a topic that's worth splitting off
   topics: List<Topic> = [],
-  exams: List<Exam> = [],             // in order of date, and then as listed
-  lessons: List<Lesson> = [],         // in date order
-  dropped_topics: Set<Text> = Set(),  // in the last plan, but no longer among the topics
-  plan_lines: Set<Int> = Set(),       // the numbers of the lines that hold the last plan
+  exams: List<Exam> = [],      // in order of date, and then as listed
+  lessons: List<Lesson> = [],  // in date order
+  dropped: Set<Dropped> = Set(),
+  plan_lines: Set<Int> = Set(),  // the numbers of the lines that hold the last plan
 }
 
 // Every topic comes once, and after all of its prerequisites.

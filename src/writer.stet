@@ -1,5 +1,5 @@
-// Writes a plan into the teacher's own file. It replaces the "new" and "review" lines under lessons
-// that haven't been taught, and copies every other line as it is.
+// Writes a plan into the teacher's own file. It replaces the "new", "review" and "sit" lines under
+// lessons that haven't been taught, and copies every other line as it is.
 import ./fields
 import ./term { Keyword, Lesson, Term, Work }
 
@@ -14,6 +14,7 @@ fn work_text(term: Term, work: Work) -> Text {
   match work {
     :new(id) => "new {term.topics[id].name}"
     :review(id) => "review {term.topics[id].name}"
+    :sit(id) => "sit {term.exams[id].name}"
   }
 }
 
