@@ -585,3 +585,175 @@ test "a test that's removed leaves the plan, as a removed topic does" with scena
     expect read_file("term.txt") == "lesson 2027-01-11 | 50\n"
   })
 }
+
+test "a test goes at the start of the first lesson on or after its date" with scenarios {
+  term = """
+    gaps 2, 7 days
+
+    topic Fractions | 45 min
+    topic Angles | 60 min
+    test Unit 1 | 2027-01-14 | 20 min | covers Fractions
+
+    lesson 2027-01-11 | 50 min
+    lesson 2027-01-13 | 50 min
+    lesson 2027-01-15 | 35 min
+    lesson 2027-01-18 | 50 min
+    lesson 2027-01-20 | 50 min
+    lesson 2027-01-25 | 50 min
+    """
+  with_term(term, () => {
+    expect printed_plan() == """
+      Mon 2027-01-11  (45 of 50 min)
+         45 min  new       Fractions
+      Wed 2027-01-13  (50 of 50 min)
+          5 min  review 1  Fractions (after 2 days)
+         45 min  new       Angles (to be continued)
+      Fri 2027-01-15  (35 of 35 min)
+         20 min  test      Unit 1
+         15 min  more      Angles
+      Mon 2027-01-18  (5 of 50 min)
+          5 min  review 1  Angles (after 3 days)
+      Wed 2027-01-20  (5 of 50 min)
+          5 min  review 2  Fractions (after 7 days)
+      Mon 2027-01-25  (5 of 50 min)
+          5 min  review 2  Angles (after 7 days)
+
+      There was no earlier plan to compare with.
+
+      Everything fits.
+
+      """
+    expect saved_plan() == [
+      "new Fractions 45",
+      "review Fractions 5, new Angles 45",
+      "sit Unit 1 20, new Angles 15",
+      "review Angles 5",
+      "review Fractions 5",
+      "review Angles 5",
+    ]
+  })
+}
+
+test "a test whose lesson is canceled moves to the next that can hold all of it" with scenarios {
+  term = """
+    gaps 2 days
+
+    topic Fractions | 50 min
+    test Unit 1 | 2027-01-13 | 40 min | covers Fractions
+
+    lesson 2027-01-11 | 50 min | taught
+      new Fractions | 50 min
+    lesson 2027-01-13 | 50 min | canceled
+      sit Unit 1 | 40 min
+      review Fractions | 5 min
+    lesson 2027-01-15 | 35 min
+    lesson 2027-01-18 | 50 min
+    """
+  with_term(term, () => {
+    expect printed_plan() == """
+      Mon 2027-01-11  (taught, 50 of 50 min)
+         50 min  new       Fractions
+      Wed 2027-01-13  (canceled)
+      Fri 2027-01-15  (5 of 35 min)
+          5 min  review 1  Fractions (after 4 days)
+      Mon 2027-01-18  (40 of 50 min)
+         40 min  test      Unit 1
+
+      What moved
+        Unit 1
+          test      was  Wed 2027-01-13
+                    now  Mon 2027-01-18
+        Fractions
+          reviews   was  Wed 2027-01-13
+                    now  Fri 2027-01-15
+
+      Everything fits.
+
+      """
+    expect saved_plan() == ["new Fractions 50", "", "review Fractions 5", "sit Unit 1 40"]
+  })
+}
+
+test "a test that was sat is done, whatever its date and minutes" with scenarios {
+  term = """
+    gaps 2 days
+
+    topic Fractions | 60 min
+    test Unit 1 | 2027-01-18 | 30 min | covers Fractions
+    test Baseline | 2027-01-11 | 15 min
+
+    lesson 2027-01-11 | 50 min | taught
+      new Fractions | 30 min
+      sit Unit 1 | 20 min
+    lesson 2027-01-13 | 50 min
+      new Fractions | 30 min
+    lesson 2027-01-15 | 35 min
+      review Fractions | 5 min
+    lesson 2027-01-18 | 50 min
+    """
+  with_term(term, () => {
+    expect printed_plan() == """
+      Mon 2027-01-11  (taught, 50 of 50 min)
+         30 min  new       Fractions (to be continued)
+         20 min  test      Unit 1
+      Wed 2027-01-13  (45 of 50 min)
+         15 min  test      Baseline
+         30 min  more      Fractions
+      Fri 2027-01-15  (5 of 35 min)
+          5 min  review 1  Fractions (after 2 days)
+      Mon 2027-01-18  (0 of 50 min)
+
+      Kept as taught, but worth checking
+        Mon 2027-01-11 has Unit 1 before Fractions was finished
+
+      What moved
+        Baseline
+          test      was  not planned
+                    now  Wed 2027-01-13
+
+      Everything fits.
+
+      """
+    expect saved_plan() == [
+      "new Fractions 30, sit Unit 1 20",
+      "sit Baseline 15, new Fractions 30",
+      "review Fractions 5",
+      "",
+    ]
+  })
+}
+
+test "tests that moved are listed first, in order of date, and one that lost its lesson is named"
+    with scenarios {
+  term = """
+    gaps 1
+    topic A | 10
+    test Late | 2027-01-12 | 30
+    test Early | 2027-01-11 | 30
+    lesson 2027-01-11 | 50
+    lesson 2027-01-12 | 50
+    """
+  with_term(term, () => {
+    expect summary().ends_with("Everything fits.\n")
+    edit_term("2027-01-11 | 50", "2027-01-11 | 50 | canceled")
+    expect summary() == """
+      What moved
+        Early
+          test      was  Mon 2027-01-11
+                    now  Tue 2027-01-12
+        Late
+          test      was  Tue 2027-01-12
+                    now  not planned
+        A
+          teaching  was  Mon 2027-01-11 (10 min)
+                    now  Tue 2027-01-12 (10 min)
+          reviews   was  Tue 2027-01-12
+                    now  not planned
+
+      Doesn't fit
+        Late: needs 30 min, but no lesson on or after Tue 2027-01-12 has room
+        A, review 1: needs a gap of 1 day from Tue 2027-01-12, but no lesson is that late
+
+      """
+  })
+}

@@ -1,6 +1,7 @@
 // Fits a term's topics and reviews into its lessons. It takes one topic at a time and books all of
 // its reviews before it turns to the next, so new material gets the time that reviews leave.
 import time { Date }
+import ./exams { Outcome }
 import ./progress { Progress, is_end_of }
 import ./reviews { LastVisit, day_before, gap_before }
 import ./rules {
@@ -28,7 +29,8 @@ pub data Due { number: Int, since: Date, gap: Int }
 
 pub data LeftOut { topic: TopicId, reason: Reason }
 
-pub data Plan { lessons: List<Lesson>, left_out: List<LeftOut> }
+// `outcomes` has one for each test.
+pub data Plan { lessons: List<Lesson>, left_out: List<LeftOut>, outcomes: List<Outcome> }
 
 type Planner {
   timetable: Timetable,
@@ -326,7 +328,8 @@ fn plan_with(term: Term, holding_back: Set<TopicId>) -> Plan {
     }
   }
 
-  Plan { lessons: planner.timetable.lessons, left_out: planner.left_out }
+  outcomes = exams.outcomes(term, planner.timetable.lessons)
+  Plan { lessons: planner.timetable.lessons, left_out: planner.left_out, outcomes }
 }
 
 // The topics that are split, and whose last part is short.

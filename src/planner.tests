@@ -168,3 +168,20 @@ test "a topic taught too early stays, and what builds on it still waits for the 
   expect outline(topics + "topic A | 90\n" + lessons)
     == ["1: B 60", "A no_time(90, 50, none)", "C waits_for(2)"]
 }
+
+// A test of these minutes on this day of January. `rest` is what it covers.
+fn exam_on(day: Int, name: Str, minutes: Int, rest: Str = "") -> Text {
+  "test {name} | {january(day)} | {minutes}{if rest.is_empty() { "" } else { " | {rest}" }}\n"
+}
+
+test "tests take their lessons in order of date, and then as listed" {
+  tests = exam_on(2, "Z", 30) + exam_on(2, "Y", 30) + exam_on(2, "X", 20) + exam_on(1, "W", 51)
+  expect outline(tests + lessons_on([1, 2, 3])) == ["2: sit Z, sit X", "3: sit Y"]
+  expect outline(tests + exam_on(1, "V", 30) + lessons_on([2, 3]))
+    == ["2: sit V, sit X", "3: sit Z"]
+}
+
+test "a test doesn't change the order of topics" {
+  term = "gaps 30\ntopic A | 50\ntopic B | 40\n" + exam_on(2, "X", 10, "covers B")
+  expect outline(term + lessons_on([1, 2])) == ["1: A 50", "2: sit X, B 40"]
+}

@@ -2,7 +2,8 @@
 import printf
 import time { Date }
 import zone
-import ./moves { Move }
+import ./exams { Outcome }
+import ./moves { ExamMove, Move }
 import ./planner { Due, LeftOut, Plan }
 import ./progress { Progress }
 import ./teaching { Part }
@@ -137,12 +138,23 @@ fn move_text(term: Term, move: Move) -> Text {
   "  {topic_name(term, move.topic)}\n{teaching}{reviews}"
 }
 
+fn exam_move_text(term: Term, move: ExamMove) -> Text {
+  sitting = was_and_now(
+    "test",
+    move.was.map(at => lesson_label(term.lessons, at)),
+    move.now.map(at => lesson_label(term.lessons, at)),
+  )
+  "  {exam_name(term, move.exam)}\n{sitting}"
+}
+
 fn moves_text(term: Term, plan: Plan) -> Text {
   if term.dropped.is_empty() and term.lessons.all(lesson => lesson.activities.is_empty()) {
     return "There was no earlier plan to compare with.\n"
   }
 
-  var text = moves.find_moves(term, plan.lessons).map(move => move_text(term, move)).join("")
+  var text = ""
+  for move in moves.find_exam_moves(term, plan.lessons) { text.add(exam_move_text(term, move)) }
+  for move in moves.find_moves(term, plan.lessons) { text.add(move_text(term, move)) }
   for dropped in term.dropped {
     name = printf.replace_control_chars(dropped.name)
     text.add("  {name}\n    removed, as it's no longer a {dropped.noun}\n")
@@ -151,9 +163,23 @@ fn moves_text(term: Term, plan: Plan) -> Text {
   if text.is_empty() { "Nothing moved.\n" } else { "What moved\n{text}" }
 }
 
+fn exam_misfits(term: Term, id: ExamId, outcome: Outcome) -> List<Text> {
+  (name, exam) = (exam_name(term, id), term.exams[id])
+  match outcome {
+    :done | :planned(_) => []
+    :no_room => {
+      date = date_label(exam.date)
+      ["{name}: needs {exam.minutes} min, but no lesson on or after {date} has room"]
+    }
+  }
+}
+
 fn misfits_text(term: Term, plan: Plan) -> Text {
-  if plan.left_out.is_empty() { return "Everything fits.\n" }
-  "Doesn't fit\n" + plan.left_out.map(each => "  {left_out_text(term, each)}\n").join("")
+  var lines = List<Text>()
+  for id, outcome in plan.outcomes { lines.append(exam_misfits(term, id, outcome)) }
+  for each in plan.left_out { lines.push(left_out_text(term, each)) }
+  if lines.is_empty() { return "Everything fits.\n" }
+  "Doesn't fit\n" + lines.map(line => "  {line}\n").join("")
 }
 
 // What's wrong with a review on this date, of a topic that had got this far.

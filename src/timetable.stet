@@ -1,4 +1,6 @@
-// A term's lessons while they're being filled. Every change to one goes through `book`.
+// A term's lessons while they're being filled. They start with its tests, and every change
+// after that goes through `book`.
+import ./exams
 import ./rules { follows_prerequisites, is_finished_before, may_follow, respects, spaces_reviews }
 import ./term { Activity, Lesson, Term, is_in_order }
 import ./visits { Visit, taught_visits, visits, visits_in }
@@ -19,10 +21,7 @@ pub fn Timetable.new(term: Term) -> Timetable {
     visits(result.lessons, id) == taught_visits(term.lessons, id)
   }
 
-  lessons = term.lessons.map(lesson => {
-    if lesson.status == :taught { lesson } else { Lesson { ..lesson, activities: [] } }
-  })
-
+  lessons = exams.seated(term)
   prove every id in 0..term.topics.size {
     visits(lessons, id) == taught_visits(term.lessons, id)
       and every visit in visits(lessons, id) { not visit.is_planned }

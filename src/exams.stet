@@ -1,0 +1,39 @@
+// Gives each test its lesson, and works out how each one fares in a finished plan.
+import ./term { Activity, Exam, Lesson, Term }
+
+pub type Outcome = done | planned(at: Size) | no_room
+
+// The outcome of each of the term's tests in these lessons.
+pub fn outcomes(term: Term, lessons: [Lesson]) -> List<Outcome> {
+  var found = List.filled(term.exams.size, Outcome.no_room)
+  for at, lesson in lessons {
+    for activity in lesson.activities {
+      :sit(id) = activity.work else continue
+      found[id] = if lesson.status == :taught { :done } else { :planned(at) }
+    }
+  }
+
+  found
+}
+
+fn first_with_room(lessons: [Lesson], exam: Exam) -> Size? {
+  lessons.find_where(lesson => {
+    lesson.date.day_number() >= exam.date.day_number() and lesson.free_minutes() >= exam.minutes
+  })
+}
+
+// The term's lessons with nothing planned in them but its tests.
+pub fn seated(term: Term) -> List<Lesson> {
+  var lessons = term.lessons.map(lesson => {
+    if lesson.status == :taught { lesson } else { Lesson { ..lesson, activities: [] } }
+  })
+
+  so_far = outcomes(term, lessons)
+  for id, exam in term.exams {
+    if so_far[id] is :done { continue }
+    at = first_with_room(lessons, exam) else continue
+    lessons[at].activities.push(Activity { work: :sit(id), minutes: exam.minutes })
+  }
+
+  lessons
+}
