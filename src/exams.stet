@@ -1,15 +1,21 @@
 // Gives each test its lesson, and works out how each one fares in a finished plan.
 import ./term { Activity, Exam, Lesson, Term }
 
-pub type Outcome = done | planned(at: Size) | no_room
+// `minutes_short` has, for each topic that the test covers, what's still untaught when it begins.
+pub type Outcome = done | planned(at: Size, minutes_short: List<Int>) | no_room
 
 // The outcome of each of the term's tests in these lessons.
 pub fn outcomes(term: Term, lessons: [Lesson]) -> List<Outcome> {
   var found = List.filled(term.exams.size, Outcome.no_room)
+  var owed = term.topics.map(topic => Int(topic.minutes))
   for at, lesson in lessons {
     for activity in lesson.activities {
-      :sit(id) = activity.work else continue
-      found[id] = if lesson.status == :taught { :done } else { :planned(at) }
+      match activity.work {
+        :new(id) => owed[id] -= activity.minutes
+        :review(_) => {}
+        :sit(id) if lesson.status == :taught => found[id] = :done
+        :sit(id) => found[id] = :planned(at, term.exams[id].covers.map(it => max(owed[it], 0)))
+      }
     }
   }
 

@@ -757,3 +757,27 @@ test "tests that moved are listed first, in order of date, and one that lost its
       """
   })
 }
+
+test "a topic is short by what's untaught when its test begins, even if it's left out"
+    with scenarios {
+  term = """
+    gaps 30
+    topic Too long | 500
+    topic Done | 10
+    topic Late | 60
+    test Final | 2027-01-11 | 30 | all topics
+    lesson 2027-01-08 | 50 | taught
+      new Done | 15
+      new Too long | 20
+    lesson 2027-01-11 | 20
+    lesson 2027-01-11 | 70
+    """
+  with_term(term, () => {
+    expect summary().contains("""
+      Doesn't fit
+        Final: Too long is 480 min short on Mon 2027-01-11 #2
+        Final: Late is 40 min short on Mon 2027-01-11 #2
+        Done, review 1:
+      """)
+  })
+}

@@ -166,7 +166,17 @@ fn moves_text(term: Term, plan: Plan) -> Text {
 fn exam_misfits(term: Term, id: ExamId, outcome: Outcome) -> List<Text> {
   (name, exam) = (exam_name(term, id), term.exams[id])
   match outcome {
-    :done | :planned(_) => []
+    :done => []
+    :planned(at, minutes_short) => {
+      var lines = List<Text>()
+      for index, minutes in minutes_short {
+        if minutes == 0 { continue }
+        topic = topic_name(term, exam.covers[index])
+        lines.push("{name}: {topic} is {minutes} min short on {lesson_label(term.lessons, at)}")
+      }
+
+      lines
+    }
     :no_room => {
       date = date_label(exam.date)
       ["{name}: needs {exam.minutes} min, but no lesson on or after {date} has room"]
