@@ -3,7 +3,7 @@
 import time { Date }
 import ./exams { Outcome }
 import ./progress { Progress, is_end_of }
-import ./reviews { LastVisit, day_before, gap_before }
+import ./reviews { LastVisit }
 import ./rules {
   Steps, blames_only_misfits, builds_on, builds_on_within, is_complete, is_named, is_named_for_time,
   is_planned_last, is_taught_by, is_true_reason, minutes_owed,
@@ -178,35 +178,26 @@ fn Planner.add_reviews(edit self, term: Term, id: TopicId, start: LastVisit, rev
   if reviews_done >= term.gaps.size { return }
 
   minutes = term.review_minutes
-  var last = start, done = reviews_done
-  chosen = reviews.space_reviews(@timetable.lessons, start, term.gaps[reviews_done..], minutes)
-  spec before = @timetable
-  for index, at in chosen {
-    invariant changes_only(id, before, @timetable) and done == reviews_done + index
+  var last = start
+  for done in reviews_done..term.gaps.size {
+    invariant changes_only(id, old @timetable, @timetable) and @left_out == old @left_out
     invariant minutes_owed(term, id, visits(@timetable.lessons, id)) <= 0
     invariant is_taught_by(@timetable.term, @timetable.lessons, @frontier)
     invariant is_planned_last(@timetable.term, @timetable.lessons, @latest_topic)
-    invariant every other, lesson in before.lessons {
-      @timetable.lessons[other].date == lesson.date
-    }
-
     invariant is_end_of(visits(@timetable.lessons, id), last, done)
-    invariant last.date.day_number() == day_before(before.lessons, start, chosen, index)
-    invariant last.gap == gap_before(before.lessons, start, chosen, index - 1)
-    invariant every later in index..chosen.size {
-      teaching.has_room(@timetable.lessons, Part { at: chosen[later], minutes })
+
+    wanted = term.gaps[done]
+    due = Due { number: done + 1, since: last.date, gap: last.least_gap(wanted) }
+    at = reviews.next_review(@timetable.lessons, last, wanted, minutes) else {
+      is_in_term = term.lessons.last() is some(lesson) and last.days_until(lesson.date) >= due.gap
+      reason: Reason = if is_in_term { :lessons_full(due) } else { :term_ends(due) }
+      @left_out.push(LeftOut { topic: id, reason })
+      return
     }
 
     @timetable.book(at, Activity { work: :review(id), minutes })
     last = last.followed_on(term.lessons[at].date)
-    done += 1
   }
-
-  wanted = term.gaps.get(done) else return
-  due = Due { number: done + 1, since: last.date, gap: last.least_gap(wanted) }
-  is_in_term = term.lessons.last() is some(lesson) and last.days_until(lesson.date) >= due.gap
-  reason: Reason = if is_in_term { :lessons_full(due) } else { :term_ends(due) }
-  @left_out.push(LeftOut { topic: id, reason })
 }
 
 // The topics that have been taught, in the order of their last teaching. That's the order in which
