@@ -114,7 +114,7 @@ fn is_well_spaced(term: Term, id: TopicId, visits: [Visit]) -> Bool {
 // `named` is what the report says is left out of this topic.
 fn is_accounted_for(term: Term, id: TopicId, visits: [Visit], named: [LeftOut]) -> Bool {
   first_reviews_named = named.map(each => match each.reason {
-    :term_ends(due) | :lessons_full(due) => due.number
+    :term_ends(due) | :lessons_full(due) | :exams_need_time(due) => due.number
     :waits_for(_) | :no_time(_, _, _) | :only_scraps(_, _, _) => 0  // the topic itself
   })
 

@@ -781,3 +781,150 @@ test "a topic is short by what's untaught when its test begins, even if it's lef
       """)
   })
 }
+
+test "a review passes over a lesson that a test's topic needs" with scenarios {
+  term = """
+    gaps 2, 3 days
+
+    topic Fractions | 50 min
+    topic Decimals | 50 min | after Fractions
+    test Unit 1 | 2027-01-15 | 30 min | covers Fractions | covers Decimals
+
+    lesson 2027-01-11 | 50 min
+    lesson 2027-01-13 | 50 min
+    lesson 2027-01-15 | 35 min
+    lesson 2027-01-18 | 50 min
+    lesson 2027-01-20 | 50 min
+    lesson 2027-01-22 | 35 min
+    """
+  with_term(term, () => {
+    expect printed_plan() == """
+      Mon 2027-01-11  (50 of 50 min)
+         50 min  new       Fractions
+      Wed 2027-01-13  (50 of 50 min)
+         50 min  new       Decimals
+      Fri 2027-01-15  (35 of 35 min)
+         30 min  test      Unit 1
+          5 min  review 1  Fractions (after 4 days)
+      Mon 2027-01-18  (5 of 50 min)
+          5 min  review 1  Decimals (after 5 days)
+      Wed 2027-01-20  (5 of 50 min)
+          5 min  review 2  Fractions (after 5 days)
+      Fri 2027-01-22  (0 of 35 min)
+
+      There was no earlier plan to compare with.
+
+      Doesn't fit
+        Decimals, review 2: needs a gap of 6 days from Mon 2027-01-18 to keep widening, but no lesson is that late
+
+      """
+    expect saved_plan() == [
+      "new Fractions 50",
+      "new Decimals 50",
+      "sit Unit 1 30, review Fractions 5",
+      "review Decimals 5",
+      "review Fractions 5",
+      "",
+    ]
+
+    first_run = read_file("term.txt")
+    expect summary() == """
+      Nothing moved.
+
+      Doesn't fit
+        Decimals, review 2: needs a gap of 6 days from Mon 2027-01-18 to keep widening, but no lesson is that late
+
+      """
+    expect read_file("term.txt") == first_run
+  })
+}
+
+test "a review that finds no harmless lesson says that a test's topics need the time"
+    with scenarios {
+  term = """
+    gaps 2 days
+
+    topic Fractions | 50 min
+    topic Angles | 45 min
+    topic Ratio | 50 min
+    test Final | 2027-01-18 | 50 min | all topics
+
+    lesson 2027-01-11 | 50 min
+    lesson 2027-01-13 | 50 min
+    lesson 2027-01-15 | 50 min
+    lesson 2027-01-18 | 50 min
+    """
+  with_term(term, () => {
+    expect printed_plan() == """
+      Mon 2027-01-11  (50 of 50 min)
+         50 min  new       Fractions
+      Wed 2027-01-13  (50 of 50 min)
+          5 min  review 1  Fractions (after 2 days)
+         45 min  new       Angles
+      Fri 2027-01-15  (50 of 50 min)
+         50 min  new       Ratio
+      Mon 2027-01-18  (50 of 50 min)
+         50 min  test      Final
+
+      There was no earlier plan to compare with.
+
+      Doesn't fit
+        Angles, review 1: needs a gap of 2 days from Wed 2027-01-13, but a test's topics need the time
+        Ratio, review 1: needs a gap of 2 days from Fri 2027-01-15, but no lesson that late has 5 min free
+
+      """
+    expect saved_plan()
+      == ["new Fractions 50", "review Fractions 5, new Angles 45", "new Ratio 50", "sit Final 50"]
+  })
+}
+
+test "when giving way isn't enough, the test keeps its lesson and what's short is named"
+    with scenarios {
+  term = """
+    gaps 2 days
+
+    topic Angles | 50 min
+    topic Fractions | 70 min
+    topic Ratio | 15 min
+    test Mock | 2027-01-16 | 90 min
+    test Unit 1 | 2027-01-15 | 20 min | covers Ratio | covers Fractions
+
+    lesson 2027-01-11 | 50 min
+    lesson 2027-01-13 | 50 min
+    lesson 2027-01-15 | 50 min
+    lesson 2027-01-18 | 50 min
+    lesson 2027-01-20 | 50 min
+    """
+  with_term(term, () => {
+    expect printed_plan() == """
+      Mon 2027-01-11  (50 of 50 min)
+         50 min  new       Angles
+      Wed 2027-01-13  (50 of 50 min)
+         50 min  new       Fractions (to be continued)
+      Fri 2027-01-15  (45 of 50 min)
+         20 min  test      Unit 1
+          5 min  review 1  Angles (after 4 days)
+         20 min  more      Fractions
+      Mon 2027-01-18  (20 of 50 min)
+          5 min  review 1  Fractions (after 3 days)
+         15 min  new       Ratio
+      Wed 2027-01-20  (5 of 50 min)
+          5 min  review 1  Ratio (after 2 days)
+
+      There was no earlier plan to compare with.
+
+      Doesn't fit
+        Unit 1: Fractions is 20 min short on Fri 2027-01-15
+        Unit 1: Ratio is 15 min short on Fri 2027-01-15
+        Mock: needs 90 min, but no lesson on or after Sat 2027-01-16 has room
+
+      """
+    expect saved_plan() == [
+      "new Angles 50",
+      "new Fractions 50",
+      "sit Unit 1 20, review Angles 5, new Fractions 20",
+      "review Fractions 5, new Ratio 15",
+      "review Ratio 5",
+    ]
+  })
+}

@@ -1,7 +1,9 @@
 // Fits a term's topics and reviews into its lessons. It takes one topic at a time and books all of
 // its reviews before it turns to the next, so new material gets the time that reviews leave.
+// Tests get their time before either, and a review gives way to the topics that they depend on.
 import time { Date }
 import ./exams { Outcome }
+import ./pace { Pace }
 import ./progress { Progress, is_end_of }
 import ./reviews { LastVisit }
 import ./rules {
@@ -23,6 +25,7 @@ pub type Reason =
   | only_scraps(needed: Int, free: Int, after: TopicId?)
   | term_ends(Due)
   | lessons_full(Due)
+  | exams_need_time(Due)
 
 // A review that has to come at least `gap` days after `since`. Later reviews are left out with it.
 pub data Due { number: Int, since: Date, gap: Int }
@@ -34,6 +37,7 @@ pub data Plan { lessons: List<Lesson>, left_out: List<LeftOut>, outcomes: List<O
 
 type Planner {
   timetable: Timetable,
+  pace: Pace,
   latest_topic: TopicId? = none,  // the last whose teaching was booked
   // The lesson in which the latest topic ends. No topic starts before it, so prerequisites, which
   // are planned first, are also taught first.
@@ -157,6 +161,7 @@ fn Planner.add_teaching(edit self, id: TopicId, parts: [Part]) {
         and visit.at == @frontier)
 
     @timetable.book(part.at, Activity { work: :new(id), minutes: part.minutes })
+    @pace.record_teaching(part.at, part.minutes)
     @frontier = part.at
     @latest_topic = id
   }
@@ -170,7 +175,7 @@ fn Planner.add_reviews(edit self, term: Term, id: TopicId, start: LastVisit, rev
   claim changes_only(id, old @timetable, @timetable)
   claim settles(id, old self, self)
   claim every named in @left_out[(old @left_out).size..] {
-    named.reason is :term_ends(_) | :lessons_full(_)
+    named.reason is :term_ends(_) | :lessons_full(_) | :exams_need_time(_)
   }
 
   claim is_covered(@timetable, id) and identical(@missing, old @missing)
@@ -188,14 +193,20 @@ fn Planner.add_reviews(edit self, term: Term, id: TopicId, start: LastVisit, rev
 
     wanted = term.gaps[done]
     due = Due { number: done + 1, since: last.date, gap: last.least_gap(wanted) }
-    at = reviews.next_review(@timetable.lessons, last, wanted, minutes) else {
+    first = reviews.next_review(@timetable.lessons, last, wanted, minutes) else {
       is_in_term = term.lessons.last() is some(lesson) and last.days_until(lesson.date) >= due.gap
       reason: Reason = if is_in_term { :lessons_full(due) } else { :term_ends(due) }
       @left_out.push(LeftOut { topic: id, reason })
       return
     }
 
+    at = @pace.first_to_spare(@timetable.lessons, first, minutes) else {
+      @left_out.push(LeftOut { topic: id, reason: :exams_need_time(due) })
+      return
+    }
+
     @timetable.book(at, Activity { work: :review(id), minutes })
+    @pace.record_review(@timetable.lessons, at)
     last = last.followed_on(term.lessons[at].date)
   }
 }
@@ -270,13 +281,13 @@ fn planning_order(term: Term, so_far: [Progress]) -> List<TopicId> {
 }
 
 // The plan in which only these topics hold time back to avoid a short last part.
-fn plan_with(term: Term, holding_back: Set<TopicId>) -> Plan {
+fn plan_with(term: Term, pace: Pace, holding_back: Set<TopicId>) -> Plan {
   proved require is_in_order(term.lessons)
 
   claim rules.is_sound(term, result)
 
   so_far = progress.so_far(term)
-  var planner = Planner { timetable: Timetable(term) }
+  var planner = Planner { timetable: Timetable(term), pace }
   taught = taught_order(term)
   for place, id in taught {
     invariant identical(planner.timetable.term, term)
@@ -323,6 +334,22 @@ fn plan_with(term: Term, holding_back: Set<TopicId>) -> Plan {
   Plan { lessons: planner.timetable.lessons, left_out: planner.left_out, outcomes }
 }
 
+// What the tests need of the teaching. That includes a test that's done or has no lesson, and the
+// topics ahead of a covered one, so that the answer is the same once a lesson has been taught.
+fn pace_for_exams(term: Term, so_far: [Progress], order: [TopicId]) -> Pace {
+  proved require is_in_order(term.lessons)
+
+  var is_covered_by_exam = List.filled(term.topics.size, false)
+  for exam in term.exams {
+    for id in exam.covers { is_covered_by_exam[id] = true }
+  }
+
+  last = order.find_last_where(id => is_covered_by_exam[id] and not so_far[id].is_finished())
+    else return Pace.free()
+  unreviewed = plan_with(Term { ..term, gaps: [] }, Pace.free(), Set())
+  Pace.of(term, unreviewed.lessons, order[..last + 1])
+}
+
 // The topics that are split, and whose last part is short.
 fn ending_in_scraps(term: Term, plan: Plan) -> Set<TopicId> {
   var begun = Set<TopicId>(), found = Set<TopicId>()
@@ -341,7 +368,7 @@ fn ending_in_scraps(term: Term, plan: Plan) -> Set<TopicId> {
 fn Plan.lost_topics(self) -> Set<TopicId> {
   Set.of(@left_out.filter_map(named => match named.reason {
     :waits_for(_) | :no_time(_, _, _) | :only_scraps(_, _, _) => some(named.topic)
-    :term_ends(_) | :lessons_full(_) => none
+    :term_ends(_) | :lessons_full(_) | :exams_need_time(_) => none
   }))
 }
 
@@ -354,12 +381,15 @@ pub fn make_plan(term: Term) -> Plan {
 
   claim rules.is_sound(term, result)
 
-  var holding_back = Set<TopicId>(), plan = plan_with(term, holding_back)
+  so_far = progress.so_far(term)
+  order = planning_order(term, so_far)
+  pace = pace_for_exams(term, so_far, order)
+  var holding_back = Set<TopicId>(), plan = plan_with(term, pace, holding_back)
   var scrappy = ending_in_scraps(term, plan)
-  for id in planning_order(term, progress.so_far(term)) {
+  for id in order {
     if not scrappy.has(id) { continue }
     _ = holding_back.add(id)
-    tidier = plan_with(term, holding_back)
+    tidier = plan_with(term, pace, holding_back)
     if plan.lost_topics().has_all(tidier.lost_topics()) {
       plan = tidier
       scrappy = ending_in_scraps(term, plan)

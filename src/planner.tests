@@ -17,7 +17,7 @@ fn outline(text: Str) -> List<Text> {
   }
 
   for each in plan.left_out {
-    if each.reason is :term_ends(_) | :lessons_full(_) { continue }
+    if each.reason is :term_ends(_) | :lessons_full(_) | :exams_need_time(_) { continue }
     lines.push("{term.topics[each.topic].name} {each.reason}")
   }
 
@@ -184,4 +184,32 @@ test "tests take their lessons in order of date, and then as listed" {
 test "a test doesn't change the order of topics" {
   term = "gaps 30\ntopic A | 50\ntopic B | 40\n" + exam_on(2, "X", 10, "covers B")
   expect outline(term + lessons_on([1, 2])) == ["1: A 50", "2: sit X, B 40"]
+}
+
+test "a review gives way to a covered topic, even if its test is done or has no lesson" {
+  topics = "gaps 1\ntopic A | 50\ntopic B | 50\n"
+  expect outline(topics + lessons_on([2, 3]))
+    == ["2: A 50", "3: review A", "B no_time(50, 45, some(0))"]
+
+  term = topics + exam_on(9, "X", 10, "covers B") + lessons_on([2, 3])
+  expect outline(term) == ["2: A 50", "3: B 50"]
+  expect outline(term + taught_on(1, ["sit X | 5"])) == ["1: sit X", "2: A 50", "3: B 50"]
+}
+
+test "a review gives way to a topic that's ahead of a covered one, but not to one behind" {
+  topics = "gaps 1\ntopic A | 50\ntopic B | 50\ntopic C | 60\n" + lessons_on([1, 2])
+  expect outline(topics + exam_on(9, "X", 10, "covers C"))[..2] == ["1: A 50", "2: B 50"]
+  expect outline(topics + exam_on(9, "X", 10, "covers A"))[..2] == ["1: A 50", "2: review A"]
+}
+
+test "a review of a topic that's already taught gives way too" {
+  start = "gaps 1\ntopic A | 50\ntopic B | 50\n" + taught_on(1, ["new A | 50"])
+  expect outline(start + exam_on(3, "X", 45, "covers B") + lessons_on([2, 3]))
+    == ["1: A 50", "2: B 50", "3: sit X, review A"]
+}
+
+test "a review may take time that a covered topic could only use as a scrap" {
+  start = "gaps 1\ntopic A | 50\ntopic B | 60\n" + exam_on(4, "X", 50, "covers B")
+  expect outline(start + lessons_on([1, 3, 4, 5]) + "lesson 2027-01-02 | 9\n")
+    == ["1: A 50", "2: review A", "3: B 50", "4: sit X", "5: B 10"]
 }

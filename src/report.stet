@@ -108,6 +108,9 @@ fn left_out_text(term: Term, left_out: LeftOut) -> Text {
       "{name}, {reviews_label(term, due)}: {due_text(term, due)}, "
         + "but no lesson that late has {term.review_minutes} min free"
     }
+    :exams_need_time(due) => {
+      "{name}, {reviews_label(term, due)}: {due_text(term, due)}, but a test's topics need the time"
+    }
   }
 }
 

@@ -179,6 +179,10 @@ pub spec fn is_true_reason(term: Term, planned: [Lesson], named: LeftOut) -> Boo
             or lesson.time_left() < term.review_minutes
         }
     }
+    :exams_need_time(due) => {
+      is_next_review(term, named.topic, story, due)
+        and (any lesson in term.lessons { is_late_enough(term, story, lesson.date.day_number()) })
+    }
   }
 }
 
