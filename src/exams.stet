@@ -22,6 +22,12 @@ pub fn outcomes(term: Term, lessons: [Lesson]) -> List<Outcome> {
   found
 }
 
+// Whether some topic is shorter for the test here than in another plan.
+pub fn Outcome.is_shorter_than(self, other: Outcome) -> Bool {
+  (:planned(_, short), :planned(_, other_short)) = (self, other) else return false
+  any index in 0..short.size { short[index] > other_short[index] }
+}
+
 fn first_with_room(lessons: [Lesson], exam: Exam) -> Size? {
   lessons.find_where(lesson => {
     lesson.date.day_number() >= exam.date.day_number() and lesson.free_minutes() >= exam.minutes

@@ -372,10 +372,16 @@ fn Plan.lost_topics(self) -> Set<TopicId> {
   }))
 }
 
+// Whether this plan loses a topic that the other has, or leaves one shorter for a test.
+fn Plan.costs_more_than(self, other: Plan) -> Bool {
+  not other.lost_topics().has_all(@lost_topics())
+    or any id in 0..@outcomes.size { @outcomes[id].is_shorter_than(other.outcomes[id]) }
+}
+
 // Time that a topic holds back is lost to the ones after it. So this starts by filling every
-// lesson, and lets each topic in turn hold time back only if no topic then drops out. Each choice
-// looks only at what comes after it, so it's made the same way once the earlier lessons have been
-// taught.
+// lesson, and lets each topic in turn hold time back only if no topic then drops out or is shorter
+// for a test. Each choice looks only at what comes after it, so it's made the same way once the
+// earlier lessons have been taught.
 pub fn make_plan(term: Term) -> Plan {
   proved require is_in_order(term.lessons)
 
@@ -390,11 +396,11 @@ pub fn make_plan(term: Term) -> Plan {
     if not scrappy.has(id) { continue }
     _ = holding_back.add(id)
     tidier = plan_with(term, pace, holding_back)
-    if plan.lost_topics().has_all(tidier.lost_topics()) {
+    if tidier.costs_more_than(plan) {
+      _ = holding_back.swap_remove(id)
+    } else {
       plan = tidier
       scrappy = ending_in_scraps(term, plan)
-    } else {
-      _ = holding_back.swap_remove(id)
     }
   }
 

@@ -213,3 +213,19 @@ test "a review may take time that a covered topic could only use as a scrap" {
   expect outline(start + lessons_on([1, 3, 4, 5]) + "lesson 2027-01-02 | 9\n")
     == ["1: A 50", "2: review A", "3: B 50", "4: sit X", "5: B 10"]
 }
+
+test "a topic doesn't hold time back if that makes it or a later one shorter for a test" {
+  start = "gaps 30\ntopic A | 55\n" + lessons_on([1, 2, 3])
+  expect outline(start + exam_on(2, "X", 5, "covers A")) == ["1: A 50", "2: sit X, A 5"]
+  expect outline(start + exam_on(3, "X", 5, "covers A")) == ["1: A 45", "2: A 10", "3: sit X"]
+
+  exam = exam_on(3, "X", 5, "covers B")
+  expect outline(start + "topic B | 45\n" + exam) == ["1: A 50", "2: A 5, B 45", "3: sit X"]
+  expect outline(start + "topic B | 40\n" + exam) == ["1: A 45", "2: A 10, B 40", "3: sit X"]
+}
+
+test "a review gives way to the time that a topic holds back" {
+  start = "gaps 1\ntopic A | 55\ntopic B | 90\n" + exam_on(4, "X", 5, "covers B")
+  expect outline(start + lessons_on([1, 2, 3, 4]))
+    == ["1: A 45", "2: A 10, B 40", "3: B 50", "4: sit X, review A, review B"]
+}
