@@ -18,11 +18,17 @@ const sound = """
     review B | 5
   """
 
-fn audit_texts(given: Str, revised: Str, left_out: [LeftOut] = []) -> Rule? {
+fn audit_texts(
+  given: Str,
+  revised: Str,
+  left_out: [LeftOut] = [],
+  outcomes: [Outcome] = [],
+) -> Rule? {
   broken_rule(
     TermFile { text: given, term: reader.read_term(given) },
     TermFile { text: revised, term: reader.read_term(revised) },
     left_out,
+    outcomes,
   )
 }
 
@@ -98,4 +104,56 @@ test "catches what's lost, doubled or wrongly named" {
   expect verdict("gaps 2 3", "gaps 2 3 4", is_given: true) == :accounting
   expect verdict("topic B | 20", "topic B | 19", is_given: true) == :accounting
   expect verdict("gaps", "gaps", left_out: [LeftOut { ..no_time, topic: 1 }]) == :accounting
+}
+
+// Audits a file as if a run had left it as it was.
+fn exam_verdict(file: Str, outcome: Outcome, left_out: [LeftOut] = []) -> Rule? {
+  audit_texts(file, file, left_out, [outcome])
+}
+
+test "catches a test that's early, cut short, doubled or wrongly reported" {
+  unplanned = "test X | 2027-01-06 | 10 | covers B\n{sound}\n"
+  planned = unplanned + "sit X | 10\n"
+  expect exam_verdict(planned, :planned(4, [0])) is none
+  expect exam_verdict(unplanned, :no_room) is none
+
+  expect exam_verdict(planned, each(:done, :no_room, :planned(3, [0]), :planned(4, [1]))) == :exams
+  expect exam_verdict(unplanned, each(:done, :planned(4, [0]))) == :exams
+  expect exam_verdict(planned + "sit X | 10\n", :planned(4, [0])) == :exams
+  expect exam_verdict(unplanned + "sit X | 9\n", :planned(4, [0])) == :exams
+  expect exam_verdict(planned.replace("X | 2027-01-06", "X | 2027-01-12"), :planned(4, [0]))
+    == :exams
+}
+
+test "catches a test that's planned again after it was sat" {
+  sat = "test X | 2027-01-06 | 10\n{sound.replace("taught", "taught\nsit X | 1")}\n"
+  expect exam_verdict(sat, :done) is none
+  expect exam_verdict(sat + "sit X | 10\n", each(:done, :planned(4, []))) == :exams
+}
+
+test "catches a review that makes a topic shorter for a test, or pushes it out of the term" {
+  start = """
+    gaps 1
+    topic A | 20
+    topic B | 20
+    test X | 2027-01-03 | 10 | covers B
+    lesson 2027-01-01 | 20
+      new A | 20
+    lesson 2027-01-02 | 20
+      review A | 5
+
+    """
+  no_time = LeftOut { topic: 1, reason: :no_time(20, 15, 0) }
+  expect exam_verdict(start, :no_room, [no_time]) == :readiness
+  expect exam_verdict(start.replace(" | covers B", ""), :no_room, [no_time]) is none
+
+  rest = """
+      new B | 15
+    lesson 2027-01-03 | 20
+      sit X | 10
+      new B | 5
+    lesson 2027-01-04 | 20
+      review B | 5
+    """
+  expect exam_verdict(start + rest, :planned(2, [5])) == :readiness
 }

@@ -11,7 +11,7 @@ pub data Revision { file: Text, report: Text }
 pub fn revise(contents: [u8]) -> Revision {
   // No file comes out of here unless it has passed the audit.
   claim if succeeds {
-    any audit.broken_rule(was, now, _) returned none {
+    any audit.broken_rule(was, now, _, _) returned none {
       was.text.bytes == contents and now.text == result.file
     }
   }
@@ -24,7 +24,7 @@ pub fn revise(contents: [u8]) -> Revision {
   // Auditing what the next run will read covers the writer as well as the planner.
   revised = reader.read_term(file) catch e { panic("the new plan can't be read: {e.message}") }
   (old_file, new_file) = (TermFile { text, term }, TermFile { text: file, term: revised })
-  if audit.broken_rule(old_file, new_file, plan.left_out) is some(rule) {
+  if audit.broken_rule(old_file, new_file, plan.left_out, plan.outcomes) is some(rule) {
     panic("the new plan {rule.broken}")
   }
 
