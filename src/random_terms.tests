@@ -37,16 +37,39 @@ pub fn random_lessons(edit rng: Rng, count: Size, least_minutes: Size, least_day
   text
 }
 
+// Some are dated before the first lesson or after the last, and some are too long for any.
+fn random_exams(edit rng: Rng, topic_count: Size, lesson_count: Size) -> Text {
+  var text = "", start = Date.of(2027, 11, 30) else panic("that's a date")
+  for number in 0..1 + rng.below(3) {
+    date = start.plus_days(rng.below(3 + 3 * lesson_count)) else panic("that's a date")
+    text.add("test E{number} | {date} | {1 + rng.below(if rng.below(4) == 0 { 70 } else { 25 })}")
+    if rng.below(4) == 0 {
+      text.add(" | all topics")
+    } else {
+      for topic in 0..topic_count {
+        if rng.below(3) == 0 { text.add(" | covers T{topic}") }
+      }
+    }
+
+    text.add("\n")
+  }
+
+  text
+}
+
+// Half of these have tests.
 pub fn random_term(edit rng: Rng) -> Text {
   count = rng.below(20)
-  random_topics(edit rng) + random_lessons(edit rng, count, 1, 0)
+  topics = random_topics(edit rng)
+  exams = if rng.below(2) == 0 { "" } else { random_exams(edit rng, topics.count("topic"), count) }
+  topics + exams + random_lessons(edit rng, count, 1, 0)
 }
 
 pub fn lines_of(text: Str) -> List<Text> { text.lines().map(line => copy line) }
 
 pub fn is_open_lesson(line: Str) -> Bool { line.starts_with("lesson") and line.count("|") == 1 }
 
-// A review of the topic on a "new" or "review" line.
+// A review of the topic on a "new" or "review" line. A "sit" line is repeated as it is.
 pub fn recap_of(line: Str) -> Text { line.replace("new", "review") }
 
 // Marks the next lesson or cancels a later one, and sometimes records that it went differently.
@@ -68,5 +91,9 @@ pub fn live_through_a_lesson(edit rng: Rng, edit lines: List<Text>) {
   if lines.any(line => line.starts_with("topic T1 ")) and rng.below(4) == 0 {
     kind = if rng.below(2) == 0 { "new" } else { "review" }
     lines.insert(next + 1, "  {kind} T{rng.below(2)} | {1 + rng.below(60)}")
+  }
+
+  if lines.any(line => line.starts_with("test E0 ")) and rng.below(12) == 0 {
+    lines.insert(next + 1, "  sit E0 | {1 + rng.below(60)}")
   }
 }

@@ -1,6 +1,6 @@
-// Works out from a saved file what the lessons, the notes on reviews and "Doesn't fit" have to say,
-// slowly and from README.md alone, and compares that with what was printed. Only the reader is
-// shared with the program.
+// Works out from a saved file what the lessons, the notes on reviews and tests, and "Doesn't fit"
+// have to say, slowly and from README.md alone, and compares that with what was printed. Only the
+// reader is shared with the program.
 import random
 import ./random_terms { is_open_lesson, lines_of, live_through_a_lesson, random_term }
 import ./reader
@@ -156,33 +156,103 @@ fn day_text(date: Date) -> Text {
   "{weekday} {date}"
 }
 
+fn label_of(term: Term, at: Size) -> Text {
+  date = term.lessons[at].date
+  that_day = term.lessons[..at + 1].count(it => it.date == date)
+  day_text(date) + if that_day > 1 { " #{that_day}" } else { "" }
+}
+
 fn days_text(days: Int) -> Text { "{days} day{if days == 1 { "" } else { "s" }}" }
 
-fn reviews_reason(term: Term, visited: [Size]) -> Text {
+fn reviews_reason(term: Term, visited: [Size], gave_way: Bool) -> Text {
   (number, last) = (visited.size, term.gaps.size)
   late = late_enough(term, visited, number)
-  expect not late.any(at => has_room_for_review(term, term.lessons[at]))
+  expect gave_way or not late.any(at => has_room_for_review(term, term.lessons[at]))
 
   since = term.lessons[visited[number - 1]].date
   gap = least_gap(term, visited, number)
   which = if number == last { "review {last}" } else { "reviews {number} to {last}" }
   widened = if gap == term.gaps[number - 1] { "" } else { " to keep widening" }
-  lacking = if late.is_empty() {
-    "is that late"
+  lacking = if gave_way {
+    "a test's topics need the time"
+  } else if late.is_empty() {
+    "no lesson is that late"
   } else {
-    "that late has {term.review_minutes} min free"
+    "no lesson that late has {term.review_minutes} min free"
   }
 
-  "{which}: needs a gap of {days_text(gap)} from {day_text(since)}"
-    + "{widened}, but no lesson {lacking}"
+  "{which}: needs a gap of {days_text(gap)} from {day_text(since)}" + "{widened}, but {lacking}"
 }
 
-fn expect_no_needless_slide(term: Term, visited: [Size]) {
-  for number in 1..visited.size {
-    if term.lessons[visited[number]].status == :taught { continue }
-    passed_over = late_enough(term, visited, number).filter(at => at < visited[number])
-    expect not passed_over.any(at => has_room_for_review(term, term.lessons[at]))
+// The minutes that a topic lacks before the lesson at `at`.
+fn minutes_short(term: Term, id: TopicId, at: Size) -> Int {
+  max(term.topics[id].minutes - new_minutes(term.lessons[..at], id), 0)
+}
+
+fn has_exam(lesson: Lesson, id: ExamId) -> Bool { lesson.activities.any(it => it.work == :sit(id)) }
+
+fn planned_at(term: Term, id: ExamId) -> Size? {
+  term.lessons.find_where(lesson => lesson.status == :open and has_exam(lesson, id))
+}
+
+// Checks each test's lesson too. The reader has put the tests in order.
+fn expected_exam_misfits(term: Term) -> List<Text> {
+  var lines = List<Text>(), seats = List.filled(term.lessons.size, List<Activity>())
+  for id, exam in term.exams {
+    if term.lessons.any(lesson => lesson.status == :taught and has_exam(lesson, id)) { continue }
+    at = List.filled_by(seats.size, it => it).find_where(it => {
+      lesson = Lesson { ..term.lessons[it], activities: seats[it] }
+      lesson.date >= exam.date and free_minutes(lesson) >= exam.minutes
+    }) else {
+      lacking = "no lesson on or after {day_text(exam.date)} has room"
+      lines.push("  {exam.name}: needs {exam.minutes} min, but {lacking}")
+      continue
+    }
+
+    seats[at].push(Activity { work: :sit(id), minutes: exam.minutes })
+    for topic_id, topic in term.topics {
+      short = minutes_short(term, topic_id, at)
+      if short == 0 or not exam.covers.has(topic_id) { continue }
+      lines.push("  {exam.name}: {topic.name} is {short} min short on {label_of(term, at)}")
+    }
   }
+
+  for at, lesson in term.lessons {
+    if lesson.status != :open { continue }
+    expect lesson.activities == seats[at] + lesson.activities.filter(it => it.work is not :sit(_))
+  }
+
+  lines
+}
+
+// The order in which topics get their reviews: those that were finished in a taught lesson, as they
+// were last taught, and then the rest.
+fn booking_order(term: Term) -> List<TopicId> {
+  var finished = List<TopicId>()
+  for lesson in term.lessons.filter(it => it.status == :taught) {
+    for activity in lesson.activities {
+      :new(id) = activity.work else continue
+      finished.retain(other => other != id)
+      if owed_minutes(term, id) <= 0 { finished.push(id) }
+    }
+  }
+
+  finished + model_order(term).filter(id => not finished.has(id))
+}
+
+// Books a topic's reviews again, in the plan as it stood at their turn, and expects the same
+// lessons. Returns whether a review passed over a lesson and found none.
+fn expect_same_reviews(planned: Term, id: TopicId) -> Bool {
+  order = booking_order(planned)
+  later = order[(order.find(id) else panic("every topic has a turn")) + 1..]
+  var term = without_topics(planned, later)
+  for edit lesson in term.lessons {
+    if lesson.status == :open { lesson.activities.retain(it => it.work != :review(id)) }
+  }
+
+  gave_way = fill_in_reviews(edit term, id, later)
+  expect visits(term, id) == visits(planned, id)
+  gave_way
 }
 
 fn expected_misfits(term: Term) -> List<Text> {
@@ -197,8 +267,10 @@ fn expected_misfits(term: Term) -> List<Text> {
 
     visited = visits(term, id)
     expect_no_needless_delay(term, id, order[..place])
-    expect_no_needless_slide(term, visited)
-    if visited.size <= term.gaps.size { lines.push("  {name}, {reviews_reason(term, visited)}") }
+    gave_way = expect_same_reviews(term, id)
+    if visited.size <= term.gaps.size {
+      lines.push("  {name}, {reviews_reason(term, visited, gave_way)}")
+    }
   }
 
   lines
@@ -222,30 +294,80 @@ fn fill_in_topic(edit term: Term, id: TopicId, from: Size) -> Size? {
   none
 }
 
-fn fill_in_reviews(edit term: Term, id: TopicId) {
-  for number in 1..=term.gaps.size {
-    late = late_enough(term, visits(term, id), number)
-    at = late.first_where(it => has_room_for_review(term, term.lessons[it])) else return
-    review = Activity { work: :review(id), minutes: term.review_minutes }
-    term.lessons[at].activities.push(review)
+fn without_topics(take term: Term, ids: [TopicId]) -> Term {
+  for edit lesson in term.lessons {
+    if lesson.status != :open { continue }
+    lesson.activities.retain(it => not (it.topic() is some(id) and ids.has(id)))
   }
+
+  term
+}
+
+// Adds a topic after those that are planned, filling each lesson. Returns whether it was added.
+fn add_filled(edit term: Term, id: TopicId) -> Bool {
+  if owed_minutes(term, id) <= 0 or missing_prerequisite(term, id) is not none { return false }
+  from = term.lessons.find_last_where(lesson => {
+    lesson.status == :open and lesson.activities.any(it => it.work is :new(_))
+  })
+
+  fill_in_topic(edit term, id, from else 0) is not none
+}
+
+fn filled_without_reviews(take term: Term, remaining: [TopicId]) -> Term {
+  for id in remaining { _ = add_filled(edit term, id) }
+  term
+}
+
+// Whether `reviewed`, which has one more review than `term`, does worse for the tests.
+fn does_harm(term: Term, reviewed: Term, remaining: [TopicId]) -> Bool {
+  if term.exams.is_empty() { return false }
+
+  without = filled_without_reviews(term, remaining)
+  with_it = filled_without_reviews(reviewed, remaining)
+  for id, exam in term.exams {
+    at = planned_at(term, id) else continue
+    if exam.covers.any(it => minutes_short(with_it, it, at) > minutes_short(without, it, at)) {
+      return true
+    }
+  }
+
+  for place, id in remaining {
+    if is_covered(with_it, id) or not is_covered(without, id) { continue }
+    is_needed = remaining[place..].any(it => {
+      owed_minutes(term, it) > 0 and term.exams.any(exam => exam.covers.has(it))
+    })
+
+    if is_needed { return true }
+  }
+
+  false
+}
+
+fn with_review(take term: Term, id: TopicId, at: Int) -> Term {
+  term.lessons[at].activities.push(Activity { work: :review(id), minutes: term.review_minutes })
+  term
+}
+
+// Returns whether a review passed over a lesson and found none.
+fn fill_in_reviews(edit term: Term, id: TopicId, remaining: [TopicId]) -> Bool {
+  for number in visits(term, id).size..term.gaps.size + 1 {
+    roomy = late_enough(term, visits(term, id), number)
+      .filter(it => has_room_for_review(term, term.lessons[it]))
+    at = roomy.first_where(it => not does_harm(term, with_review(term, id, it), remaining))
+      else return not roomy.is_empty()
+    term = with_review(term, id, at)
+  }
+
+  false
 }
 
 // The plan if these topics, which come last, had filled each lesson and not minded a short last
 // part.
 fn filled_plan(planned: Term, last_topics: [TopicId]) -> Term {
   redone = last_topics.filter(id => owed_minutes(planned, id) > 0)
-  var term = planned, from: Size = 0
-  for at, edit lesson in term.lessons {
-    if lesson.status != :open { continue }
-    lesson.activities.retain(it => not (it.topic() is some(id) and redone.has(id)))
-    if lesson.activities.any(it => it.work is :new(_)) { from = at }
-  }
-
-  for id in redone {
-    if missing_prerequisite(term, id) is not none { continue }
-    from = fill_in_topic(edit term, id, from) else continue
-    fill_in_reviews(edit term, id)
+  var term = without_topics(planned, redone)
+  for place, id in redone {
+    if add_filled(edit term, id) { _ = fill_in_reviews(edit term, id, redone[place + 1..]) }
   }
 
   term
@@ -255,6 +377,7 @@ fn filled_plan(planned: Term, last_topics: [TopicId]) -> Term {
 fn expect_no_needless_loss(term: Term) {
   order = model_order(term)
   lost = order.filter(id => not is_covered(term, id))
+  if lost.is_empty() { return }
   for place in 0..order.size {
     filled = filled_plan(term, order[place..])
     expect lost.filter(id => is_covered(filled, id)) == []
@@ -300,14 +423,14 @@ fn review_wording(past: Term, id: TopicId) -> Wording {
 }
 
 // `lessons` has each lesson's label, followed by a line for each of its activities.
-data Listing { lessons: List<Text> = [], review_notes: List<Text> = [] }
+data Listing { lessons: List<Text> = [], notes: List<Text> = [] }
 
 fn printed_listing(report: Str) -> Listing {
   var listing = Listing {}
   for line in report.lines() {
     if line.contains(" min  ") { listing.lessons.push(line) }
     if line.cut_text("  (") is (label, some(_)) { listing.lessons.push(label) }
-    if line.contains(" reviews T") { listing.review_notes.push(line) }
+    if line.contains(" reviews T") or line.contains(" has E") { listing.notes.push(line) }
   }
 
   listing
@@ -317,15 +440,22 @@ fn expected_listing(term: Term) -> Listing {
   var listing = Listing {}, past = Term { ..term, lessons: [] }
   for at, lesson in term.lessons {
     past.lessons.push(Lesson { ..lesson, activities: [] })
-    that_day = past.lessons.count(it => it.date == lesson.date)
-    label = day_text(lesson.date) + if that_day > 1 { " #{that_day}" } else { "" }
+    label = label_of(term, at)
     listing.lessons.push(label)
     for activity in lesson.activities {
       Wording { text, note } = wording(past, activity)
       listing.lessons.push("{"{activity.minutes}".pad_start(5)} min  {text}")
       if note is some(words) and activity.work is :review(id) {
         expect lesson.status == :taught
-        listing.review_notes.push("  {label} reviews {term.topics[id].name} {words}")
+        listing.notes.push("  {label} reviews {term.topics[id].name} {words}")
+      }
+
+      if activity.work is :sit(id) and lesson.status == :taught {
+        exam = term.exams[id]
+        for topic_id, topic in term.topics {
+          if is_covered(past, topic_id) or not exam.covers.has(topic_id) { continue }
+          listing.notes.push("  {label} has {exam.name} before {topic.name} was finished")
+        }
       }
 
       past.lessons[at].activities.push(activity)
@@ -343,12 +473,14 @@ fn check_term(seed: u64) -> List<Text> {
     run = revision.revise(file)
     misfits = lines_of(run.report.cut_text("Doesn't fit\n").1 else "")
     saved = reader.read_term(run.file)
-    expect misfits.sorted() == expected_misfits(saved).sorted()
+    about_exams = expected_exam_misfits(saved)
+    expect misfits.first_items(about_exams.size) == about_exams
+    expect misfits[about_exams.size..].sorted() == expected_misfits(saved).sorted()
     expect_no_needless_loss(saved)
     expect misfits.is_empty() == run.report.ends_with("Everything fits.\n")
     listing = printed_listing(run.report)
     expect listing == expected_listing(saved)
-    printed.append(misfits + listing.review_notes)
+    printed.append(misfits + listing.notes)
     if not file.lines().any(is_open_lesson) { return printed }
 
     var lines = lines_of(run.file)
@@ -362,7 +494,7 @@ test "all term, what's named can't fit, and the report is true of the saved file
   _ = check_term(seed)
 }
 
-test "generated terms reach every kind of reason, and of note on a review" {
+test "generated terms reach every kind of reason, and of note on a review or a test" {
   set_time_limit(120s)
   var printed = List<Text>()
   for seed in 0..130 { printed.append(check_term(u64(seed))) }
@@ -371,6 +503,10 @@ test "generated terms reach every kind of reason, and of note on a review" {
   }
 
   for words in ["for it after", "for it can't", "was finished", "same day", "though it needed"] {
+    expect printed.any(line => line.contains(words))
+  }
+
+  for words in ["min short on", "has room", "need the time", "has E"] {
     expect printed.any(line => line.contains(words))
   }
 }

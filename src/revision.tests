@@ -83,7 +83,7 @@ test "a review on the day of its topic's last visit is kept, and changes no plan
   }
 }
 
-// A line at the margin, and the "new" and "review" lines under it.
+// A line at the margin, and the lines under it.
 data Block { head: Text, under: List<Text> = [] }
 
 fn blocks_of(file: Str) -> List<Block> {
