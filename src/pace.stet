@@ -41,6 +41,9 @@ pub type Pace {
   // The same for all that's still to come, given the time that's free now. It has one more, for the
   // end of the term, and is only kept up to date for the lessons after `from`.
   needed: List<Int> = [],
+  // Whether each lesson has been found unable to spare a review. Time only gets scarcer, so that
+  // lasts.
+  is_tight: List<Bool> = [],
   from: Size = 0,  // the first lesson that can take more teaching
   taught: Int = 0,
 }
@@ -83,7 +86,7 @@ pub fn Pace.of(term: Term, unreviewed: [Lesson], protected: [TopicId]) -> Pace {
   }
 
   from = unreviewed.find_where(lesson => lesson.status == :open) else unreviewed.size
-  Pace { course, goal, due, needed, from }
+  Pace { course, goal, due, needed, is_tight: List.filled(due.size, false), from }
 }
 
 pub fn Pace.record_teaching(edit self, at: Size, minutes: Minutes) {
@@ -95,20 +98,24 @@ pub fn Pace.record_teaching(edit self, at: Size, minutes: Minutes) {
 pub fn Pace.record_review(edit self, lessons: [Lesson], review_at: Size) {
   if @taught >= @goal { return }
   for at in reverse @from + 1..review_at + 1 {
-    @needed[at] = max(@due[at], @course.before_lesson(@needed[at + 1], lessons[at].free_minutes()))
+    needed = max(@due[at], @course.before_lesson(@needed[at + 1], lessons[at].free_minutes()))
+    if needed == @needed[at] { return }
+    @needed[at] = needed
   }
 }
 
 // The first lesson in which a review does no harm, starting from `first`, which has room for one.
-pub fn Pace.first_to_spare(self, lessons: [Lesson], first: Size, minutes: Minutes) -> Size? {
+pub fn Pace.first_to_spare(edit self, lessons: [Lesson], first: Size, minutes: Minutes) -> Size? {
   if @taught >= @goal { return first }
 
-  var taught = @taught
-  for at in @from..lessons.size {
-    free = lessons[at].free_minutes()
-    is_possible = at >= first and free >= minutes
-    if is_possible and @course.after_lesson(taught, free - minutes) >= @needed[at + 1] { return at }
-    taught = @course.after_lesson(taught, free)
+  var taught = @taught, next = @from
+  for at in first..lessons.size {
+    if @is_tight[at] { continue }
+    for lesson in lessons[next..at] { taught = @course.after_lesson(taught, lesson.free_minutes()) }
+    next = at
+    left = lessons[at].free_minutes() - minutes
+    if left >= 0 and @course.after_lesson(taught, left) >= @needed[at + 1] { return at }
+    @is_tight[at] = true
   }
 
   none
