@@ -1,4 +1,5 @@
 // Gives each test its lesson, and works out how each one fares in a finished plan.
+import ./rules { respects }
 import ./term { Activity, Exam, Lesson, Term }
 
 // `minutes_short` has, for each topic that the test covers, what's still untaught when it begins.
@@ -34,14 +35,24 @@ fn first_with_room(lessons: [Lesson], exam: Exam) -> Size? {
   })
 }
 
+pub spec fn has_only_exams(lessons: [Lesson]) -> Bool {
+  every lesson in lessons {
+    lesson.status == :taught or every activity in lesson.activities { activity.work is :sit(_) }
+  }
+}
+
 // The term's lessons with nothing planned in them but its tests.
 pub fn seated(term: Term) -> List<Lesson> {
+  claim respects(term.lessons, result) and has_only_exams(result)
+
   var lessons = term.lessons.map(lesson => {
     if lesson.status == :taught { lesson } else { Lesson { ..lesson, activities: [] } }
   })
 
   so_far = outcomes(term, lessons)
   for id, exam in term.exams {
+    invariant respects(term.lessons, lessons) and has_only_exams(lessons)
+
     if so_far[id] is :done { continue }
     at = first_with_room(lessons, exam) else continue
     lessons[at].activities.push(Activity { work: :sit(id), minutes: exam.minutes })

@@ -45,7 +45,7 @@ pub type Pace {
   // lasts.
   is_tight: List<Bool> = [],
   from: Size = 0,  // the first lesson that can take more teaching
-  taught: Int = 0,
+  taught: Size = 0,
 }
 
 // For a term in which no test depends on any teaching.
@@ -106,9 +106,18 @@ pub fn Pace.record_review(edit self, lessons: [Lesson], review_at: Size) {
 
 // The first lesson in which a review does no harm, starting from `first`, which has room for one.
 pub fn Pace.first_to_spare(edit self, lessons: [Lesson], first: Size, minutes: Minutes) -> Size? {
+  proved require first < lessons.size and lessons[first].time_left() >= minutes
+
+  claim @goal == old @goal
+  claim if result is some(at) {
+    first <= at < lessons.size and lessons[at].time_left() >= minutes
+  }
+
+  claim if @goal == 0 { result == first }
+
   if @taught >= @goal { return first }
 
-  var taught = @taught, next = @from
+  var taught: Int = @taught, next = @from
   for at in first..lessons.size {
     if @is_tight[at] { continue }
     for lesson in lessons[next..at] { taught = @course.after_lesson(taught, lesson.free_minutes()) }

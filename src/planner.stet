@@ -7,8 +7,8 @@ import ./pace { Pace }
 import ./progress { Progress, is_end_of }
 import ./reviews { LastVisit }
 import ./rules {
-  Steps, blames_only_misfits, builds_on, builds_on_within, is_complete, is_named, is_named_for_time,
-  is_planned_last, is_taught_by, is_true_reason, minutes_owed,
+  Steps, blames_only_misfits, builds_on, builds_on_within, has_exam_to_teach_for, is_complete,
+  is_named, is_named_for_time, is_planned_last, is_taught_by, is_true_reason, minutes_owed,
 }
 import ./teaching { Part }
 import ./term { Activity, Lesson, Minutes, Term, Topic, TopicId, is_in_order, is_valid_order }
@@ -51,6 +51,8 @@ type Planner {
   claim every at in 0..@frontier { not is_taught_by(@timetable.term, @timetable.lessons, at) }
 
   claim is_planned_last(@timetable.term, @timetable.lessons, @latest_topic)
+
+  claim @pace.goal == 0 or has_exam_to_teach_for(@timetable.term)
 
   claim blames_only_misfits(@left_out)
   claim every id, base in @missing {
@@ -190,6 +192,7 @@ fn Planner.add_reviews(edit self, term: Term, id: TopicId, start: LastVisit, rev
     invariant is_taught_by(@timetable.term, @timetable.lessons, @frontier)
     invariant is_planned_last(@timetable.term, @timetable.lessons, @latest_topic)
     invariant is_end_of(visits(@timetable.lessons, id), last, done)
+    invariant @pace.goal == (old @pace).goal
 
     wanted = term.gaps[done]
     due = Due { number: done + 1, since: last.date, gap: last.least_gap(wanted) }
@@ -283,6 +286,7 @@ fn planning_order(term: Term, so_far: [Progress]) -> List<TopicId> {
 // The plan in which only these topics hold time back to avoid a short last part.
 fn plan_with(term: Term, pace: Pace, holding_back: Set<TopicId>) -> Plan {
   proved require is_in_order(term.lessons)
+  proved require pace.goal == 0 or has_exam_to_teach_for(term)
 
   claim rules.is_sound(term, result)
 
@@ -336,15 +340,14 @@ fn plan_with(term: Term, pace: Pace, holding_back: Set<TopicId>) -> Plan {
 
 // What the tests need of the teaching. That includes a test that's done or has no lesson, and the
 // topics ahead of a covered one, so that the answer is the same once a lesson has been taught.
-fn pace_for_exams(term: Term, so_far: [Progress], order: [TopicId]) -> Pace {
+fn pace_for_exams(term: Term, order: [TopicId]) -> Pace {
   proved require is_in_order(term.lessons)
 
-  var is_covered_by_exam = List.filled(term.topics.size, false)
-  for exam in term.exams {
-    for id in exam.covers { is_covered_by_exam[id] = true }
-  }
+  claim result.goal == 0 or has_exam_to_teach_for(term)
 
-  last = order.find_last_where(id => is_covered_by_exam[id] and not so_far[id].is_finished())
+  so_far = progress.so_far(term)
+  covered = Set.of(term.exams.flat_map(exam => exam.covers))
+  last = order.find_last_where(id => covered.has(id) and not so_far[id].is_finished())
     else return Pace.free()
   unreviewed = plan_with(Term { ..term, gaps: [] }, Pace.free(), Set())
   Pace.of(term, unreviewed.lessons, order[..last + 1])
@@ -387,9 +390,8 @@ pub fn make_plan(term: Term) -> Plan {
 
   claim rules.is_sound(term, result)
 
-  so_far = progress.so_far(term)
-  order = planning_order(term, so_far)
-  pace = pace_for_exams(term, so_far, order)
+  order = planning_order(term, progress.so_far(term))
+  pace = pace_for_exams(term, order)
   var holding_back = Set<TopicId>(), plan = plan_with(term, pace, holding_back)
   var scrappy = ending_in_scraps(term, plan)
   for id in order {

@@ -3,7 +3,7 @@
 import ./planner { Due, LeftOut, Plan }
 import ./teaching { cannot_fit }
 import ./term { Lesson, Term, TopicId }
-import ./visits { Visit, last_gap, reviews_since_teaching, teaching_minutes, visits }
+import ./visits { Visit, last_gap, reviews_since_teaching, taught_visits, teaching_minutes, visits }
 
 // What a plan may make of a lesson that it was given.
 spec fn is_fair_plan(given: Lesson, planned: Lesson) -> Bool {
@@ -156,6 +156,13 @@ pub spec fn builds_on(term: Term, id: Int, base: Int) -> Bool {
   any steps: Steps { builds_on_within(term, id, base, steps.count) }
 }
 
+// Some test covers a topic that the taught lessons haven't finished.
+pub spec fn has_exam_to_teach_for(term: Term) -> Bool {
+  any exam in term.exams {
+    any id in exam.covers { minutes_owed(term, id, taught_visits(term.lessons, id)) > 0 }
+  }
+}
+
 // Whether the reason is true of the finished plan.
 pub spec fn is_true_reason(term: Term, planned: [Lesson], named: LeftOut) -> Bool {
   story = visits(planned, named.topic)
@@ -182,6 +189,7 @@ pub spec fn is_true_reason(term: Term, planned: [Lesson], named: LeftOut) -> Boo
     :exams_need_time(due) => {
       is_next_review(term, named.topic, story, due)
         and (any lesson in term.lessons { is_late_enough(term, story, lesson.date.day_number()) })
+        and has_exam_to_teach_for(term)
     }
   }
 }

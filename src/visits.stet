@@ -27,6 +27,10 @@ pub spec fn visits_in(lesson: Lesson, at: Int, count: Int, id: Int) -> [Visit] {
       and visit.is_planned == (lesson.status != :taught)
   }
 
+  claim result.size == 0 or any slot in 0..count {
+    lesson.activities.get(slot) is some(activity) and activity.work is not :sit(_)
+  }
+
   decreases max(count, 0)
 
   activity = lesson.activities.get(count - 1) else return []

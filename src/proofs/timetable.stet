@@ -1,16 +1,20 @@
 part of timetable
 
-proof fn only_taught_visits_remain(given: [Lesson], emptied: [Lesson], id: Int) {
-  require emptied.size == given.size
+proof fn only_taught_visits_remain(given: [Lesson], seated: [Lesson], id: Int) {
+  require seated.size == given.size
   require every at, lesson in given {
-    if lesson.status == :taught { emptied[at] == lesson } else { emptied[at].activities.size == 0 }
+    if lesson.status == :taught {
+      seated[at] == lesson
+    } else {
+      every activity in seated[at].activities { activity.work is :sit(_) }
+    }
   }
 
-  claim visits(emptied, id) == taught_visits(given, id)
-  claim every visit in visits(emptied, id) { not visit.is_planned }
+  claim visits(seated, id) == taught_visits(given, id)
+  claim every visit in visits(seated, id) { not visit.is_planned }
 
   if given.size > 0 {
-    only_taught_visits_remain(given[..given.size - 1], emptied[..given.size - 1], id)
+    only_taught_visits_remain(given[..given.size - 1], seated[..given.size - 1], id)
   }
 }
 
