@@ -1,5 +1,6 @@
 // The rules in NOTES.md, as they apply to a whole plan. The planner is proved to keep them. They're
 // written apart from its code and the audit's, so that one slip can't change two of the three.
+import ./exam_rules { accounts_for_exams }
 import ./planner { Due, LeftOut, Plan }
 import ./teaching { cannot_fit }
 import ./term { Lesson, Term, TopicId }
@@ -207,13 +208,14 @@ pub spec fn blames_only_misfits(left_out: [LeftOut]) -> Bool {
   }
 }
 
-// Rules 1 to 5 hold, and nothing is left out without cause. A plan that left everything out would
-// fail the last two parts.
+// Rules 1 to 5 and 11 hold, and nothing is left out without cause. A plan that left everything out
+// would fail the last two parts.
 pub spec fn is_sound(term: Term, plan: Plan) -> Bool {
   respects(term.lessons, plan.lessons)
     and follows_prerequisites(term, plan.lessons)
     and spaces_reviews(term, plan.lessons)
     and accounts_for_all(term, plan.lessons, plan.left_out)
+    and accounts_for_exams(term, plan.lessons, plan.outcomes)
     and blames_only_misfits(plan.left_out)
     and every named in plan.left_out { is_true_reason(term, plan.lessons, named) }
 }

@@ -1,5 +1,6 @@
 // A term's lessons while they're being filled. They start with its tests, and every change
 // after that goes through `book`.
+import ./exam_rules { seats_exams }
 import ./exams
 import ./rules { follows_prerequisites, is_finished_before, may_follow, respects, spaces_reviews }
 import ./term { Activity, Lesson, Term, is_in_order }
@@ -12,6 +13,7 @@ pub type Timetable { pub readonly term: ProofOnly<Term>, pub readonly lessons: L
   claim respects(@term.lessons, @lessons)
   claim spaces_reviews(@term, @lessons)
   claim follows_prerequisites(@term, @lessons)
+  claim seats_exams(@term, @lessons)
 
 pub fn Timetable.new(term: Term) -> Timetable {
   proved require is_in_order(term.lessons)
