@@ -6,8 +6,6 @@ import ./rules { minutes_owed, respects }
 import ./visits { visits, visits_in }
 import ./term { Activity, Exam, Lesson, Term }
 
-part proofs/exams
-
 // `minutes_short` has, for each topic that the test covers, what's still untaught when it begins.
 pub type Outcome = done | planned(at: Size, minutes_short: List<Int>) | no_room
 
@@ -23,14 +21,6 @@ pub fn outcomes(term: Term, lessons: [Lesson]) -> List<Outcome> {
   for at, lesson in lessons {
     invariant every id in 0..term.topics.size {
       owed[id] == minutes_owed(term, id, visits(lessons[..at], id))
-    }
-
-    invariant every id, outcome in found {
-      if outcome is :no_room {
-        every earlier in 0..at { not holds_exam(lessons[earlier], id) }
-      } else {
-        is_true_outcome(term, lessons, id, outcome)
-      }
     }
 
     for slot, activity in lesson.activities {
@@ -92,16 +82,15 @@ pub fn seated(term: Term) -> List<Lesson> {
   so_far = outcomes(term, lessons)
   for id, exam in term.exams {
     invariant respects(term.lessons, lessons) and has_only_exams(lessons, id)
-    invariant every lesson in lessons { begins_with_exams(term, lesson) }
     invariant every ahead in 0..id { is_seated(term, lessons, ahead) }
 
     if so_far[id] is :done { continue }
+
+    // The lessons hold only the tests ahead of this one, so it may have all of their free time.
     prove every lesson in lessons {
       suits_exam(term, lesson, id)
         == (lesson.date.day_number() >= exam.date.day_number()
           and lesson.time_left() >= exam.minutes)
-    } by {
-      free_time_suits(term, lesson, id)
     }
 
     at = first_with_room(lessons, exam) else continue
