@@ -202,6 +202,12 @@ test "a review gives way to a topic that's ahead of a covered one, but not to on
   expect outline(topics + exam_on(9, "X", 10, "covers A"))[..2] == ["1: A 50", "2: review A"]
 }
 
+test "a covered topic that's finished doesn't protect the ones listed ahead of it" {
+  start = "gaps 1\ntopic A | 50\ntopic B | 50\n" + taught_on(1, ["new B | 50"])
+  expect outline(start + exam_on(9, "X", 10, "covers B") + lessons_on([2]))
+    == ["1: B 50", "2: review B", "A no_time(50, 45, none)"]
+}
+
 test "a review of a topic that's already taught gives way too" {
   start = "gaps 1\ntopic A | 50\ntopic B | 50\n" + taught_on(1, ["new A | 50"])
   expect outline(start + exam_on(3, "X", 45, "covers B") + lessons_on([2, 3]))
