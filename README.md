@@ -1,7 +1,8 @@
 # Spaced Review Lesson Sequencer
 
 A command that fits topics and increasingly spaced reviews into a term's lessons, then replans
-around cancellations while leaving taught lessons untouched.
+around cancellations while leaving taught lessons untouched. It also plans your tests, and has their
+topics taught in time.
 
     stet build -o tmp/sequencer
     cp examples/term.txt tmp/term.txt
@@ -58,18 +59,56 @@ A review on a later date counts however soon it came, and the next is spaced fro
 if it came sooner than a planned one could have, which is your gap for it or one day more than the
 gap before, whichever is larger. An extra review, beyond your last gap, is never too soon.
 
+## Tests
+
+    test Unit 1 | 2027-01-15 | 30 min | covers Fractions | covers Decimals
+    test Final | 2027-03-26 | 45 min | all topics
+    test Baseline | 2027-01-11 | 15 min
+
+A test covers the topics it names, all topics, or none. It can't share a name with a topic or another
+test.
+
+**Its lesson.** Tests get their time before anything else, in order of date and then as listed. Each
+goes whole into the first lesson on or after its date that isn't taught or canceled and has room, and
+comes ahead of that lesson's reviews and teaching. A test is never a review, and never changes the
+order of topics. It's saved under its lesson as `sit Unit 1 | 30 min`.
+
+Under a taught lesson, that line is your record, and the test is done, whatever the date or minutes.
+Each covered topic that wasn't finished by that line gets a note. If the test didn't happen, delete
+the line, and it's planned again.
+
+**Reviews give way.** A covered topic is short by its minutes that are still untaught when a planned
+test begins. A review passes over a lesson if taking it would do either of these:
+
+- Make any topic shorter for a planned test.
+- Push out of the term an unfinished covered topic, or one ahead of it, even if its test is done or
+  has no lesson.
+
+That's judged by filling the lessons with the remaining topics and no more reviews, with and without
+this one. The review takes the first lesson where it does no harm, and its gaps still widen. If it
+passed over a lesson and found none, its reason ends "but a test's topics need the time". Avoiding a
+short last part never makes a topic shorter for a test either.
+
+**When that isn't enough,** the test keeps its lesson and the topic is taught in its turn, so you may
+want to list that topic earlier or move the test. "Doesn't fit" then begins with lines like these:
+
+    Unit 1: Fractions is 20 min short on Fri 2027-01-15
+    Mock: needs 90 min, but no lesson on or after Sat 2027-01-16 has room
+
+"What moved" lists tests first. One that you've removed comes at the end, with any removed topics.
+
 ## How it plans
 
 - Topics go in the order you list them, with prerequisites pulled ahead where needed. A half-taught
   topic is finished first.
-- Reviews get their time first, and new material fills the rest.
-- A review never comes early. It slides to the first lesson with room, however late that is, and
-  later gaps grow if they must so that each is wider than the last.
+- Tests get their time first, then reviews, and new material fills the rest.
+- A review never comes early. It slides to the first lesson with room where it harms no test,
+  however late that is, and later gaps grow if they must so that each is wider than the last.
 - A topic that can't be finished in the term is left out whole, with the topics that need it. Later
-  topics may use its time. The time that's "left for it" is what the topics ahead of it and their
-  reviews leave free, from the lesson in which the last of those topics ends. The reason names that
-  topic, as in "0 min left for it after Fractions", so moving yours ahead of it may help. It names
-  none if no topic ahead has teaching planned.
+  topics may use its time. The time that's "left for it" is what the tests, the topics ahead of it
+  and their reviews leave free, from the lesson in which the last of those topics ends. The reason
+  names that topic, as in "0 min left for it after Fractions", so moving yours ahead of it may help.
+  It names none if no topic ahead has teaching planned.
 
 The exit code is 0 for a plan, even if something doesn't fit, 1 for a mistake in the file, 2 for a
 wrong option or a file that can't be read or saved, and 3 if the output was lost.
@@ -77,7 +116,7 @@ wrong option or a file that can't be read or saved, and 3 if the output was lost
 ## What's proved, checked and tested
 
 **Proved** of the planner's finished plan, for every term that the reader accepts (see
-`is_sound` in src/rules.stet, and the claims on `add_topic` in src/planner.stet):
+`is_sound` in src/rules.stet, src/exam_rules.stet, and the claims on `add_topic` in src/planner.stet):
 - Taught lessons are as they were, a canceled lesson has nothing, and no other lesson has more than
   its time.
 - No part of a topic is planned until its prerequisites have had all their minutes, even within one
@@ -89,19 +128,26 @@ wrong option or a file that can't be read or saved, and 3 if the output was lost
   and has no gap of its own. All of these rules count without it.
 - Every topic is either there in full with all its reviews, or is named as left out. None is planned
   for longer than it takes, and one that doesn't fit has no part planned.
-- A review is left out only if no lesson that's late enough has room for it, or if the one before it
-  is left out. The review's number, the date and the gap in its reason are true.
+- A review is left out only if no lesson that's late enough has room for it, if the one before it is
+  left out, or for the sake of a test. That last reason is given only if some lesson is late enough
+  and a test covers an unfinished topic. That the review would really have done harm is only tested.
+  The review's number, the date and the gap in its reason are true.
 - A topic is left out for lack of time only if there's no way to split it, within `shortest-part`,
   over the time left for it, and both numbers of minutes in its reason are true. The topic that it's
   said to come after is the last with teaching planned when its turn came, and none is named only if
   there was none. A topic that doesn't lack time is left out only if it builds on one that does, and
   its reason names that one.
+- A test that was sat is done, and isn't planned again. Any other is planned once and whole, in the
+  first lesson on or after its date in which the tests ahead of it leave room, before that lesson's
+  reviews and teaching. It's named as having no lesson just when there's none like that.
+- For each planned test, the plan has the true number of minutes that each covered topic is short.
 
 It's also proved that a dry run writes no file. That `--dry-run` asks for one is only tested.
 
 **Where those proofs stop:**
 - They begin with the term as it was read and end with the plan in memory. Of the reader, only the
-  order of the lessons is proved. Writing the file and wording the report aren't proved.
+  order of the lessons is proved, and not that of the tests. Writing the file and wording the report
+  aren't proved.
 - They're about runs that finish. That the planner never crashes is only tested.
 - "The time left for it" depends on which topics went ahead and where they were put, and that's only
   tested. "Late enough" counts from where the review before was put. Another arrangement of the term
@@ -111,8 +157,11 @@ It's also proved that a dry run writes no file. That `--dry-run` asks for one is
 **Checked on every run,** by reading the new file back before it's saved: every byte that you wrote
 is unchanged apart from the plan's own lines and the ending of an unfinished last line, no planned
 lesson is overfull, no topic is planned before its prerequisites, reviews are spaced from the real
-teaching day at widening gaps, and every topic and review is either planned or named as left out. If
-that ever fails, the command stops and the file stays as it was.
+teaching day at widening gaps, and every topic and review is either planned or named as left out.
+Every test is done, planned whole and no earlier than its date, or named, and the minutes that its
+topics are short are true. No covered topic is shorter for a test, or left out of the term, unless it
+would be so with no reviews planned. If any of that ever fails, the command stops and the file stays
+as it was.
 
 **Only tested:**
 - On generated terms, played from the first lesson to the last: that the printed reasons match a slow
@@ -123,6 +172,9 @@ that ever fails, the command stops and the file stays as it was.
 - On those terms too: that the saved file holds the plan that's printed, that every taught review
   that doesn't count or came too soon gets its note, and that adding a review on the day of its
   topic's last teaching or review changes nothing that's planned.
+- On those terms, half of which have tests: that a review gives way just when filling the lessons with
+  and without it shows harm, that each test's notes and its lines in "Doesn't fit" are printed, and
+  that a lesson that held a test moves nothing when it's taught as planned.
 - On generated files: that neither a commented-out lesson nor an unusual line break is misread.
 - On examples: reading the file, which split is preferred, the printed plan and summary, and saving
   a file that has a hard link or whose report is lost.
