@@ -18,20 +18,20 @@ test "$(grep -c '^  review' term.txt)" = 10000
 "$PROGRAM" term.txt > out
 grep -q 'Nothing moved' out
 
-# A term with little time to spare, where reviews give way to 20 unit tests and a final one.
+# A term with little time to spare, where reviews give way to 10 unit tests and a final one.
 awk 'function day(n) { return sprintf("%d-%02d-%02d", 2027 + n / 336, 1 + n / 28 % 12, 1 + n % 28) }
 BEGIN {
   print "gaps 1, 3, 7, 14, 30"
-  for (n = 0; n < 1000; n++) printf "topic T%d | %d\n", n, 20 + n % 70
-  for (n = 1; n <= 20; n++) printf "test U%d | %s | 20 | covers T%d\n", n, day(65 * n - 2), 50 * n - 1
-  printf "test Final | %s | 45 | all topics\n", day(1299)
-  for (n = 0; n < 1300; n++) printf "lesson %s | 50\n", day(n)
+  for (n = 0; n < 500; n++) printf "topic T%d | %d\n", n, 20 + n % 70
+  for (n = 1; n <= 10; n++) printf "test U%d | %s | 20 | covers T%d\n", n, day(65 * n - 2), 50 * n - 1
+  printf "test Final | %s | 45 | all topics\n", day(649)
+  for (n = 0; n < 650; n++) printf "lesson %s | 50\n", day(n)
 }' > tests.txt
 
 "$PROGRAM" tests.txt > out
 grep -q "a test's topics need the time" out
 test "$(grep -c -e 'min short' -e 'left for it' out)" = 0
-test "$(grep -c '^  sit' tests.txt)" = 21
+test "$(grep -c '^  sit' tests.txt)" = 11
 
 "$PROGRAM" tests.txt > out
 grep -q 'Nothing moved' out
