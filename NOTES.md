@@ -33,7 +33,6 @@
 - The names of topics and tests match whatever their case and spacing, and can't contain `|`.
 - Naming a prerequisite or a covered topic twice is the same as naming it once, and so is saying
   `all topics` twice.
-- A file that the user may not write is refused, with exit code 2.
 - A lesson's `new`, `review` and `sit` lines end at a blank line, a comment at the margin or a lesson
   that's commented out. Any other indented comment may stand among them.
 - Lines end with LF or CRLF. Any other line break inside a line is refused, since a comment would
