@@ -1,11 +1,7 @@
 # Notes
 
 ## Open questions
-- A removed test is "treated like a removed topic". So it's listed with those, at the end of "What
-  moved", but it says "removed, as it's no longer a test". Should it come first, with the other tests?
-- A review may not push out a topic that's ahead of an unfinished covered one. That's taken to hold
-  even if the covered topic can't fit either way, so a review may give way and gain the test nothing.
-  Should such a topic stop protecting the ones ahead of it?
+None.
 
 ## Rules that must always hold
 1. What I've already taught stays exactly where it was.
@@ -24,12 +20,17 @@
     it would be so with no reviews planned.
 11. Every test is done, planned whole and no earlier than its date, or named with the reason, and I'm
     told of every topic that's short for one.
+12. Leeway only adds reviews. Everything that would be planned without it stays where it is.
+13. No review is planned more than my leeway sooner than my gap for it.
 
 ## Other rules
 - The clock is never read. Only the marks say what's past, so an unmarked lesson before a taught one
   is refused.
 - Lessons may be listed in any order. Two on one date are taken in the file's order.
-- Gaps are in calendar days. Minutes and gaps are whole numbers from 1 to 1,000,000.
+- Gaps and the leeway are in calendar days. They and minutes are whole numbers from 1 to 1,000,000,
+  so `leeway 0` is refused.
+- The leeway comes off my gap, and never off the widening, so rule 4 wins. With `gaps 2, 7`,
+  `leeway 3` and a first review after 5 days, the second needs 6 days and not 4, planned or taught.
 - The names of topics and tests match whatever their case and spacing, and can't contain `|`.
 - Naming a prerequisite or a covered topic twice is the same as naming it once, and so is saying
   `all topics` twice.
@@ -50,6 +51,8 @@
   prerequisite.
 - Reviews of earlier topics win over new material, so a crowded term loses a topic before it loses
   a review, unless a test covers that topic or an unfinished one after it.
+- A covered topic that can't fit either way still protects the topics ahead of it, so a review may
+  give way and gain the test nothing.
 - A topic never goes ahead of an earlier one just to fit. With lessons of 9 and 50 min, a 50 min
   topic takes the second, and a 5 min topic listed after it is left out, though the first is empty.
 - Each review takes the first lesson it can, even if that costs a later one. With the default gaps
