@@ -46,6 +46,7 @@ fn keeps_lesson(given: Lesson, revised: Lesson) -> Bool {
 fn keeps_record(given: Term, revised: Term) -> Bool {
   (given.gaps, given.review_minutes, given.shortest_part, given.topics)
       == (revised.gaps, revised.review_minutes, revised.shortest_part, revised.topics)
+    and given.leeway == revised.leeway
     and given.exams == revised.exams
     and given.lessons.size == revised.lessons.size
     and every at in 0..given.lessons.size { keeps_lesson(given.lessons[at], revised.lessons[at]) }

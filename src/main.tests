@@ -928,3 +928,88 @@ test "when giving way isn't enough, the test keeps its lesson and what's short i
     ]
   })
 }
+
+test "a leeway that's set twice is refused" with scenarios {
+  term = """
+    leeway 2 days
+    leeway 3 days
+
+    topic Fractions | 45 min
+
+    lesson 2027-01-11 | 50 min
+    """
+  with_term(term, () => {
+    expect run_command("term.txt")
+      == CommandResult { exit_code: 1, stderr: "sequencer: term.txt:2: \"leeway\" is set twice\n" }
+    expect read_file("term.txt") == term
+  })
+}
+
+test "a taught review is judged by its gap less the leeway" with scenarios {
+  term = """
+    gaps 2, 7 days
+    leeway 2 days
+
+    topic Fractions | 25 min
+    topic Angles | 25 min
+
+    lesson 2027-01-12 | 50 min | taught
+      new Fractions | 25 min
+      new Angles | 25 min
+    lesson 2027-01-14 | 50 min | taught
+      review Fractions | 5 min
+      review Angles | 5 min
+    lesson 2027-01-18 | 50 min | taught
+      review Angles | 5 min
+    lesson 2027-01-19 | 50 min | taught
+      review Fractions | 5 min
+    """
+  with_term(term, () => {
+    expect printed_plan() == """
+      Tue 2027-01-12  (taught, 50 of 50 min)
+         25 min  new       Fractions
+         25 min  new       Angles
+      Thu 2027-01-14  (taught, 10 of 50 min)
+          5 min  review 1  Fractions (after 2 days)
+          5 min  review 1  Angles (after 2 days)
+      Mon 2027-01-18  (taught, 5 of 50 min)
+          5 min  review 2  Angles (after 4 days)
+      Tue 2027-01-19  (taught, 5 of 50 min)
+          5 min  review 2  Fractions (after 5 days)
+
+      Kept as taught, but worth checking
+        Mon 2027-01-18 reviews Angles after 4 days, though it needed a gap of 5 days
+
+      Nothing moved.
+
+      Everything fits.
+
+      """
+    expect read_file("term.txt") == term
+  })
+}
+
+test "a taught gap that didn't widen gets its note, whatever the leeway" with scenarios {
+  term = """
+    gaps 5, 7 days
+    leeway 9 days
+    topic Angles | 25 min
+    lesson 2027-01-11 | 50 min | taught
+      new Angles | 25 min
+    lesson 2027-01-13 | 50 min | taught
+      review Angles | 5 min
+    lesson 2027-01-15 | 50 min | taught
+      review Angles | 5 min
+    """
+  with_term(term, () => {
+    expect summary() == """
+      Kept as taught, but worth checking
+        Fri 2027-01-15 reviews Angles after 2 days, though it needed a gap of 3 days
+
+      Nothing moved.
+
+      Everything fits.
+
+      """
+  })
+}

@@ -6,7 +6,7 @@ import ./term {
   is_in_order,
 }
 
-const settings: List<Text> = ["gaps", "review-length", "shortest-part"]
+const settings: List<Text> = ["gaps", "leeway", "review-length", "shortest-part"]
 
 // Finds a topic by its name, whatever the case.
 type TopicNames { positions: Map<Text, TopicId> = Map() }
@@ -42,11 +42,16 @@ fn Names.work(self, keyword: Keyword, name: Str) -> Work? {
   }
 }
 
-fn read_gaps(line: Line) -> List<Days> {
+// The numbers in a setting such as "2, 7, 14 days", as they're written.
+fn day_words(line: Line) -> List<Text> {
   field = line.only_field()
   numbers = field.strip_suffix("days") else field.trim_suffix("day")
+  numbers.replace(",", " ").words().map(word => copy word)
+}
+
+fn read_gaps(line: Line) -> List<Days> {
   var gaps = List<Days>()
-  for word in numbers.replace(",", " ").words() {
+  for word in day_words(line) {
     gap = line.days(word)
     if gaps.last() is some(before) and gap <= before {
       fail line.mistake("gaps have to widen, but {gap} comes after {before}")
@@ -57,6 +62,11 @@ fn read_gaps(line: Line) -> List<Days> {
 
   if gaps.is_empty() { fail line.mistake("expected \"gaps 2, 7, 14 days\"") }
   gaps
+}
+
+fn read_leeway(line: Line) -> Days {
+  [word] = day_words(line) else fail line.mistake("expected \"leeway 3 days\"")
+  line.days(word)
 }
 
 fn read_topic(line: Line, names: TopicNames) -> Topic {
@@ -230,6 +240,7 @@ pub fn read_term(text: Str) -> Term {
 
     match line.keyword {
       "gaps" => term.gaps = read_gaps(line)
+      "leeway" => term.leeway = read_leeway(line)
       "review-length" => term.review_minutes = line.minutes(line.only_field())
       "shortest-part" => term.shortest_part = line.minutes(line.only_field())
       "topic" => term.topics.push(read_topic(line, names.topics))

@@ -85,6 +85,20 @@ test "a line of gaps means the same with day as with days, even if it's refused"
   }
 }
 
+test "the leeway is one number, written as a gap is" {
+  expect read_term("").leeway == 0
+  expect read_term("Leeway 3" + each("", " days", " day", "days", ", days")).leeway == 3
+  expect mistake_in("leeway" + each("", " days", " 2, 3", " 2 weeks"))
+    == "1: expected \"leeway 3 days\""
+  expect mistake_in("leeway 2 | 3") == "1: \"leeway\" takes one value, with no \"|\""
+}
+
+test "refuses a leeway that isn't a whole number of days in range" {
+  number = each("0", "-1", "1.5", "1000001")
+  expect mistake_in("leeway {number} days")
+    == "1: expected a number of days from 1 to 1000000, not \"{number}\""
+}
+
 test "reads each lesson's mark, and the lines under it" {
   term = read_term("""
     lesson 2027-01-11 | 50 | Taught

@@ -202,7 +202,7 @@ fn review_doubt(term: Term, before: Progress, date: Date) -> Text? {
   if gap == 0 { return "again on the same day, so that review doesn't count" }
 
   wanted = try term.gaps.get(before.reviews_done)  // An extra review is never too soon.
-  needed = last.least_gap(wanted)
+  needed = last.least_gap(wanted - term.leeway)
   if gap >= needed { return none }
   "after {days_label(gap)}, though it needed a gap of {days_label(needed)}"
 }

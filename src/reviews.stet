@@ -12,7 +12,7 @@ pub fn LastVisit.followed_on(self, date: Date) -> LastVisit {
 }
 
 // The next gap is the one that the teacher wants, unless a slide has made the last one as wide.
-pub fn LastVisit.least_gap(self, wanted: Days) -> Int { max(wanted, Int(@gap) + 1) }
+pub fn LastVisit.least_gap(self, wanted: Int) -> Int { max(wanted, Int(@gap) + 1) }
 
 // The earliest lesson that's far enough from the last visit and has room.
 pub fn next_review(lessons: [Lesson], last: LastVisit, wanted: Days, minutes: Minutes) -> Size? {

@@ -8,6 +8,9 @@ pub const max_number = 1_000_000
 pub type Minutes = Int where 1 <= it <= max_number
 pub type Days = Int where 1 <= it <= max_number
 
+// How many days sooner than its gap a review may come. It's 0 if the teacher hasn't set one.
+pub type Leeway = Int where 0 <= it <= max_number
+
 // A topic's position in `Term.topics`.
 pub type TopicId = Size
 
@@ -86,6 +89,7 @@ pub data Dropped { name: Text, noun: Text }
 
 pub data Term {
   gaps: List<Days> = [2, 7, 14],  // before each review, counted from the visit before it
+  leeway: Leeway = 0,
   review_minutes: Minutes = 5,
   shortest_part: Minutes = 10,  // the least of a topic that's worth splitting off
   topics: List<Topic> = [],
