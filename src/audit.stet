@@ -108,7 +108,7 @@ fn is_well_spaced(term: Term, id: TopicId, visits: [Visit]) -> Bool {
     start = last_teaching(term, id, visits) else return false
     wanted = term.gaps.get(at - start - 1) else return false
     gap = visit.day - visits[at - 1].day
-    if gap < wanted or visit.activity.minutes != term.review_minutes { return false }
+    if gap + term.leeway < wanted or visit.activity.minutes != term.review_minutes { return false }
     if at - 1 > start and gap <= visits[at - 1].day - visits[at - 2].day { return false }
   }
 

@@ -88,6 +88,14 @@ test "catches reviews that are early, don't widen or weren't asked for" {
   expect verdict("new B | 20", "new B | 19") == :spacing
 }
 
+test "lets a review be early by the leeway, but no more, and only if its gap widens" {
+  expect verdict("gaps 2 3", "gaps 6 7\nleeway 2", is_given: true) is none
+  expect verdict("gaps 2 3", "gaps 6 8\nleeway 2", is_given: true) == :spacing
+
+  narrowed = "leeway 2\n" + sound.replace("01-11", "01-10")
+  expect audit_texts(narrowed, narrowed) == :spacing
+}
+
 test "passes over a recap on the same day, but only if it was taught" {
   recapped = "gaps 2\ntopic A | 20\nlesson 2027-01-01 | 30 | taught\nnew A | 20\nreview A | 5\n"
   reviewed = recapped + "lesson 2027-01-03 | 30\nreview A | 5\n"

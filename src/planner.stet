@@ -1,7 +1,7 @@
 // Fits a term's topics and reviews into its lessons. It takes one topic at a time and books all of
 // its reviews before it turns to the next, so new material gets the time that reviews leave.
 // Tests get their time before either, and a review gives way to the topics that they depend on.
-import time { Date }
+import ./early_reviews
 import ./exams { Outcome }
 import ./pace { Pace }
 import ./progress { Progress, is_end_of }
@@ -27,8 +27,26 @@ pub type Reason =
   | lessons_full(Due)
   | exams_need_time(Due)
 
-// A review that has to come at least `gap` days after `since`. Later reviews are left out with it.
-pub data Due { number: Int, since: Date, gap: Int }
+pub fn Reason.missing_review(self) -> Due? {
+  match self {
+    :waits_for(_) | :no_time(_, _, _) | :only_scraps(_, _, _) => none
+    :term_ends(due) | :lessons_full(due) | :exams_need_time(due) => due
+  }
+}
+
+// A review that has to come at least `gap` days after the last visit, unless it's given leeway.
+// Later reviews are left out with it.
+pub data Due { number: Int, last: LastVisit, gap: Int }
+
+pub fn Due.of(term: Term, number: Int, last: LastVisit) -> Due {
+  Due { number, last, gap: last.least_gap(term.gaps[number - 1]) }
+}
+
+// The reason to give if no lesson that's late enough has room.
+pub fn Due.lack_of_lessons(self, term: Term) -> Reason {
+  is_in_term = term.lessons.last() is some(lesson) and @last.days_until(lesson.date) >= @gap
+  if is_in_term { :lessons_full(self) } else { :term_ends(self) }
+}
 
 pub data LeftOut { topic: TopicId, reason: Reason }
 
@@ -194,12 +212,9 @@ fn Planner.add_reviews(edit self, term: Term, id: TopicId, start: LastVisit, rev
     invariant is_end_of(visits(@timetable.lessons, id), last, done)
     invariant @pace.goal == (old @pace).goal
 
-    wanted = term.gaps[done]
-    due = Due { number: done + 1, since: last.date, gap: last.least_gap(wanted) }
-    first = reviews.next_review(@timetable.lessons, last, wanted, minutes) else {
-      is_in_term = term.lessons.last() is some(lesson) and last.days_until(lesson.date) >= due.gap
-      reason: Reason = if is_in_term { :lessons_full(due) } else { :term_ends(due) }
-      @left_out.push(LeftOut { topic: id, reason })
+    due = Due.of(term, done + 1, last)
+    first = reviews.next_review(@timetable.lessons, last, term.gaps[done], minutes) else {
+      @left_out.push(LeftOut { topic: id, reason: due.lack_of_lessons(term) })
       return
     }
 
@@ -369,10 +384,7 @@ fn ending_in_scraps(term: Term, plan: Plan) -> Set<TopicId> {
 }
 
 fn Plan.lost_topics(self) -> Set<TopicId> {
-  Set.of(@left_out.filter_map(named => match named.reason {
-    :waits_for(_) | :no_time(_, _, _) | :only_scraps(_, _, _) => some(named.topic)
-    :term_ends(_) | :lessons_full(_) | :exams_need_time(_) => none
-  }))
+  Set.of(@left_out.filter(named => named.reason.missing_review() is none).map(named => named.topic))
 }
 
 // Whether this plan loses a topic that the other has, or leaves one shorter for a test.
@@ -385,7 +397,7 @@ fn Plan.costs_more_than(self, other: Plan) -> Bool {
 // lesson, and lets each topic in turn hold time back only if no topic then drops out or is shorter
 // for a test. Each choice looks only at what comes after it, so it's made the same way once the
 // earlier lessons have been taught.
-pub fn make_plan(term: Term) -> Plan {
+fn plan_at_full_gaps(term: Term) -> Plan {
   proved require is_in_order(term.lessons)
 
   claim rules.is_sound(term, result)
@@ -407,4 +419,13 @@ pub fn make_plan(term: Term) -> Plan {
   }
 
   plan
+}
+
+pub fn make_plan(term: Term) -> Plan {
+  proved require is_in_order(term.lessons)
+
+  claim rules.is_sound(term, result)
+
+  plan = plan_at_full_gaps(Term { ..term, leeway: 0 })
+  if term.leeway == 0 { plan } else { early_reviews.added_to(term, plan) }
 }

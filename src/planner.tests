@@ -1,3 +1,4 @@
+import time { Date }
 import ./reader
 
 // The plan in brief, with a line for each lesson that holds something and for each topic left out.
@@ -118,12 +119,12 @@ test "a review slides past a full lesson" {
   term = "gaps 1\nreview-length 30\ntopic A | 20\ntopic B | 20\n"
   expect outline(term + lessons_on([1, 2, 3])) == ["1: A 20, B 20", "2: review A", "3: review B"]
   expect reasons(term + lessons_on([1, 2]))
-    == [:lessons_full(Due { number: 1, since: january(1), gap: 1 })]
+    == [:lessons_full(Due { number: 1, last: LastVisit { date: january(1) }, gap: 1 })]
 }
 
 test "a review is left out if its gap could only narrow" {
   expect reasons("gaps 1 3\ntopic A | 50\n" + lessons_on([1, 6, 11]))
-    == [:term_ends(Due { number: 2, since: january(6), gap: 6 })]
+    == [:term_ends(Due { number: 2, last: LastVisit { date: january(6), gap: 5 }, gap: 6 })]
 }
 
 fn taught_on(day: Int, held: [Text]) -> Text {
@@ -234,4 +235,31 @@ test "a review gives way to the time that a topic holds back" {
   start = "gaps 1\ntopic A | 55\ntopic B | 90\n" + exam_on(4, "X", 5, "covers B")
   expect outline(start + lessons_on([1, 2, 3, 4]))
     == ["1: A 45", "2: A 10, B 40", "3: B 50", "4: sit X, review A, review B"]
+}
+
+test "a review may be early by the whole leeway, but no more" {
+  start = "gaps 7\nleeway 3\ntopic A | 50\n"
+  expect outline(start + lessons_on([1, 5])) == ["1: A 50", "5: review A"]
+  expect outline(start + lessons_on([1, 4])) == ["1: A 50"]
+}
+
+test "whatever the leeway, a review has a day of its own and its gap widens" {
+  start = "gaps 2 7\nleeway 1000000\ntopic A | 20\n"
+  expect outline(start + lessons_on([1, 1])) == ["1: A 20"]
+  expect outline(start + lessons_on([1, 6, 11])) == ["1: A 20", "6: review A"]
+  expect outline(start + lessons_on([1, 6, 12])) == ["1: A 20", "6: review A", "12: review A"]
+}
+
+test "a review that found no room may come early, and the next one's reason counts from it" {
+  term = "gaps 3 4\nleeway 1\ntopic A | 50\nlesson 2027-01-07 | 4\n" + lessons_on([1, 3])
+  expect outline(term) == ["1: A 50", "3: review A"]
+  expect reasons(term)
+    == [:lessons_full(Due { number: 2, last: LastVisit { date: january(3), gap: 2 }, gap: 4 })]
+}
+
+test "a review that gave way to a test may come early" {
+  topics = "gaps 2\ntopic A | 50\ntopic B | 50\n" + exam_on(9, "X", 10, "covers B")
+  term = topics + "lesson 2027-01-02 | 5\n" + lessons_on([1, 3])
+  expect reasons(term)[0] is :exams_need_time(_)
+  expect outline("leeway 1\n" + term) == ["1: A 50", "2: review A", "3: B 50"]
 }

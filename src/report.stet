@@ -82,7 +82,7 @@ fn reviews_label(term: Term, due: Due) -> Text {
 
 fn due_text(term: Term, due: Due) -> Text {
   widened = if due.gap > term.gaps[due.number - 1] { " to keep widening" } else { "" }
-  "needs a gap of {days_label(due.gap)} from {date_label(due.since)}{widened}"
+  "needs a gap of {days_label(due.gap)} from {date_label(due.last.date)}{widened}"
 }
 
 fn time_left_text(term: Term, free: Int, after: TopicId?) -> Text {

@@ -33,6 +33,12 @@ pub fn next_review(lessons: [Lesson], last: LastVisit, wanted: Days, minutes: Mi
   first + try lessons[first..].find_where(lesson => lesson.free_minutes() >= minutes)
 }
 
+// The latest lesson that's far enough from the last visit and has room.
+pub fn latest_review(lessons: [Lesson], last: LastVisit, wanted: Int, minutes: Minutes) -> Size? {
+  at = try lessons.find_last_where(lesson => lesson.free_minutes() >= minutes)
+  if last.days_until(lessons[at].date) >= last.least_gap(wanted) { at } else { none }
+}
+
 spec fn can_take_review(lesson: Lesson, last: LastVisit, wanted: Int, minutes: Int) -> Bool {
   gap = lesson.date.day_number() - last.date.day_number()
   gap >= wanted and gap > last.gap and lesson.time_left() >= minutes

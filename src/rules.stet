@@ -100,7 +100,8 @@ spec fn is_next_review(term: Term, id: Int, story: [Visit], due: Due) -> Bool {
     and term.gaps.get(due.number - 1) is some(wanted)
     and due.gap == max(wanted, last_gap(story) + 1)
     and story.last() is some(last)
-    and due.since.day_number() == last.day
+    and due.last.date.day_number() == last.day
+    and due.last.gap == last_gap(story)
 }
 
 // Some of the topic is still owed, and the plan has none of it.

@@ -34,6 +34,11 @@ pub fn Timetable.new(term: Term) -> Timetable {
   Timetable { term: proof_only(term), lessons }
 }
 
+// Goes on from lessons that are already planned.
+pub fn Timetable.resume(term: Term, take lessons: List<Lesson>) -> Timetable {
+  Timetable { term: proof_only(term), lessons }
+}
+
 // The visit that booking this activity would add.
 pub spec fn next_visit(lessons: [Lesson], at: Int, activity: Activity) -> Visit {
   require 0 <= at < lessons.size
