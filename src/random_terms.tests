@@ -57,13 +57,27 @@ fn random_exams(edit rng: Rng, topic_count: Size, lesson_count: Size) -> Text {
   text
 }
 
-// Half of these have tests.
+// Half of these have tests, and half have leeway.
 pub fn random_term(edit rng: Rng) -> Text {
   count = rng.below(20)
   topics = random_topics(edit rng)
   exams = if rng.below(2) == 0 { "" } else { random_exams(edit rng, topics.count("topic"), count) }
-  topics + exams + random_lessons(edit rng, count, 1, 0)
+  term = topics + exams + random_lessons(edit rng, count, 1, 0)
+  if rng.below(2) == 0 { term } else { "leeway {1 + rng.below(8)}\n{term}" }
 }
+
+// A term that ends a little too soon for its gaps, so that early reviews compete for its lessons.
+pub fn random_short_term(edit rng: Rng) -> Text {
+  (topic_count, count) = (2 + rng.below(5), 4 + rng.below(6))
+  gap = count + rng.below(count)
+  var text = "leeway {1 + rng.below(gap + 2)}\nreview-length {5 + rng.below(20)}\n"
+  text.add("gaps {if rng.below(2) == 0 { "1 " } else { "" }}{gap} {gap + 1}\n")
+  for number in 0..topic_count { text.add("topic T{number} | {1 + rng.below(30)}\n") }
+  if rng.below(2) == 0 { text.add(random_exams(edit rng, topic_count, count)) }
+  text + random_lessons(edit rng, count, 1, 0)
+}
+
+pub fn without_leeway(file: Str) -> Text { file.replace("leeway", "# leeway") }
 
 pub fn lines_of(text: Str) -> List<Text> { text.lines().map(line => copy line) }
 

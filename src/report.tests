@@ -2,9 +2,11 @@
 // have to say, slowly and from README.md alone, and compares that with what was printed. Only the
 // reader is shared with the program.
 import random
-import ./random_terms { is_open_lesson, lines_of, live_through_a_lesson, random_term }
+import ./random_terms {
+  is_open_lesson, lines_of, live_through_a_lesson, random_short_term, random_term, without_leeway,
+}
 import ./reader
-import ./revision
+import ./revision { Revision }
 
 fn new_minutes(lessons: [Lesson], id: TopicId) -> Int {
   lessons.sum(lesson => {
@@ -129,9 +131,9 @@ fn days_between(term: Term, from: Size, to: Size) -> Int {
   term.lessons[to].date.day_number() - term.lessons[from].date.day_number()
 }
 
-fn least_gap(term: Term, visited: [Size], number: Int) -> Int {
-  wanted = term.gaps[number - 1]
-  if number == 1 { return wanted }
+fn least_gap(term: Term, visited: [Size], number: Int, leeway: Int = 0) -> Int {
+  wanted = term.gaps[number - 1] - leeway
+  if number == 1 { return max(wanted, 1) }
   max(wanted, days_between(term, visited[number - 2], visited[number - 1]) + 1)
 }
 
@@ -145,10 +147,11 @@ fn has_room_for_review(term: Term, lesson: Lesson) -> Bool {
 }
 
 // The lessons that are late enough for this review.
-fn late_enough(term: Term, visited: [Size], number: Int) -> List<Int> {
+fn late_enough(term: Term, visited: [Size], number: Int, leeway: Int = 0) -> List<Int> {
+  gap = least_gap(term, visited, number, leeway)
   List
     .filled_by(term.lessons.size, at => Int(at))
-    .filter(at => days_between(term, visited[number - 1], at) >= least_gap(term, visited, number))
+    .filter(at => days_between(term, visited[number - 1], at) >= gap)
 }
 
 fn day_text(date: Date) -> Text {
@@ -417,9 +420,10 @@ fn review_wording(past: Term, id: TopicId) -> Wording {
   }
 
   text = "review {number}  {topic.name} (after {days_text(gap)})"
-  if number > past.gaps.size or gap >= least_gap(past, visited, number) { return Wording { text } }
-  needed = days_text(least_gap(past, visited, number))
-  Wording { text, note: "after {days_text(gap)}, though it needed a gap of {needed}" }
+  if number > past.gaps.size { return Wording { text } }
+  needed = least_gap(past, visited, number, past.leeway)
+  if gap >= needed { return Wording { text } }
+  Wording { text, note: "after {days_text(gap)}, though it needed a gap of {days_text(needed)}" }
 }
 
 // `lessons` has each lesson's label, followed by a line for each of its activities.
@@ -465,18 +469,56 @@ fn expected_listing(term: Term) -> Listing {
   listing
 }
 
+fn printed_misfits(run: Revision) -> List<Text> {
+  lines_of(run.report.cut_text("Doesn't fit\n").1 else "")
+}
+
+// For a term with no leeway.
+fn expect_true_misfits(saved: Term, misfits: [Text]) {
+  about_exams = expected_exam_misfits(saved)
+  expect misfits.first_items(about_exams.size) == about_exams
+  expect misfits[about_exams.size..].sorted() == expected_misfits(saved).sorted()
+  expect_no_needless_loss(saved)
+}
+
+// Gives leeway to the review that this line of "Doesn't fit" names, if it names one. Returns what
+// becomes of the line.
+fn fill_in_early_review(edit term: Term, line: Text, leeway: Int) -> Text? {
+  id = term.topics.find_where(topic => line.starts_with("  {topic.name}, review")) else return line
+  number = visits(term, id).size
+  at = late_enough(term, visits(term, id), number, leeway)
+      .last_where(it => has_room_for_review(term, term.lessons[it]))
+    else return line
+  term = with_review(term, id, at)
+  if number == term.gaps.size { return none }
+  "  {term.topics[id].name}, {reviews_reason(term, visits(term, id), gave_way: false)}"
+}
+
+// `strict` is a run on the same file with no leeway. Checks that, and then adds the early reviews.
+fn expect_early_reviews(saved: Term, misfits: [Text], strict: Revision) {
+  var term = reader.read_term(strict.file), lines = List<Text>()
+  expect_true_misfits(term, printed_misfits(strict))
+  for line in printed_misfits(strict) {
+    if fill_in_early_review(edit term, line, saved.leeway) is some(rest) { lines.push(rest) }
+  }
+
+  expect saved.lessons.map(it => it.activities) == term.lessons.map(it => it.activities)
+  expect misfits == lines
+}
+
 // Checks each run of a whole term, and returns all the reasons and notes that were printed.
-fn check_term(seed: u64) -> List<Text> {
+fn check_term(seed: u64, make_term: fn(edit random.Rng) -> Text) -> List<Text> {
   var rng = random.new(seed), printed = List<Text>()
-  var file = random_term(edit rng)
+  var file = make_term(edit rng)
   loop {
     run = revision.revise(file)
-    misfits = lines_of(run.report.cut_text("Doesn't fit\n").1 else "")
-    saved = reader.read_term(run.file)
-    about_exams = expected_exam_misfits(saved)
-    expect misfits.first_items(about_exams.size) == about_exams
-    expect misfits[about_exams.size..].sorted() == expected_misfits(saved).sorted()
-    expect_no_needless_loss(saved)
+    (saved, misfits) = (reader.read_term(run.file), printed_misfits(run))
+    if saved.leeway == 0 {
+      expect_true_misfits(saved, misfits)
+    } else {
+      expect_early_reviews(saved, misfits, revision.revise(without_leeway(file)))
+    }
+
     expect misfits.is_empty() == run.report.ends_with("Everything fits.\n")
     listing = printed_listing(run.report)
     expect listing == expected_listing(saved)
@@ -491,13 +533,18 @@ fn check_term(seed: u64) -> List<Text> {
 
 test "all term, what's named can't fit, and the report is true of the saved file" (seed: u64) {
   set_time_limit(120s)
-  _ = check_term(seed)
+  _ = check_term(seed, random_term)
+}
+
+test "early reviews take the latest lessons in turn, and no other reason changes" (seed: u64) {
+  set_time_limit(120s)
+  _ = check_term(seed, random_short_term)
 }
 
 test "generated terms reach every kind of reason, and of note on a review or a test" {
   set_time_limit(120s)
   var printed = List<Text>()
-  for seed in 0..130 { printed.append(check_term(u64(seed))) }
+  for seed in 0..130 { printed.append(check_term(u64(seed), random_term)) }
   for words in ["come after", "term has", "shorter than", "is that late", "min free", "widening"] {
     expect printed.any(line => line.contains(words))
   }

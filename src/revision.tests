@@ -2,8 +2,8 @@
 // rules about time, prerequisites, spacing and what's left out.
 import random { Rng }
 import ./random_terms {
-  is_open_lesson, lines_of, live_through_a_lesson, random_lessons, random_term, random_topics,
-  recap_of,
+  is_open_lesson, lines_of, live_through_a_lesson, random_lessons, random_short_term, random_term,
+  random_topics, recap_of, without_leeway,
 }
 
 // All of the file but the plan for lessons that haven't been taught.
@@ -25,10 +25,9 @@ fn expect_steady(planned: Str) {
   }
 }
 
-test "all term, the record is kept, and a lesson that goes as planned moves nothing" (seed: u64) {
-  set_time_limit(120s)
+fn expect_steady_all_term(seed: u64, make_term: fn(edit Rng) -> Text) {
   var rng = random.new(seed)
-  var file = revise(random_term(edit rng)).file
+  var file = revise(make_term(edit rng)).file
   expect_steady(file)
   while file.lines().any(is_open_lesson) {
     var lines = lines_of(file)
@@ -39,6 +38,41 @@ test "all term, the record is kept, and a lesson that goes as planned moves noth
     expect revise(file).file == file
     expect_steady(file)
   }
+}
+
+test "all term, the record is kept, and a lesson that goes as planned moves nothing" (seed: u64) {
+  set_time_limit(120s)
+  expect_steady_all_term(seed, random_term)
+}
+
+test "an early review that goes as planned moves nothing, and brings no other" (seed: u64) {
+  set_time_limit(120s)
+  expect_steady_all_term(seed, random_short_term)
+}
+
+// Returns how many lines were added.
+fn expect_only_more_reviews(before: Str, after: Str) -> Int {
+  (was, now) = (blocks_of(before), blocks_of(after))
+  expect now.map(block => block.head) == was.map(block => block.head)
+  for at, block in was {
+    expect now[at].under.first_items(block.under.size) == block.under
+    expect now[at].under[block.under.size..].all(line => line.starts_with("  review"))
+  }
+
+  after.count("\n") - before.count("\n")
+}
+
+test "leeway only adds reviews to the saved file, and generated terms gain several" {
+  set_time_limit(120s)
+  var gains = List<Int>()
+  for seed in 0..300 {
+    var rng = random.new(u64(seed))
+    file = random_short_term(edit rng)
+    strict = revise(without_leeway(file)).file
+    gains.push(expect_only_more_reviews(strict, without_leeway(revise(file).file)))
+  }
+
+  expect gains.count(gain => gain >= 2) >= 30
 }
 
 fn misfits(report: Str) -> Str? { report.cut_text("Doesn't fit\n").1 }
