@@ -311,6 +311,7 @@ fn plan_with(term: Term, pace: Pace, holding_back: Set<TopicId>) -> Plan {
   for place, id in taught {
     invariant identical(planner.timetable.term, term)
     invariant has_true_reasons(planner.timetable, planner.left_out)
+    invariant planner.left_out.all_distinct(named => named.topic)
     invariant every other in 0..term.topics.size {
       if so_far[other].is_finished() and taught[..place].has(other) {
         planner.has_settled(other) and is_covered(planner.timetable, other)
@@ -329,6 +330,7 @@ fn plan_with(term: Term, pace: Pace, holding_back: Set<TopicId>) -> Plan {
   for place, id in order {
     invariant identical(planner.timetable.term, term)
     invariant has_true_reasons(planner.timetable, planner.left_out)
+    invariant planner.left_out.all_distinct(named => named.topic)
     invariant every other in 0..term.topics.size {
       if so_far[other].is_finished() {
         planner.has_settled(other) and is_covered(planner.timetable, other)
@@ -425,7 +427,18 @@ pub fn make_plan(term: Term) -> Plan {
   proved require is_in_order(term.lessons)
 
   claim rules.is_sound(term, result)
+  claim if term.leeway > 0 {
+    every named in result.left_out { rules.is_beyond_leeway(term, result.lessons, named) }
+  }
+
+  // Rule 12: leeway only adds reviews to the plan that the same term gets without it.
+  claim rules.only_adds_reviews(
+    plan_at_full_gaps(Term { ..term, leeway: 0 }).lessons,
+    result.lessons,
+  )
+  claim if term.leeway == 0 { result == plan_at_full_gaps(term) }
 
   plan = plan_at_full_gaps(Term { ..term, leeway: 0 })
+  proof leeway_keeps_a_plan_sound(term, plan)
   if term.leeway == 0 { plan } else { early_reviews.added_to(term, plan) }
 }

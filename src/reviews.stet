@@ -35,6 +35,16 @@ pub fn next_review(lessons: [Lesson], last: LastVisit, wanted: Days, minutes: Mi
 
 // The latest lesson that's far enough from the last visit and has room.
 pub fn latest_review(lessons: [Lesson], last: LastVisit, wanted: Int, minutes: Minutes) -> Size? {
+  proved require is_in_order(lessons)
+
+  claim if result is some(at) {
+    at < lessons.size and can_take_review(lessons[at], last, wanted, minutes)
+  }
+
+  claim every at, lesson in lessons {
+    if can_take_review(lesson, last, wanted, minutes) { result is some(latest) and at <= latest }
+  }
+
   at = try lessons.find_last_where(lesson => lesson.free_minutes() >= minutes)
   if last.days_until(lessons[at].date) >= last.least_gap(wanted) { at } else { none }
 }

@@ -26,12 +26,12 @@ pub spec fn minutes_owed(term: Term, id: Int, story: [Visit]) -> Int {
   topic.minutes - teaching_minutes(story)
 }
 
-// Whether the next review may be on this day: at least the teacher's gap for it after the last
-// visit, and further from that than it was from the one before.
-pub spec fn is_late_enough(term: Term, story: [Visit], day: Int) -> Bool {
+// Whether the next review may be on this day: at least the teacher's gap for it, less `leeway`,
+// after the last visit, and further from that than it was from the one before.
+pub spec fn is_late_enough(term: Term, story: [Visit], day: Int, leeway: Int) -> Bool {
   story.last() is some(last)
     and term.gaps.get(reviews_since_teaching(story)) is some(wanted)
-    and day - last.day >= wanted
+    and day - last.day >= wanted - leeway
     and day - last.day > last_gap(story)
 }
 
@@ -42,7 +42,7 @@ pub spec fn may_follow(term: Term, id: Int, story: [Visit], next: Visit) -> Bool
     :review => {
       minutes_owed(term, id, story) <= 0
         and next.minutes == term.review_minutes
-        and is_late_enough(term, story, next.day)
+        and is_late_enough(term, story, next.day, term.leeway)
     }
   }
 }
@@ -177,20 +177,24 @@ pub spec fn is_true_reason(term: Term, planned: [Lesson], named: LeftOut) -> Boo
       free >= needed and lacks_time(term, planned, named.topic, needed)
     :term_ends(due) => {
       is_next_review(term, named.topic, story, due) and every lesson in term.lessons {
-        not is_late_enough(term, story, lesson.date.day_number())
+        not is_late_enough(term, story, lesson.date.day_number(), leeway: 0)
       }
     }
     :lessons_full(due) => {
       is_next_review(term, named.topic, story, due)
-        and (any lesson in term.lessons { is_late_enough(term, story, lesson.date.day_number()) })
+        and (any lesson in term.lessons {
+          is_late_enough(term, story, lesson.date.day_number(), leeway: 0)
+        })
         and every lesson in planned {
-          not is_late_enough(term, story, lesson.date.day_number())
+          not is_late_enough(term, story, lesson.date.day_number(), leeway: 0)
             or lesson.time_left() < term.review_minutes
         }
     }
     :exams_need_time(due) => {
       is_next_review(term, named.topic, story, due)
-        and (any lesson in term.lessons { is_late_enough(term, story, lesson.date.day_number()) })
+        and (any lesson in term.lessons {
+          is_late_enough(term, story, lesson.date.day_number(), leeway: 0)
+        })
         and has_exam_to_teach_for(term)
     }
   }
@@ -209,13 +213,35 @@ pub spec fn blames_only_misfits(left_out: [LeftOut]) -> Bool {
   }
 }
 
-// Rules 1 to 5 and 11 hold, and nothing is left out without cause. A plan that left everything out
-// would fail the last two parts.
+// If it's a review that's named, no lesson within the leeway has room for it.
+pub spec fn is_beyond_leeway(term: Term, planned: [Lesson], named: LeftOut) -> Bool {
+  if named.reason is :term_ends(_) | :lessons_full(_) | :exams_need_time(_) {
+    every lesson in planned {
+      not is_late_enough(term, visits(planned, named.topic), lesson.date.day_number(), term.leeway)
+        or lesson.time_left() < term.review_minutes
+    }
+  }
+}
+
+// Each lesson begins with all that it had before, and anything after that is a review.
+pub spec fn only_adds_reviews(before: [Lesson], after: [Lesson]) -> Bool {
+  after.size == before.size and every at, lesson in before {
+    after[at] == Lesson { ..lesson, activities: after[at].activities }
+      and lesson.activities.is_prefix_of(after[at].activities)
+      and every slot in lesson.activities.size..after[at].activities.size {
+        after[at].activities[slot].work is :review(_)
+      }
+  }
+}
+
+// Rules 1 to 5, 11 and 13 hold, and nothing is left out without cause. A plan that left everything
+// out would fail the last two parts.
 pub spec fn is_sound(term: Term, plan: Plan) -> Bool {
   respects(term.lessons, plan.lessons)
     and follows_prerequisites(term, plan.lessons)
     and spaces_reviews(term, plan.lessons)
     and accounts_for_all(term, plan.lessons, plan.left_out)
+    and plan.left_out.all_distinct(named => named.topic)
     and accounts_for_exams(term, plan.lessons, plan.outcomes)
     and blames_only_misfits(plan.left_out)
     and every named in plan.left_out { is_true_reason(term, plan.lessons, named) }

@@ -36,6 +36,12 @@ pub fn Timetable.new(term: Term) -> Timetable {
 
 // Goes on from lessons that are already planned.
 pub fn Timetable.resume(term: Term, take lessons: List<Lesson>) -> Timetable {
+  proved require is_in_order(term.lessons) and respects(term.lessons, lessons)
+  proved require spaces_reviews(term, lessons) and follows_prerequisites(term, lessons)
+  proved require seats_exams(term, lessons)
+
+  claim identical(result.term, term) and result.lessons == old lessons
+
   Timetable { term: proof_only(term), lessons }
 }
 

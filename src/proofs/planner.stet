@@ -7,7 +7,7 @@ spec fn is_covered(table: Timetable, id: Int) -> Bool {
 
 // Between two timetables, no topic but this one has gained or lost a visit, and no time has been
 // freed.
-spec fn changes_only(id: TopicId, before: Timetable, after: Timetable) -> Bool {
+pub spec fn changes_only(id: TopicId, before: Timetable, after: Timetable) -> Bool {
   identical(after.term, before.term)
     and visits(before.lessons, id).is_prefix_of(visits(after.lessons, id))
     and after.lessons.size == before.lessons.size
@@ -38,12 +38,17 @@ spec fn settles(id: TopicId, before: Planner, after: Planner) -> Bool {
     and after.left_out == before.left_out + [named]
 }
 
-spec fn has_true_reasons(table: Timetable, left_out: [LeftOut]) -> Bool {
+pub spec fn has_true_reasons(table: Timetable, left_out: [LeftOut]) -> Bool {
   every named in left_out { is_true_reason(table.term, table.lessons, named) }
 }
 
 // Booking one topic doesn't make room for another that was left out.
-proof fn reasons_stay_true(id: TopicId, before: Timetable, after: Timetable, left_out: [LeftOut]) {
+pub proof fn reasons_stay_true(
+  id: TopicId,
+  before: Timetable,
+  after: Timetable,
+  left_out: [LeftOut],
+) {
   require changes_only(id, before, after) and not is_named(left_out, id)
   require has_true_reasons(before, left_out)
 
@@ -81,4 +86,45 @@ proof fn chains_extend(term: Term, id: TopicId, base: TopicId) {
 
 proof fn chain_is_found(term: Term, id: TopicId, base: TopicId, steps: Steps) {
   claim if builds_on_within(term, id, base, steps.count) { builds_on(term, id, base) }
+}
+
+proof fn chains_ignore_leeway(term: Term, id: Int, base: Int, steps: Int) {
+  claim builds_on_within(Term { ..term, leeway: 0 }, id, base, steps)
+    == builds_on_within(term, id, base, steps)
+
+  decreases max(steps, 0)
+
+  if steps > 0 and term.topics.get(id) is some(topic) {
+    prove every earlier in topic.prerequisites {
+      builds_on_within(Term { ..term, leeway: 0 }, earlier, base, steps - 1)
+        == builds_on_within(term, earlier, base, steps - 1)
+    } by {
+      chains_ignore_leeway(term, earlier, base, steps - 1)
+    }
+  }
+}
+
+proof fn leeway_keeps_a_plan_sound(term: Term, plan: Plan) {
+  require rules.is_sound(Term { ..term, leeway: 0 }, plan)
+
+  claim rules.is_sound(term, plan)
+
+  prove every named in plan.left_out { is_true_reason(term, plan.lessons, named) } by {
+    reason_ignores_leeway(term, plan.lessons, named)
+  }
+}
+
+proof fn reason_ignores_leeway(term: Term, lessons: [Lesson], named: LeftOut) {
+  require is_true_reason(Term { ..term, leeway: 0 }, lessons, named)
+
+  claim is_true_reason(term, lessons, named)
+
+  if named.reason is :waits_for(base) {
+    prove every steps: Steps {
+      builds_on_within(Term { ..term, leeway: 0 }, named.topic, base, steps.count)
+        == builds_on_within(term, named.topic, base, steps.count)
+    } by {
+      chains_ignore_leeway(term, named.topic, base, steps.count)
+    }
+  }
 }
