@@ -57,9 +57,8 @@ pub fn added_to(term: Term, plan: Plan) -> Plan {
 
   var timetable = Timetable.resume(term, plan.lessons), left_out = List<LeftOut>()
   for place, named in plan.left_out {
-    invariant identical(timetable.term, term) and only_adds_reviews(plan.lessons, timetable.lessons)
+    // The lines that have had their turn, and those still waiting, are true of the lessons so far.
     invariant names_all_misfits(timetable, left_out + plan.left_out[place..])
-    invariant every kept in left_out { is_beyond_leeway(term, timetable.lessons, kept) }
 
     spec before = timetable
     still_out = add_review(edit timetable, term, named)

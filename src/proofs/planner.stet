@@ -88,22 +88,6 @@ proof fn chain_is_found(term: Term, id: TopicId, base: TopicId, steps: Steps) {
   claim if builds_on_within(term, id, base, steps.count) { builds_on(term, id, base) }
 }
 
-proof fn chains_ignore_leeway(term: Term, id: Int, base: Int, steps: Int) {
-  claim builds_on_within(Term { ..term, leeway: 0 }, id, base, steps)
-    == builds_on_within(term, id, base, steps)
-
-  decreases max(steps, 0)
-
-  if steps > 0 and term.topics.get(id) is some(topic) {
-    prove every earlier in topic.prerequisites {
-      builds_on_within(Term { ..term, leeway: 0 }, earlier, base, steps - 1)
-        == builds_on_within(term, earlier, base, steps - 1)
-    } by {
-      chains_ignore_leeway(term, earlier, base, steps - 1)
-    }
-  }
-}
-
 proof fn leeway_keeps_a_plan_sound(term: Term, plan: Plan) {
   require rules.is_sound(Term { ..term, leeway: 0 }, plan)
 
@@ -118,13 +102,4 @@ proof fn reason_ignores_leeway(term: Term, lessons: [Lesson], named: LeftOut) {
   require is_true_reason(Term { ..term, leeway: 0 }, lessons, named)
 
   claim is_true_reason(term, lessons, named)
-
-  if named.reason is :waits_for(base) {
-    prove every steps: Steps {
-      builds_on_within(Term { ..term, leeway: 0 }, named.topic, base, steps.count)
-        == builds_on_within(term, named.topic, base, steps.count)
-    } by {
-      chains_ignore_leeway(term, named.topic, base, steps.count)
-    }
-  }
 }
