@@ -35,3 +35,19 @@ test "$(grep -c '^  sit' tests.txt)" = 11
 
 "$PROGRAM" tests.txt > out
 grep -q 'Nothing moved' out
+
+# Each of 2,000 reviews misses its gap, so they all come early and fill the last 200 lessons.
+awk 'BEGIN {
+  print "gaps 9000"
+  print "leeway 8000"
+  for (n = 0; n < 2000; n++) printf "topic T%d | 50\n", n
+  for (n = 0; n < 6720; n++)
+    printf "lesson %d-%02d-%02d | 50\n", 2027 + n / 336, 1 + n / 28 % 12, 1 + n % 28
+}' > early.txt
+
+"$PROGRAM" early.txt > out
+grep -q 'Everything fits' out
+test "$(tail -n 2200 early.txt | grep -c '^  review')" = 2000
+
+"$PROGRAM" early.txt > out
+grep -q 'Nothing moved' out
