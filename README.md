@@ -34,6 +34,7 @@ file that they may not write.
 | Setting | Default | Meaning |
 |-|-|-|
 | `gaps` | 2, 7, 14 days | One review for each gap. The first counts from the day the topic is finished, and each other from the review before. The line may end in `days` or `day`. |
+| `leeway` | none | How much sooner than its gap a review may come, if it would otherwise be left out. It's one number, written as a gap is. See [Leeway](#leeway). |
 | `review-length` | 5 min | How long each review takes. |
 | `shortest-part` | 10 min | A topic runs on from one lesson to the next, but not in parts shorter than this. Only its last part may be, if no better split is at hand, and neither it nor a later topic is ever left out just to avoid that. |
 
@@ -56,8 +57,25 @@ and uses its minutes, but it's shown as "too early to count" and gets a note, an
 are numbered and planned without it.
 
 A review on a later date counts however soon it came, and the next is spaced from it. It gets a note
-if it came sooner than a planned one could have, which is your gap for it or one day more than the
-gap before, whichever is larger. An extra review, beyond your last gap, is never too soon.
+if it came sooner than a planned one could have, which is your gap for it less any leeway, or one day
+more than the gap before, whichever is larger. An extra review, beyond your last gap, is never too
+soon.
+
+## Leeway
+
+    leeway 3 days
+
+This lets a review come a little early rather than not at all. The term is first planned without
+it, and all of that stays where it is. Then each topic that has a review left out, whatever the
+reason, gets a turn, in the order of "Doesn't fit". Its first missing review may come up to that many
+days sooner than your gap for it, though its gap still has to be wider than the one before. It goes
+at the end of the latest lesson that's late enough and still has room, and is printed, saved and
+summarized like any other review.
+
+The topic's later reviews stay left out, and their reason counts from this one. Every other line of
+"Doesn't fit" stays as it is, including that of a review for which the leeway finds no lesson. So a
+reason always gives the full gap, and the minutes that are "left for" a topic are counted before any
+early review takes some.
 
 ## Tests
 
@@ -102,8 +120,9 @@ want to list that topic earlier or move the test. "Doesn't fit" then begins with
 - Topics go in the order you list them, with prerequisites pulled ahead where needed. A half-taught
   topic is finished first.
 - Tests get their time first, then reviews, and new material fills the rest.
-- A review never comes early. It slides to the first lesson with room where it harms no test,
-  however late that is, and later gaps grow if they must so that each is wider than the last.
+- A review slides to the first lesson with room where it harms no test, however late that is, and
+  later gaps grow if they must so that each is wider than the last. It comes early only if there's no
+  such lesson and you've set a leeway.
 - A topic that can't be finished in the term is left out whole, with the topics that need it. Later
   topics may use its time. The time that's "left for it" is what the tests, the topics ahead of it
   and their reviews leave free, from the lesson in which the last of those topics ends. The reason
@@ -116,14 +135,18 @@ wrong option or a file that can't be read or saved, and 3 if the output was lost
 ## What's proved, checked and tested
 
 **Proved** of the planner's finished plan, for every term that the reader accepts (see
-`is_sound` in src/rules.stet, src/exam_rules.stet, and the claims on `add_topic` in src/planner.stet):
+`is_sound` in src/rules.stet, src/exam_rules.stet, and the claims on `add_topic` and `make_plan` in
+src/planner.stet):
 - Taught lessons are as they were, a canceled lesson has nothing, and no other lesson has more than
   its time.
 - No part of a topic is planned until its prerequisites have had all their minutes, even within one
   lesson.
-- A planned review follows a finished topic. It's at least the chosen gap after that topic's last
-  teaching or review, whether that was really taught or is planned, and its gap is wider than the one
-  before.
+- A planned review follows a finished topic. It's at least the chosen gap, less any leeway, after
+  that topic's last teaching or review, whether that was really taught or is planned, and its gap is
+  wider than the one before.
+- Leeway only adds reviews. Each lesson begins with just what it would hold without it. With leeway,
+  a topic's first missing review has no lesson with room, even that many days sooner. Which topic
+  gets which lesson is only tested.
 - A review on the same date as its topic's last teaching or review isn't one of that topic's reviews,
   and has no gap of its own. All of these rules count without it.
 - Every topic is either there in full with all its reviews, or is named as left out. None is planned
@@ -157,7 +180,8 @@ It's also proved that a dry run writes no file. That `--dry-run` asks for one is
 **Checked on every run,** by reading the new file back before it's saved: every byte that you wrote
 is unchanged apart from the plan's own lines and the ending of an unfinished last line, no planned
 lesson is overfull, no topic is planned before its prerequisites, reviews are spaced from the real
-teaching day at widening gaps, and every topic and review is either planned or named as left out.
+teaching day at widening gaps and are early by no more than the leeway, and every topic and review
+is either planned or named as left out.
 Every test is done, planned whole and no earlier than its date, or named, and the minutes that its
 topics are short are true. No covered topic is shorter for a test, or left out of the term, unless it
 would be so with no reviews planned. If any of that ever fails, the command stops and the file stays
@@ -175,6 +199,9 @@ as it was.
 - On those terms, half of which have tests: that a review gives way just when filling the lessons with
   and without it shows harm, that each test's notes and its lines in "Doesn't fit" are printed, and
   that a lesson that held a test moves nothing when it's taught as planned.
+- On those terms, half of which have leeway, and on others that end too soon for their gaps: that
+  early reviews take the latest lessons in turn, that no other line of "Doesn't fit" changes, that
+  notes allow for the leeway, and that an early review moves nothing when it's taught as planned.
 - On generated files: that neither a commented-out lesson nor an unusual line break is misread.
 - On examples: reading the file, which split is preferred, the printed plan and summary, and saving
   a file that has a hard link or whose report is lost.
