@@ -144,25 +144,25 @@ src/planner.stet):
 - A planned review follows a finished topic. It's at least the chosen gap, less any leeway, after
   that topic's last teaching or review, whether that was really taught or is planned, and its gap is
   wider than the one before.
-- Leeway only adds reviews. Each lesson begins with just what it would hold without it. With leeway,
-  a topic's first missing review has no lesson with room, even that many days sooner. Which topic
-  gets which lesson is only tested.
-- A review on the same date as its topic's last teaching or review isn't one of that topic's reviews,
-  and has no gap of its own. All of these rules count without it.
+- A review on the same date as its topic's last teaching or review doesn't count in any of these
+  rules.
 - Every topic is either there in full with all its reviews, or is named as left out. None is planned
   for longer than it takes, and one that doesn't fit has no part planned.
 - A review is left out only if no lesson that's late enough has room for it, if the one before it is
-  left out, or for the sake of a test. That last reason is given only if some lesson is late enough
-  and a test covers an unfinished topic. That the review would really have done harm is only tested.
-  The review's number, the date and the gap in its reason are true.
-- A topic is left out for lack of time only if there's no way to split it, within `shortest-part`,
-  over the time left for it, and both numbers of minutes in its reason are true. The topic that it's
-  said to come after is the last with teaching planned when its turn came, and none is named only if
-  there was none. A topic that doesn't lack time is left out only if it builds on one that does, and
-  its reason names that one.
-- A test that was sat is done, and isn't planned again. Any other is planned once and whole, in the
-  first lesson on or after its date in which the tests ahead of it leave room, before that lesson's
-  reviews and teaching. It's named as having no lesson just when there's none like that.
+  left out, or for the sake of a test. Its reason has the right review number, date and gap. A test is
+  blamed only if some lesson is late enough and some test covers an unfinished topic. That the review
+  would really have harmed a test is only tested.
+- Leeway only adds reviews, at the ends of lessons. All that would be planned without it stays where
+  it is.
+- With leeway, a topic's first missing review stays left out only if every lesson with room is too
+  soon: sooner than the leeway allows, or too soon for its gap to widen. Which topic gets which lesson
+  is only tested.
+- A topic is left out only if it can't be split, within `shortest-part`, over the time left for it,
+  or if it builds on a topic that can't. Its reason gives the true minutes that it needs, or names the
+  topic that it builds on.
+- A test that was sat is done, and isn't planned again. Any other is planned once and whole, ahead of
+  its lesson's reviews and teaching. It takes the first lesson on or after its date in which the tests
+  ahead of it leave room, and is named as having no lesson only if there's none.
 - For each planned test, the plan has the true number of minutes that each covered topic is short.
 
 It's also proved that a dry run writes no file. That `--dry-run` asks for one is only tested.
@@ -175,6 +175,10 @@ It's also proved that a dry run writes no file. That `--dry-run` asks for one is
 - "The time left for it" depends on which topics went ahead and where they were put, and that's only
   tested. "Late enough" counts from where the review before was put. Another arrangement of the term
   may fit more, and NOTES.md has examples.
+- In a reason such as "0 min left for it after Fractions", the number and the name are proved right
+  when that topic has its turn. That they reach the finished plan unchanged is only tested.
+- Whether a lesson has room for a review is judged in the finished plan. That reviews get their time
+  before new material, and slide no further than they must, is only tested.
 - They rely on the claims of Stet's own libraries, such as its topological sort.
 
 **Checked on every run,** by reading the new file back before it's saved: every byte that you wrote
