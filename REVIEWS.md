@@ -47,3 +47,50 @@ These also behave as described, and the owner's tickets have already settled the
 - A review can give way for a covered topic that can't fit anyway.
 - The minutes "left for" a topic include any that an early review then takes.
 - Lost output loses the summary, and saving replaces a file that's hard-linked or, as root, read-only.
+
+## 2027-01-06, a second review, of commit f64a9b9
+
+**One small bug found,** in matching names. I found none in planning or saving.
+
+### The bug
+**Turkish names with a dotless ı don't match in another case.**
+
+    topic Işık | 5
+    topic B | 5 | after IŞIK
+
+- **Right answer:** B comes after Işık. `IŞIK` is that word in capitals, and NOTES.md says that names
+  "match whatever their case".
+- **What it did:** it exited with 1 and `there's no topic "IŞIK"`, and refused `after ışık` likewise.
+  It also accepts `topic Işık | 20` beside `topic IŞIK | 20` and plans both, where it should refuse
+  the second.
+
+### What I tried
+- 11,509 random terms (173,000 runs) against my own model of the whole report and the saved file. It
+  judges harm to a test by refilling the lessons, and borrows the code's way of choosing a split.
+  Between runs I added, removed, reordered and resized topics, changed prerequisites, settings, tests
+  and lessons' lengths, and recorded lessons that ignored the plan. Nothing differed, including the
+  notes, "What moved" and the 23,000 runs in which a review was left out for a test.
+- Files during a run: replaced, rewritten, appended to, deleted, and a link pointed elsewhere. Also
+  six runs at once, a killed run and a save stopped by a size limit. No edit was lost.
+- A saved file cut short at every byte, and 30,000 files with stray control characters, Unicode spaces
+  and line breaks. None crashed. Odd file names, misspelled options, and the years 0000 and 9999.
+- Other shapes of large term: a chain of 50,000 topics, 500 that each need all before them, 499 gaps,
+  and 1,000 lessons on one day each took under 1 s. 3,000 short topics with 38 tests took 7 s.
+
+### For the owner to decide
+I saw each of these, and the first review doesn't list them. Worst first:
+
+1. **A lesson's line that's repeated is a second lesson, with no note.** Paste a taught lesson with
+   `new A | 50` twice, and a 100 min topic counts as finished. Add `lesson 2027-01-12 | 50 | canceled`
+   at the end instead of marking that lesson's own line, and it keeps its plan, with "Nothing moved".
+   Only a `#2` in the heading shows it.
+2. **A test can land far from its date, with "Everything fits".** A 45 min mock for 13 January passed
+   over two 35 min lessons to 26 March, ten weeks after the 30 min final. A final whose year was
+   mistyped as 2026 took the term's first lesson. It covered no topic, so nothing was short.
+3. **"Nothing moved" leaves out changes inside a lesson.** It's printed when two topics in one lesson
+   swap places, and when a new `review-length` changes every review from 5 min to 10.
+4. **Raising a finished topic's minutes undoes its reviews.** Going from 30 to 35 makes two taught
+   reviews "too early to count", and they start again. Each gets a note.
+
+Too small to need a decision: a right-to-left mark in a name is printed as `�`, a `chmod` during a
+run is undone, and a last lesson ending in a lone CR turns the plan's lines to CRLF on the second run.
