@@ -1210,3 +1210,65 @@ test "a review that can slide doesn't use the leeway" with scenarios {
     expect saved_plan() == ["new Fractions 45", "review Fractions 5", "", "review Fractions 5"]
   })
 }
+
+test "the lines of a lesson that's commented out with a remark are refused" with scenarios {
+  term = """
+    gaps 2 days
+
+    topic Fractions | 30 min
+    topic Angles | 20 min
+
+    lesson 2027-01-11 | 50 min | taught
+      new Fractions | 30 min
+      # snow: lesson 2027-01-12 | 20 min
+      new Angles | 20 min
+    lesson 2027-01-14 | 50 min
+      review Fractions | 5 min
+      review Angles | 5 min
+
+    """
+  with_term(term, () => {
+    expect run_command("term.txt") == CommandResult {
+      exit_code: 1,
+      stderr: "sequencer: term.txt:9: a \"new\" line has to be right under its lesson\n",
+    }
+
+    expect read_file("term.txt") == term
+  })
+}
+
+test "a comment may mention a lesson, or hide one that has no lines" with scenarios {
+  term = """
+    gaps 2 days
+
+    topic Fractions | 30 min
+    topic Angles | 20 min
+
+    lesson 2027-01-11 | 50 min | taught
+      new Fractions | 30 min
+      # lesson 2027-01-14 needs rulers
+      # good lesson | keep the slides
+      new Angles | 20 min
+      # snow: lesson 2027-01-12 | 20 min
+    lesson 2027-01-14 | 50 min
+      review Fractions | 5 min
+      review Angles | 5 min
+
+    """
+  with_term(term, () => {
+    expect printed_plan() == """
+      Mon 2027-01-11  (taught, 50 of 50 min)
+         30 min  new       Fractions
+         20 min  new       Angles
+      Thu 2027-01-14  (10 of 50 min)
+          5 min  review 1  Fractions (after 3 days)
+          5 min  review 1  Angles (after 3 days)
+
+      Nothing moved.
+
+      Everything fits.
+
+      """
+    expect read_file("term.txt") == term
+  })
+}
