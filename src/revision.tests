@@ -1,6 +1,7 @@
 // Plays whole terms, made from a seed. `revise` audits each plan, so every call here also tests the
 // rules about time, prerequisites, spacing and what's left out.
 import random { Rng }
+import unicode
 import ./random_terms {
   is_open_lesson, lines_of, live_through_a_lesson, random_lessons, random_short_term, random_term,
   random_topics, recap_of, without_leeway,
@@ -206,7 +207,25 @@ fn refused_line(file: Str) -> Int? {
   none
 }
 
-test "no lesson takes over the lines of one that's commented out, however that's done" (seed: u64) {
+// Any text on one line, mixed with pieces of a lesson's own. It may be empty.
+fn random_remark(edit rng: Rng, text: Str) -> Text {
+  pieces: List<Text> = [
+    unicode.words(text).join(" "),
+    "snow:",
+    " ",
+    "#",
+    "|",
+    "lesson",
+    "LESSON ",
+    "2027-12-01",
+  ]
+  List.filled_by(rng.below(6), _ => pieces[rng.below(pieces.size)]).join("")
+}
+
+test "no lesson takes over the lines of one that's commented out, however that's done" (
+  seed: u64,
+  text: Text,
+) {
   var rng = random.new(seed)
   var lines = lines_of(revise(random_term(edit rng)).file)
   for _ in 0..rng.below(10) { live_through_a_lesson(edit rng, edit lines) }
@@ -214,8 +233,10 @@ test "no lesson takes over the lines of one that's commented out, however that's
   for at in 1..lines.size {
     if not (lines[at - 1].starts_with("lesson") and lines[at].starts_with("  ")) { continue }
     var edited = copy lines
-    edited[at - 1] = marks[rng.below(marks.size)] + respelled(edit rng, lines[at - 1])
-    expect refused_line(edited.join("\n")) == at + 1
+    for remark in ["", random_remark(edit rng, text)] {
+      edited[at - 1] = marks[rng.below(marks.size)] + remark + respelled(edit rng, lines[at - 1])
+      expect refused_line(edited.join("\n")) == at + 1
+    }
   }
 }
 
