@@ -22,6 +22,7 @@ None.
     told of every topic that's short for one.
 12. Leeway only adds reviews. Everything that would be planned without it stays where it is.
 13. No review is planned more than my leeway sooner than my gap for it.
+14. When I put `#` and any remark before a lesson's line, its work never counts toward another lesson.
 
 ## Other rules
 - The clock is never read. Only the marks say what's past, so an unmarked lesson before a taught one

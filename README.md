@@ -51,6 +51,15 @@ went differently, correct them: delete what you didn't get to, add what you did,
 minutes, and the rest of that topic is planned again. If a topic went faster than expected, lower
 the minutes on its `topic` line too. The lines under other lessons are replaced on every run.
 
+If you comment out a lesson's line, comment out or delete the lines under it too. Otherwise the file
+is refused, so that they can't count toward the lesson above. A comment counts as a commented-out
+lesson if it has `lesson`, a date and `|` in a row anywhere in it, whatever the case or spacing, as
+`# snow: lesson 2027-01-12 | 20 min` does, or if it has nothing but `lesson` and a date.
+
+That's the limit of the rule. Any other indented comment, such as `# lesson 2027-01-14 needs rulers`,
+is only a comment, and the lines after it belong to the lesson above. So put your remark before
+`lesson` and leave the rest whole, since `# lesson 2027-01-12 (snow) | 20 min` isn't recognized.
+
 A review that you taught doesn't count if its topic wasn't finished, or if it's on the same date as
 that topic's last teaching or last counted review, even in another lesson. It stays in your record
 and uses its minutes, but it's shown as "too early to count" and gets a note, and the topic's reviews
@@ -206,7 +215,8 @@ as it was.
 - On those terms, half of which have leeway, and on others that end too soon for their gaps: that
   early reviews take the latest lessons in turn, that no other line of "Doesn't fit" changes, that
   notes allow for the leeway, and that an early review moves nothing when it's taught as planned.
-- On generated files: that neither a commented-out lesson nor an unusual line break is misread.
+- On generated files: that neither a commented-out lesson, with any remark before it, nor an unusual
+  line break is misread.
 - On examples: reading the file, which split is preferred, the printed plan and summary, and saving
   a file that has a hard link or whose report is lost.
 - By simulation: that a crash while saving leaves the old file or the new one, that two runs at once

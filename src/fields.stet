@@ -21,9 +21,19 @@ pub fn is_indented_comment(text: Str) -> Bool {
 }
 
 // Whether a comment is a lesson's line that has been commented out.
-pub fn hides_lesson(comment: Str) -> Bool {
+pub fn hides_lesson(comment: Str) -> Bool { begins_as_lesson(comment) or holds_lesson(comment) }
+
+// With no remark around them, "lesson" and a date are enough, even if no "|" follows.
+fn begins_as_lesson(comment: Str) -> Bool {
   some(("lesson", date)) = cut_keyword(comment.cut('|').0.replace("#", " ")) else return false
   Date.parse(date) is not none
+}
+
+// Whether "lesson", a date and "|" come in a row. A remark may run straight into them.
+fn holds_lesson(comment: Str) -> Bool {
+  comment.lower_ascii().split_text("lesson")[1..].any(rest => {
+    rest.cut('|') is (date, some(_)) and Date.parse(unicode.trim(date)) is not none
+  })
 }
 
 // Whether an editor may show this one line as several.

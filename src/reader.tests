@@ -143,6 +143,30 @@ test "a lesson that's commented out doesn't hand its plan to the taught one befo
   expect mistake_in(term) == "5: a \"review\" line has to be right under its lesson"
 }
 
+fn mistake_after_comment(comment: Str) -> Text {
+  mistake_in("topic A | 5\nlesson 2027-01-11 | 50 | taught\n  # {comment}\n  new A | 5")
+}
+
+test "lesson, a date and | in a row hide a lesson, whatever the case or spacing" {
+  space = each("", " ", " \t", "\u{a0}")
+  hidden = "{each("lesson", "LeSSON")}{space}2027-01-12{space}|"
+  expect mistake_after_comment(each("", "snow", "no lesson | snow: ") + hidden)
+    == "4: a \"new\" line has to be right under its lesson"
+}
+
+test "lesson and a date with no | after them hide a lesson only if there's no remark" {
+  expect mistake_after_comment("lesson 2027-01-12")
+    == "4: a \"new\" line has to be right under its lesson"
+  comment = each(
+    "snow: lesson 2027-01-12",
+    "lesson 2027-01-12 needs rulers | pens",
+    "see lesson 3 | page 12",
+    "see lesson 2027-02-30 | 20",
+    "2027-01-12 | lesson",
+  )
+  expect mistake_after_comment(comment) == "no mistake"
+}
+
 test "a comment that ends in a bare carriage return doesn't hide the lines after it" {
   expect mistake_in("# Spring\rtopic A | 45\rlesson 2027-01-11 | 50\r")
     == "1: this line has an unusual line break in it; save the file with LF or CRLF line endings"
