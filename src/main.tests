@@ -1272,3 +1272,92 @@ test "a comment may mention a lesson, or hide one that has no lines" with scenar
     expect read_file("term.txt") == term
   })
 }
+
+test "a test that comes more than 7 days after its date is named" with scenarios {
+  term = """
+    gaps 2 days
+
+    topic Fractions | 30 min
+
+    test Mock | 2027-01-13 | 45 min | covers Fractions
+    test Oral | 2027-01-15 | 10 min
+    test Quiz | 2027-01-14 | 20 min
+
+    lesson 2027-01-11 | 35 min
+    lesson 2027-01-13 | 35 min
+    lesson 2027-01-22 | 15 min
+    lesson 2027-01-22 | 35 min
+    lesson 2027-03-26 | 50 min
+
+    """
+  with_term(term, () => {
+    expect printed_plan() == """
+      Mon 2027-01-11  (30 of 35 min)
+         30 min  new       Fractions
+      Wed 2027-01-13  (5 of 35 min)
+          5 min  review 1  Fractions (after 2 days)
+      Fri 2027-01-22  (10 of 15 min)
+         10 min  test      Oral
+      Fri 2027-01-22 #2  (20 of 35 min)
+         20 min  test      Quiz
+      Fri 2027-03-26  (45 of 50 min)
+         45 min  test      Mock
+
+      There was no earlier plan to compare with.
+
+      Doesn't fit
+        Mock: is set for Wed 2027-01-13, but comes 72 days later, on Fri 2027-03-26
+        Quiz: is set for Thu 2027-01-14, but comes 8 days later, on Fri 2027-01-22 #2
+
+      """
+    expect saved_plan()
+      == ["new Fractions 30", "review Fractions 5", "sit Oral 10", "sit Quiz 20", "sit Mock 45"]
+  })
+}
+
+test "a late test is named ahead of its short topics, unless it's done" with scenarios {
+  term = """
+    gaps 2 days
+
+    topic Fractions | 30 min
+
+    test Baseline | 2026-12-14 | 15 min
+    test Final | 2026-03-26 | 30 min | all topics
+
+    lesson 2027-01-08 | 35 min | taught
+      sit Baseline | 15 min
+    lesson 2027-01-11 | 35 min
+    lesson 2027-01-13 | 35 min
+    lesson 2027-01-15 | 35 min
+
+    """
+  with_term(term, () => {
+    expect printed_plan() == """
+      Fri 2027-01-08  (taught, 15 of 35 min)
+         15 min  test      Baseline
+      Mon 2027-01-11  (30 of 35 min)
+         30 min  test      Final
+      Wed 2027-01-13  (30 of 35 min)
+         30 min  new       Fractions
+      Fri 2027-01-15  (5 of 35 min)
+          5 min  review 1  Fractions (after 2 days)
+
+      What moved
+        Final
+          test      was  not planned
+                    now  Mon 2027-01-11
+        Fractions
+          teaching  was  not planned
+                    now  Wed 2027-01-13 (30 min)
+          reviews   was  not planned
+                    now  Fri 2027-01-15
+
+      Doesn't fit
+        Final: is set for Thu 2026-03-26, but comes 291 days later, on Mon 2027-01-11
+        Final: Fractions is 30 min short on Mon 2027-01-11
+
+      """
+    expect saved_plan()
+      == ["sit Baseline 15", "sit Final 30", "new Fractions 30", "review Fractions 5"]
+  })
+}
