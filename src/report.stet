@@ -166,6 +166,14 @@ fn moves_text(term: Term, plan: Plan) -> Text {
   if text.is_empty() { "Nothing moved.\n" } else { "What moved\n{text}" }
 }
 
+// Rule 15: the test is planned more than 7 days after its date.
+spec fn is_late(term: Term, id: Int, outcome: Outcome) -> Bool {
+  outcome is :planned(at, _)
+    and term.exams.get(id) is some(exam)
+    and term.lessons.get(at) is some(lesson)
+    and lesson.date.day_number() > exam.date.day_number() + 7
+}
+
 fn exam_misfits(term: Term, id: ExamId, outcome: Outcome) -> List<Text> {
   (name, exam) = (exam_name(term, id), term.exams[id])
   match outcome {
@@ -188,6 +196,10 @@ fn exam_misfits(term: Term, id: ExamId, outcome: Outcome) -> List<Text> {
 }
 
 fn misfits_text(term: Term, plan: Plan) -> Text {
+  claim if result == "Everything fits.\n" {
+    every id, outcome in plan.outcomes { not is_late(term, id, outcome) }
+  }
+
   var lines = List<Text>()
   for id, outcome in plan.outcomes { lines.append(exam_misfits(term, id, outcome)) }
   for each in plan.left_out { lines.push(left_out_text(term, each)) }

@@ -213,6 +213,12 @@ fn expected_exam_misfits(term: Term) -> List<Text> {
     }
 
     seats[at].push(Activity { work: :sit(id), minutes: exam.minutes })
+    delay = term.lessons[at].date.day_number() - exam.date.day_number()
+    if delay >= 8 {
+      comes = "comes {delay} days later, on {label_of(term, at)}"
+      lines.push("  {exam.name}: is set for {day_text(exam.date)}, but {comes}")
+    }
+
     for topic_id, topic in term.topics {
       short = minutes_short(term, topic_id, at)
       if short == 0 or not exam.covers.has(topic_id) { continue }
@@ -553,7 +559,7 @@ test "generated terms reach every kind of reason, and of note on a review or a t
     expect printed.any(line => line.contains(words))
   }
 
-  for words in ["min short on", "has room", "need the time", "has E"] {
+  for words in ["min short on", "has room", "need the time", "has E", "comes 8 days later"] {
     expect printed.any(line => line.contains(words))
   }
 }
