@@ -23,6 +23,7 @@ None.
 12. Leeway only adds reviews. Everything that would be planned without it stays where it is.
 13. No review is planned more than my leeway sooner than my gap for it.
 14. When I put `#` and any remark before a lesson's line, its work never counts toward another lesson.
+15. I'm told of every test that's planned more than 7 days after its date.
 
 ## Other rules
 - The clock is never read. Only the marks say what's past, so an unmarked lesson before a taught one

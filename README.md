@@ -122,6 +122,11 @@ want to list that topic earlier or move the test. "Doesn't fit" then begins with
     Unit 1: Fractions is 20 min short on Fri 2027-01-15
     Mock: needs 90 min, but no lesson on or after Sat 2027-01-16 has room
 
+**A test that's planned more than 7 days after its date** keeps its lesson, but is named there too, in
+its turn among the tests and ahead of its own short topics. One that's done never is.
+
+    Mock: is set for Wed 2027-01-13, but comes 72 days later, on Fri 2027-03-26
+
 "What moved" lists tests first. One that you've removed comes at the end, with any removed topics.
 
 ## How it plans
@@ -174,9 +179,12 @@ src/planner.stet):
   ahead of it leave room, and is named as having no lesson only if there's none.
 - For each planned test, the plan has the true number of minutes that each covered topic is short.
 
-It's also proved that a dry run writes no file. That `--dry-run` asks for one is only tested.
+**Also proved:**
+- A dry run writes no file. That `--dry-run` asks for one is only tested.
+- The report's last section is never "Everything fits." if a test is planned more than 7 days after
+  its date. That each such test gets its own line, and what that says, is only tested.
 
-**Where those proofs stop:**
+**Where the planner's proofs stop:**
 - They begin with the term as it was read and end with the plan in memory. Of the reader, only the
   order of the lessons is proved, and not that of the tests. Writing the file and wording the report
   aren't proved.

@@ -9,6 +9,9 @@ import ./progress { Progress }
 import ./teaching { Part }
 import ./term { Activity, ExamId, Lesson, Term, TopicId }
 
+// A test that's planned more days than this after its date is named under "Doesn't fit".
+const max_exam_delay = 7
+
 fn date_label(date: Date) -> Text { zone.format("%a %F", date.start_of_day()) }
 
 fn days_label(days: Int) -> Text { days.with_noun("day", "days") }
@@ -180,10 +183,17 @@ fn exam_misfits(term: Term, id: ExamId, outcome: Outcome) -> List<Text> {
     :done => []
     :planned(at, minutes_short) => {
       var lines = List<Text>()
+      lesson = lesson_label(term.lessons, at)
+      delay = term.lessons[at].date.day_number() - exam.date.day_number()
+      if delay > max_exam_delay {
+        date = date_label(exam.date)
+        lines.push("{name}: is set for {date}, but comes {days_label(delay)} later, on {lesson}")
+      }
+
       for index, minutes in minutes_short {
         if minutes == 0 { continue }
         topic = topic_name(term, exam.covers[index])
-        lines.push("{name}: {topic} is {minutes} min short on {lesson_label(term.lessons, at)}")
+        lines.push("{name}: {topic} is {minutes} min short on {lesson}")
       }
 
       lines
