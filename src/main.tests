@@ -1361,3 +1361,39 @@ test "a late test is named ahead of its short topics, unless it's done" with sce
       == ["sit Baseline 15", "sit Final 30", "new Fractions 30", "review Fractions 5"]
   })
 }
+
+test "comments keep their places in a lesson whose plan is the same" with scenarios {
+  term = """
+    gaps 2 days
+
+    topic Fractions | 30 min
+    topic Angles | 20 min
+
+    lesson 2027-01-11 | 50 min
+      # bring rulers
+      new Fractions | 30 min
+      # the one above is hard
+      new Angles | 20 min
+      # collect homework
+    lesson 2027-01-14 | 50 min
+      review Fractions | 5 min
+      review Angles | 5 min
+
+    """
+  with_term(term, () => {
+    expect printed_plan() == """
+      Mon 2027-01-11  (50 of 50 min)
+         30 min  new       Fractions
+         20 min  new       Angles
+      Thu 2027-01-14  (10 of 50 min)
+          5 min  review 1  Fractions (after 3 days)
+          5 min  review 1  Angles (after 3 days)
+
+      Nothing moved.
+
+      Everything fits.
+
+      """
+    expect read_file("term.txt") == term
+  })
+}
