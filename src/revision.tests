@@ -162,11 +162,12 @@ fn respelled(edit rng: Rng, line: Str) -> Text {
 
 // The same term as a teacher might really keep it. The seed decides everything but the plan's own
 // lines, so two files that differ only in their plans come out with the same layout. An indented
-// comment goes above the plan if `is_edited`, and otherwise below, where a run leaves it.
-fn untidy(seed: u64, file: Str, is_edited: Bool) -> Text {
-  var rng = random.new(seed), lines = List<Text>()
+// comment goes above a lesson's lines if they're as in `given`, and otherwise below them.
+fn untidy(seed: u64, file: Str, given: Str) -> Text {
+  var rng = random.new(seed), same_rng = random.new(seed), lines = List<Text>()
+  given_blocks = shuffled(edit same_rng, blocks_of(given))
   fillers: List<Text> = ["", " \t", "# new T0 | 5", "# lesson 2027-12-01 | 50 | taught", "#é"]
-  for block in shuffled(edit rng, blocks_of(file)) {
+  for at, block in shuffled(edit rng, blocks_of(file)) {
     for _ in 0..rng.below(3) { lines.push(fillers[rng.below(fillers.size)]) }
     lines.push(respelled(edit rng, block.head))
     notes: List<Text> = if rng.below(3) == 0 { ["  # review T0 | 5"] } else { [] }
@@ -176,9 +177,7 @@ fn untidy(seed: u64, file: Str, is_edited: Bool) -> Text {
       block.under
     }
 
-    lines.append(
-      if is_edited or block.head.ends_with("taught") { notes + under } else { under + notes }
-    )
+    lines.append(if block == given_blocks[at] { notes + under } else { under + notes })
   }
 
   lines.push(if rng.below(2) == 0 { "" } else { "# No line ending" })
@@ -192,13 +191,67 @@ test "an untidy file gets the same plan as a tidy one, and keeps every other byt
   var file = random_term(edit rng)
   loop {
     tidy = revise(file)
-    expect revise(untidy(seed, file, is_edited: true))
-      == Revision { file: untidy(seed, tidy.file, is_edited: false), report: tidy.report }
+    expect revise(untidy(seed, file, given: file))
+      == Revision { file: untidy(seed, tidy.file, given: file), report: tidy.report }
     if not file.lines().any(is_open_lesson) { return }
 
     var lines = lines_of(tidy.file)
     for _ in 0..1 + rng.below(3) { live_through_a_lesson(edit rng, edit lines) }
     file = lines.join("\n") + "\n"
+  }
+}
+
+// Edits the plan under a lesson by hand. Some of these edits leave it the same plan.
+fn tamper(edit rng: Rng, edit under: List<Text>) {
+  if under.is_empty() { return }
+  at = rng.below(under.size)
+  match rng.below(12) {
+    0 => _ = under.remove(at)
+    1 => under.insert(at, "  new Removed | 5 min")
+    2..=5 => under.swap(at, rng.below(under.size))
+    6..=8 => under[at] = under[at].replace(" min", "0 min")
+    else => under[at] = under[at].lower_ascii().replace(" | ", "|")
+  }
+}
+
+// A planned term that's partly taught, with some plans edited and comments anywhere among them.
+fn annotated_term(seed: u64) -> Text {
+  var rng = random.new(seed), text = ""
+  var lines = lines_of(revise(random_term(edit rng)).file)
+  for _ in 0..rng.below(4) { live_through_a_lesson(edit rng, edit lines) }
+  marked = lines.join("\n")
+  var blocks = blocks_of(if rng.below(4) == 0 { marked } else { revise(marked).file })
+  for edit block in blocks {
+    if is_open_lesson(block.head) and rng.below(4) == 0 { tamper(edit rng, edit block.under) }
+    for number in 0..rng.below(4) {
+      block.under.insert(rng.below(block.under.size + 1), "  # Note {number}")
+    }
+
+    for line in [block.head] + block.under { text.add("{line}\n") }
+  }
+
+  text
+}
+
+fn is_comment(line: Str) -> Bool { line.starts_with("  #") }
+
+// The lines under it, whatever their case and spacing.
+fn Block.plain_lines(self) -> List<Text> {
+  @under.map(line => if is_comment(line) { line } else { line.lower_ascii().replace(" ", "") })
+}
+
+fn Block.work(self) -> List<Text> { @plain_lines().filter(line => not is_comment(line)) }
+
+test "comments stay in place if their lesson's plan is the same, or else go below it" (seed: u64) {
+  file = annotated_term(seed)
+  (was, now) = (blocks_of(file), blocks_of(revise(file).file))
+  expect now.map(block => block.head) == was.map(block => block.head)
+  for at, block in was {
+    if now[at].work() == block.work() {
+      expect now[at].plain_lines() == block.plain_lines()
+    } else {
+      expect now[at].plain_lines() == now[at].work() + block.under.filter(line => is_comment(line))
+    }
   }
 }
 
