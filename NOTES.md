@@ -38,6 +38,8 @@ None.
   `all topics` twice.
 - A lesson's `new`, `review` and `sit` lines end at a blank line, a comment at the margin or a lesson
   that's commented out. Any other indented comment may stand among them.
+- A planned line is rewritten with the usual spacing, and with the name as its `topic` or `test` line
+  has it, even when the lesson's plan is the same.
 - Lines end with LF or CRLF. Any other line break inside a line is refused, since a comment would
   hide what follows it.
 - A taught lesson that names an unknown topic is refused, so a renamed topic isn't taught twice.

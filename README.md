@@ -51,6 +51,10 @@ went differently, correct them: delete what you didn't get to, add what you did,
 minutes, and the rest of that topic is planned again. If a topic went faster than expected, lower
 the minutes on its `topic` line too. The lines under other lessons are replaced on every run.
 
+You can write indented comments among those lines. When a lesson's plan comes out the same, in order
+and minutes too, each comment keeps its place, whatever happens in other lessons. A name's case or
+spacing is no change. When its plan changes, its comments go below the new lines.
+
 If you comment out a lesson's line, comment out or delete the lines under it too. Otherwise the file
 is refused, so that they can't count toward the lesson above. A comment counts as a commented-out
 lesson if it has `lesson`, a date and `|` in a row anywhere in it, whatever the case or spacing, as
@@ -224,7 +228,7 @@ as it was.
   early reviews take the latest lessons in turn, that no other line of "Doesn't fit" changes, that
   notes allow for the leeway, and that an early review moves nothing when it's taught as planned.
 - On generated files: that neither a commented-out lesson, with any remark before it, nor an unusual
-  line break is misread.
+  line break is misread, and that comments keep their places in a lesson whose plan is the same.
 - On examples: reading the file, which split is preferred, the printed plan and summary, and saving
   a file that has a hard link or whose report is lost.
 - By simulation: that a crash while saving leaves the old file or the new one, that two runs at once

@@ -181,6 +181,7 @@ fn read_activity(edit term: Term, keyword: Keyword, line: Line, names: Names) {
     verb = if keyword == :sit { "sat" } else { "taught" }
     fail line.mistake("\"{name}\" was {verb}, but there's no such {noun}; was it renamed?")
   } else {
+    lesson.lists_dropped = true
     _ = term.dropped.add(Dropped { name, noun })
   }
 }

@@ -57,7 +57,14 @@ pub data Lesson {
   status: Status = :open,
   // What was really taught, if the lesson is marked so. Otherwise it's only a plan.
   activities: List<Activity> = [],
+  // Whether the file also listed a dropped topic or test under it, which `activities` leaves out.
+  lists_dropped: Bool = false,
   line_number: Int,
+}
+
+// Whether `planned` has just the work that the file listed here, in order and minutes too.
+pub fn Lesson.is_unchanged_in(self, planned: Lesson) -> Bool {
+  not @lists_dropped and @activities == planned.activities
 }
 
 pub fn Lesson.used_minutes(self) -> Int { @activities.sum(activity => activity.minutes) }

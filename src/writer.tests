@@ -43,3 +43,17 @@ test "keeps a byte order mark and Windows line endings, and ends an unfinished l
       + "lesson 2027-01-12 | 30\r\n  new É | 10 min\r\n"
   expect rewritten("") == ""
 }
+
+test "a plan that's only spelled differently is tidied around its comments" {
+  newline = each("\n", "\r\n")
+  start = "topic Place value | 20\ntopic B | 5\nlesson 2027-01-11 | 50\n  # First\n"
+  before = start + "NEW place  VALUE|20\n\t# Hard\n  new b | 5"
+  after = start + "  new Place value | 20 min\n\t# Hard\n  new B | 5 min\n"
+  expect rewritten(before.replace("\n", newline)) == after.replace("\n", newline)
+}
+
+test "a plan that only loses a removed topic has changed, so its comments go below" {
+  start = "topic A | 20\nlesson 2027-01-11 | 50\n"
+  expect rewritten(start + "  # First\n  new A | 20 min\n  new Dropped | 5 min\n")
+    == start + "  new A | 20 min\n  # First\n"
+}
