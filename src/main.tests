@@ -1397,3 +1397,62 @@ test "comments keep their places in a lesson whose plan is the same" with scenar
     expect read_file("term.txt") == term
   })
 }
+
+test "lessons whose order or minutes changed are listed, if nothing else moved" with scenarios {
+  term = """
+    gaps 2 days
+    review-length 10 min
+
+    topic Angles | 20 min
+    topic Fractions | 30 min
+    topic Ratio | 50 min
+
+    test Quiz | 2027-01-15 | 25 min
+
+    lesson 2027-01-11 | 50 min
+      new Fractions | 30 min
+      new Angles | 20 min
+    lesson 2027-01-12 | 50 min
+      new RATIO | 50 min
+    lesson 2027-01-13 | 50 min
+      review Fractions | 5 min
+      review Angles | 5 min
+    lesson 2027-01-14 | 50 min
+      review Ratio | 5 min
+    lesson 2027-01-15 | 50 min
+      sit Quiz | 20 min
+
+    """
+  with_term(term, () => {
+    expect printed_plan() == """
+      Mon 2027-01-11  (50 of 50 min)
+         20 min  new       Angles
+         30 min  new       Fractions
+      Tue 2027-01-12  (50 of 50 min)
+         50 min  new       Ratio
+      Wed 2027-01-13  (20 of 50 min)
+         10 min  review 1  Angles (after 2 days)
+         10 min  review 1  Fractions (after 2 days)
+      Thu 2027-01-14  (10 of 50 min)
+         10 min  review 1  Ratio (after 2 days)
+      Fri 2027-01-15  (25 of 50 min)
+         25 min  test      Quiz
+
+      What moved
+        Mon 2027-01-11: order or minutes changed
+        Wed 2027-01-13: order or minutes changed
+        Thu 2027-01-14: order or minutes changed
+        Fri 2027-01-15: order or minutes changed
+
+      Everything fits.
+
+      """
+    expect saved_plan() == [
+      "new Angles 20, new Fractions 30",
+      "new Ratio 50",
+      "review Angles 10, review Fractions 10",
+      "review Ratio 10",
+      "sit Quiz 25",
+    ]
+  })
+}
