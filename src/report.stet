@@ -154,6 +154,12 @@ fn exam_move_text(term: Term, move: ExamMove) -> Text {
 }
 
 fn moves_text(term: Term, plan: Plan) -> Text {
+  // Rule 16, as far as the lessons' work goes.
+  claim if result == "Nothing moved.\n" {
+    term.dropped.is_empty()
+      and every at, lesson in term.lessons { plan.lessons[at].activities == lesson.activities }
+  }
+
   if term.dropped.is_empty() and term.lessons.all(lesson => lesson.activities.is_empty()) {
     return "There was no earlier plan to compare with.\n"
   }

@@ -255,6 +255,44 @@ test "comments stay in place if their lesson's plan is the same, or else go belo
   }
 }
 
+// Checks the summary against what happened to the file, and returns it.
+fn checked_summary(seed: u64) -> Text {
+  file = annotated_term(seed)
+  run = revise(file)
+  was = blocks_of(file).filter(block => block.head.starts_with("lesson"))
+  now = blocks_of(run.file).filter(block => block.head.starts_with("lesson"))
+  headings = run.report.lines().filter(line => line.contains("  ("))
+  var changes = ""
+  for at, block in was {
+    if now[at].work() == block.work() { continue }
+    changes.add("\n  {headings[at].cut_text("  (").0}: order or minutes changed")
+  }
+
+  sections = run.report.split_text("\n\n")
+  summary = sections[sections.size - 2]
+  if ["no earlier plan", "  was  ", "removed"].any(words => summary.contains(words)) {
+    expect not summary.contains("order or minutes")
+  } else if changes.is_empty() {
+    expect summary == "Nothing moved."
+    expect now.map(block => block.plain_lines()) == was.map(block => block.plain_lines())
+  } else {
+    expect summary == "What moved" + changes
+  }
+
+  summary
+}
+
+test "the summary is Nothing moved only if all work and comments are as they were" (seed: u64) {
+  _ = checked_summary(seed)
+}
+
+test "generated edits reach every kind of summary" {
+  summaries = List.filled_by(300, seed => checked_summary(u64(seed)))
+  for words in ["no earlier plan", "  was  ", "removed", "Nothing moved", "#2: order or minutes"] {
+    expect summaries.any(summary => summary.contains(words))
+  }
+}
+
 fn refused_line(file: Str) -> Int? {
   _ = revise(file) catch e { return e.line_number }
   none
