@@ -24,6 +24,8 @@ None.
 13. No review is planned more than my leeway sooner than my gap for it.
 14. When I put `#` and any remark before a lesson's line, its work never counts toward another lesson.
 15. I'm told of every test that's planned more than 7 days after its date.
+16. When I'm told "Nothing moved.", every lesson holds the same work, in the same order and for the
+    same minutes, and my comments are where I put them.
 
 ## Other rules
 - The clock is never read. Only the marks say what's past, so an unmarked lesson before a taught one
@@ -72,4 +74,4 @@ None.
   for a test, the lesson is filled instead, so 55 min in lessons of 50 and 8 become 50 and 5. If
   there's time for only some topics to hold back, the earlier ones do.
 - The summary compares with the plan in the file, so a lesson whose date is edited takes its lines
-  along, and that isn't listed as a move. Nor is a change to a test's length.
+  along, and that isn't listed as a move.

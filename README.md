@@ -55,6 +55,13 @@ You can write indented comments among those lines. When a lesson's plan comes ou
 and minutes too, each comment keeps its place, whatever happens in other lessons. A name's case or
 spacing is no change. When its plan changes, its comments go below the new lines.
 
+"What moved" lists the topics and tests that moved. If there are none, but some lessons' lines changed
+in order or minutes, a test's minutes included, it lists those lessons instead. So "Nothing moved."
+means that every lesson has the same plan as the file had for it.
+
+    What moved
+      Mon 2027-01-11: order or minutes changed
+
 If you comment out a lesson's line, comment out or delete the lines under it too. Otherwise the file
 is refused, so that they can't count toward the lesson above. A comment counts as a commented-out
 lesson if it has `lesson`, a date and `|` in a row anywhere in it, whatever the case or spacing, as
@@ -187,6 +194,9 @@ src/planner.stet):
 - A dry run writes no file. That `--dry-run` asks for one is only tested.
 - The report's last section is never "Everything fits." if a test is planned more than 7 days after
   its date. That each such test gets its own line, and what that says, is only tested.
+- The summary is "Nothing moved." only if every lesson has the work that was read for it, in the same
+  order and for the same minutes. That it's printed whenever that's so, that your comments then stay
+  put, and what any other summary lists, are only tested.
 
 **Where the planner's proofs stop:**
 - They begin with the term as it was read and end with the plan in memory. Of the reader, only the

@@ -153,11 +153,31 @@ fn exam_move_text(term: Term, move: ExamMove) -> Text {
   "  {exam_name(term, move.exam)}\n{sitting}"
 }
 
+spec fn has_same_work(given: [Lesson], planned: [Lesson]) -> Bool {
+  every at, was in given {
+    planned.get(at) is some(now) and now.activities == was.activities
+  }
+}
+
+// For when no topic or test has moved, so that any change is inside a lesson.
+fn changed_lessons_text(term: Term, plan: Plan) -> Text {
+  claim if result.is_empty() { has_same_work(term.lessons, plan.lessons) }
+
+  var text = ""
+  for at, lesson in term.lessons {
+    invariant if text.is_empty() { has_same_work(term.lessons[..at], plan.lessons) }
+
+    if lesson.is_unchanged_in(plan.lessons[at]) { continue }
+    text.add("  {lesson_label(term.lessons, at)}: order or minutes changed\n")
+  }
+
+  text
+}
+
 fn moves_text(term: Term, plan: Plan) -> Text {
   // Rule 16, as far as the lessons' work goes.
   claim if result == "Nothing moved.\n" {
-    term.dropped.is_empty()
-      and every at, lesson in term.lessons { plan.lessons[at].activities == lesson.activities }
+    term.dropped.is_empty() and has_same_work(term.lessons, plan.lessons)
   }
 
   if term.dropped.is_empty() and term.lessons.all(lesson => lesson.activities.is_empty()) {
@@ -172,6 +192,7 @@ fn moves_text(term: Term, plan: Plan) -> Text {
     text.add("  {name}\n    removed, as it's no longer a {dropped.noun}\n")
   }
 
+  if text.is_empty() { text = changed_lessons_text(term, plan) }
   if text.is_empty() { "Nothing moved.\n" } else { "What moved\n{text}" }
 }
 
