@@ -1,3 +1,5 @@
+import random { Rng }
+
 fn mistake_in(text: Str) -> Text {
   _ = read_term(text) catch e { return "{e.line_number else 0}: {e.message}" }
   "no mistake"
@@ -218,4 +220,45 @@ test "a sit line names a test, and has to name a known one if its lesson is taug
     == "5: \"X\" was taught, but there's no such topic; was it renamed?"
   expect mistake_in("{start}\nsit X") == "5: expected \"sit TEST | 10 min\""
   expect mistake_in("{start}\n\nsit X | 7") == "6: a \"sit\" line has to be right under its lesson"
+}
+
+// Whether two names are taken as one, which has to be the same wherever names are compared.
+fn is_one_name(a: Str, b: Str) -> Bool {
+  (topic, exam) = ("topic {a} | 5\n", "test {a} | 2027-01-15 | 5\n")
+  (open, taught) = ("lesson 2027-01-11 | 50\n", "lesson 2027-01-11 | 50 | taught\n")
+  references = [
+    "{topic}topic Other | 5 | after {b}",
+    "{topic}test Other | 2027-01-15 | 5 | covers {b}",
+    "{topic}{taught}new {b} | 5",
+    "{topic}{taught}review {b} | 5",
+    "{exam}{taught}sit {b} | 5",
+  ]
+  repeats = ["{topic}topic {b} | 5", "{exam}topic {b} | 5", "{exam}test {b} | 2027-01-15 | 5"]
+  removals = ["{open}new {a} | 5\nreview {b} | 5", "{open}sit {a} | 5\nsit {b} | 5"]
+  answers = references.map(file => mistake_in(file) == "no mistake")
+    + repeats.map(file => mistake_in(file).contains("there's already"))
+    + removals.map(file => read_term(file).dropped.size == 1)
+  expect answers.all(answer => answer == answers[0])
+  answers[0]
+}
+
+// Letters that change in other ways with their case, and marks that go above or below a letter.
+fn random_letters(edit rng: Rng) -> Text {
+  pieces: List<Text> = ["i", "İ", "ı", "Ş", "z", "ß", "ﬁ", "ị", "\u{301}", "\u{307}", "\u{323}"]
+  List.filled_by(rng.below(4), _ => pieces[rng.below(pieces.size)]).join("")
+}
+
+test "I, i, İ and ı are one letter in any name, and case still makes no difference" (seed: u64) {
+  var rng = random.new(seed)
+  (start, end) = (random_letters(edit rng), random_letters(edit rng))
+  for letter in ["I", "i", "İ", "ı"] {
+    name = "{start}{letter}{end}"
+    forms = [name, unicode.lower(name), unicode.upper(name), unicode.nfc(name), unicode.nfd(name)]
+    expect is_one_name("{start}i{end}", forms[rng.below(forms.size)])
+  }
+}
+
+test "every other accent or dot still tells names apart" {
+  (a, b) = each(("ş", "s"), ("î", "i"), ("Í", "İ"), ("ị", "ı"), ("iż", "iz"), ("í\u{307}", "í"))
+  expect not is_one_name(a, b)
 }
