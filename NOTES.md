@@ -35,7 +35,8 @@ None.
   so `leeway 0` is refused.
 - The leeway comes off my gap, and never off the widening, so rule 4 wins. With `gaps 2, 7`,
   `leeway 3` and a first review after 5 days, the second needs 6 days and not 4, planned or taught.
-- The names of topics and tests match whatever their case and spacing, and can't contain `|`.
+- The names of topics and tests can't contain `|`.
+- A removed topic or test is listed once, as its first line spells it, however its others do.
 - Naming a prerequisite or a covered topic twice is the same as naming it once, and so is saying
   `all topics` twice.
 - A lesson's `new`, `review` and `sit` lines end at a blank line, a comment at the margin or a lesson

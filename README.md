@@ -38,6 +38,10 @@ file that they may not write.
 | `review-length` | 5 min | How long each review takes. |
 | `shortest-part` | 10 min | A topic runs on from one lesson to the next, but not in parts shorter than this. Only its last part may be, if no better split is at hand, and neither it nor a later topic is ever left out just to avoid that. |
 
+The names of topics and tests match whatever their case and spacing. So that Turkish names do too, I,
+i, İ and ı count as one letter. The limit is that Sınır and Sinir are then one name, so a file that has
+both as topics is refused, even an old one, until you rename one of them.
+
 ## As the term goes on
 
 Add `| taught` or `| canceled` to a lesson's line, and run the command again.
@@ -239,6 +243,8 @@ as it was.
   notes allow for the leeway, and that an early review moves nothing when it's taught as planned.
 - On generated files: that neither a commented-out lesson, with any remark before it, nor an unusual
   line break is misread, and that comments keep their places in a lesson whose plan is the same.
+- On generated names: that case, and which of I, i, İ and ı is used, make no difference wherever
+  names are compared.
 - On examples: reading the file, which split is preferred, the printed plan and summary, and saving
   a file that has a hard link or whose report is lost.
 - By simulation: that a crash while saving leaves the old file or the new one, that two runs at once

@@ -52,6 +52,28 @@ pub fn cut_keyword(text: Str) -> (Text, Text)? {
 
 fn single_spaced(text: Str) -> Text { unicode.words(text).list().join(" ") }
 
+const dot_above = '\u{307}'
+
+// Two names are the same if their keys are. It's Unicode's key, but with I, i, İ and ı as one
+// letter, since Turkish pairs them differently. In Unicode's key, İ is an i followed by a dot
+// above.
+pub fn name_key(name: Str) -> Text {
+  folded = unicode.name_key(name)
+  if folded.is_ascii() { return folded }
+
+  var key = "", is_on_i = false
+  for c in unicode.nfd(folded).chars {
+    if is_on_i and c == dot_above { continue }
+    key.push_char(if c == 'ı' { 'i' } else { c })
+    is_on_i = c is 'i' | 'ı' or (is_on_i and goes_before_dot(c))
+  }
+
+  key
+}
+
+// Whether it's a mark, such as a hook below, that Unicode puts between a letter and its dot above.
+fn goes_before_dot(c: Char) -> Bool { unicode.nfd("{dot_above}{c}") == "{c}{dot_above}" }
+
 pub fn Line.mistake(self, message: Str) -> Mistake { Mistake { line_number: @number, message } }
 
 // The value of a line that has just one.

@@ -1,6 +1,5 @@
 // Reads a term file. README.md describes the format.
-import unicode
-import ./fields { Line, Mistake }
+import ./fields { Line, Mistake, name_key }
 import ./term {
   Activity, Days, Dropped, Exam, ExamId, Keyword, Lesson, Status, Term, Topic, TopicId, Work,
   is_in_order,
@@ -17,20 +16,20 @@ fn TopicNames.of(lines: [Line]) -> TopicNames {
     if line.keyword != "topic" { continue }
     name = line.fields[0]
     if names.find(name) is not none { fail line.mistake("there's already a topic \"{name}\"") }
-    names.positions[unicode.name_key(name)] = names.positions.size
+    names.positions[name_key(name)] = names.positions.size
   }
 
   names
 }
 
-fn TopicNames.find(self, name: Str) -> TopicId? { @positions.get(unicode.name_key(name)) }
+fn TopicNames.find(self, name: Str) -> TopicId? { @positions.get(name_key(name)) }
 
 // Finds what an activity's line names.
 type Names { topics: TopicNames, exams: Map<Text, ExamId> = Map() }
 
 fn Names.of(topics: TopicNames, exams: [Exam]) -> Names {
   var names = Names { topics }
-  for id, exam in exams { names.exams[unicode.name_key(exam.name)] = id }
+  for id, exam in exams { names.exams[name_key(exam.name)] = id }
   names
 }
 
@@ -38,7 +37,7 @@ fn Names.work(self, keyword: Keyword, name: Str) -> Work? {
   match keyword {
     :new => :new(try @topics.find(name))
     :review => :review(try @topics.find(name))
-    :sit => :sit(try @exams.get(unicode.name_key(name)))
+    :sit => :sit(try @exams.get(name_key(name)))
   }
 }
 
@@ -128,7 +127,7 @@ fn read_exams(lines: [Line], names: TopicNames) -> List<Exam> {
   for line in lines {
     if line.keyword != "test" { continue }
     exam = read_exam(line, names)
-    if not seen.add(unicode.name_key(exam.name)) {
+    if not seen.add(name_key(exam.name)) {
       fail line.mistake("there's already a test \"{exam.name}\"")
     }
 
@@ -182,7 +181,7 @@ fn read_activity(edit term: Term, keyword: Keyword, line: Line, names: Names) {
     fail line.mistake("\"{name}\" was {verb}, but there's no such {noun}; was it renamed?")
   } else {
     lesson.lists_dropped = true
-    _ = term.dropped.add(Dropped { name, noun })
+    _ = term.dropped.get_or_insert((copy noun, name_key(name)), Dropped { name, noun })
   }
 }
 

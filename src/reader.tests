@@ -1,4 +1,5 @@
 import random { Rng }
+import unicode
 
 fn mistake_in(text: Str) -> Text {
   _ = read_term(text) catch e { return "{e.line_number else 0}: {e.message}" }
@@ -117,7 +118,7 @@ test "reads each lesson's mark, and the lines under it" {
   expect term.lessons.map(lesson => lesson.status) == [:taught, :canceled, :canceled, :open]
   expect term.lessons[0].activities
     == [Activity { work: :new(0), minutes: 30 }, Activity { work: :review(0), minutes: 5 }]
-  expect term.dropped.keys() == [Dropped { name: "Circles", noun: "topic" }]
+  expect term.dropped.values() == [Dropped { name: "Circles", noun: "topic" }]
 }
 
 test "refuses a record of teaching that it would have to guess at" {
@@ -213,7 +214,7 @@ test "a sit line names a test, and has to name a known one if its lesson is taug
   start = "topic A | 5\ntest Y | 2027-02-01 | 9\ntest X | 2027-01-15 | 30\nlesson 2027-01-11 | 50"
   expect read_term("{start} | taught\nSit y | 7").lessons[0].activities
     == [Activity { work: :sit(1), minutes: 7 }]
-  expect read_term("{start}\nsit Z | 7").dropped.keys() == [Dropped { name: "Z", noun: "test" }]
+  expect read_term("{start}\nsit Z | 7").dropped.values() == [Dropped { name: "Z", noun: "test" }]
   expect mistake_in("{start} | taught\nsit A | 7")
     == "5: \"A\" was sat, but there's no such test; was it renamed?"
   expect mistake_in("{start} | taught\nnew X | 7")

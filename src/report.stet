@@ -187,7 +187,7 @@ fn moves_text(term: Term, plan: Plan) -> Text {
   var text = ""
   for move in moves.find_exam_moves(term, plan.lessons) { text.add(exam_move_text(term, move)) }
   for move in moves.find_moves(term, plan.lessons) { text.add(move_text(term, move)) }
-  for dropped in term.dropped {
+  for _, dropped in term.dropped {
     name = printf.replace_control_chars(dropped.name)
     text.add("  {name}\n    removed, as it's no longer a {dropped.noun}\n")
   }

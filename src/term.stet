@@ -100,10 +100,10 @@ pub data Term {
   review_minutes: Minutes = 5,
   shortest_part: Minutes = 10,  // the least of a topic that's worth splitting off
   topics: List<Topic> = [],
-  exams: List<Exam> = [],      // in order of date, and then as listed
-  lessons: List<Lesson> = [],  // in date order
-  dropped: Set<Dropped> = Set(),
-  plan_lines: Set<Int> = Set(),  // the numbers of the lines that hold the last plan
+  exams: List<Exam> = [],                       // in order of date, and then as listed
+  lessons: List<Lesson> = [],                   // in date order
+  dropped: Map<(Text, Text), Dropped> = Map(),  // by the noun and the name's key
+  plan_lines: Set<Int> = Set(),                 // the numbers of the lines that hold the last plan
 }
 
 // Every topic comes once, and after all of its prerequisites.
