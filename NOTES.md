@@ -48,6 +48,7 @@ None.
 - A taught lesson that names an unknown topic is refused, so a renamed topic isn't taught twice.
 - If a taught lesson itself breaks a rule (it ran over, or took a topic before its prerequisite),
   rule 1 wins: the lesson stays and gets a note. Rules 2 to 4 bind only what is still to be taught.
+- Raising a finished topic's minutes makes it unfinished, so its taught reviews no longer count.
 - Teaching a topic again restarts its reviews. Those before it keep their numbers and any notes.
 - Notes on taught lessons come in the order of the lessons and their lines. A review gets at most
   one, and if its topic wasn't finished, that's what the note says. A test's notes come in the

@@ -50,6 +50,10 @@ Add `| taught` or `| canceled` to a lesson's line, and run the command again.
       new Fractions | 45 min
     lesson 2027-01-13 | 50 min | canceled
 
+**Mark a lesson on its own line, and not on a copy.** A repeated `lesson` line is a second lesson on
+that date, shown with `#2`. So a canceled copy cancels nothing, and a taught lesson that's pasted
+twice counts twice.
+
 The lines under a taught lesson are your record, and the command never changes them. If the lesson
 went differently, correct them: delete what you didn't get to, add what you did, or lower the
 minutes, and the rest of that topic is planned again. If a topic went faster than expected, lower

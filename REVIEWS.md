@@ -1,5 +1,8 @@
 # Reviews
 
+Nothing below is still open. The first review's points 1 and 3 are fixed, as are the second's bug and
+its points 2 and 3. The owner has settled the rest as the program behaves.
+
 ## 2027-01-06, of commit 5e91378
 
 **No bug found.**

@@ -1518,3 +1518,11 @@ test "a Turkish topic that's listed again in capitals is refused" with scenarios
     expect read_file("term.txt") == term
   })
 }
+
+test "a repeated lesson line is a second lesson, so a canceled copy cancels nothing"
+    with scenarios {
+  with_term(small_term + "lesson 2027-01-11 | 50 | canceled\n", () => {
+    expect printed_plan().contains("Mon 2027-01-11 #2  (canceled)\n")
+    expect saved_plan() == ["new A 30", ""]
+  })
+}
