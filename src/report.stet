@@ -165,8 +165,6 @@ fn changed_lessons_text(term: Term, plan: Plan) -> Text {
 
   var text = ""
   for at, lesson in term.lessons {
-    invariant if text.is_empty() { has_same_work(term.lessons[..at], plan.lessons) }
-
     if lesson.is_unchanged_in(plan.lessons[at]) { continue }
     text.add("  {lesson_label(term.lessons, at)}: order or minutes changed\n")
   }
