@@ -206,10 +206,10 @@ src/planner.stet):
   order and for the same minutes. That it's printed whenever that's so, that your comments then stay
   put, and what any other summary lists, are only tested.
 
-**Where the planner's proofs stop:**
+**Where those proofs stop:**
 - They begin with the term as it was read and end with the plan in memory. Of the reader, only the
   order of the lessons is proved, and not that of the tests. Writing the file and wording the report
-  aren't proved.
+  aren't proved, apart from the two phrases above.
 - They're about runs that finish. That the planner never crashes is only tested.
 - "The time left for it" depends on which topics went ahead and where they were put, and that's only
   tested. "Late enough" counts from where the review before was put. Another arrangement of the term
