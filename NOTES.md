@@ -4,27 +4,27 @@
 None.
 
 ## Rules that must always hold
-1. What I've already taught stays exactly where it was.
+1. What I've already taught stays exactly where it was, and nothing else that I wrote in my file is
+   lost or changed, apart from the plan for lessons not yet taught.
 2. No topic is planned before its prerequisites have been taught in full.
 3. No lesson is given more than its time allows, and a canceled lesson is given nothing.
-4. A topic's reviews are spaced from the day I really taught it, and each gap is wider than the one
-   before, however far a review had to slide.
+4. A topic's reviews are spaced from the day I really taught it. None is planned more than my leeway
+   sooner than my gap for it, and each gap is wider than the one before, however far a review had to
+   slide.
 5. Nothing vanishes: every topic and review is in the plan, or is named with the reason. What's
    named really can't fit in the time left for it, and the reason is true.
 6. If a lesson goes as planned, marking it taught moves nothing, even when it held a test.
-7. What I wrote in my file is never lost or changed, apart from the plan for lessons not yet taught.
-8. Recording a review on the same day as that topic's previous teaching or review never changes
+7. Recording a review on the same day as that topic's previous teaching or review never changes
    what's planned.
-9. Every taught review that doesn't count, or that came too soon, is pointed out to me.
-10. Reviews never cost me a test: no covered topic is shorter for it, or left out of the term, unless
-    it would be so with no reviews planned.
-11. Every test is done, planned whole and no earlier than its date, or named with the reason, and I'm
-    told of every topic that's short for one.
-12. Leeway only adds reviews. Everything that would be planned without it stays where it is.
-13. No review is planned more than my leeway sooner than my gap for it.
-14. When I put `#` and any remark before a lesson's line, its work never counts toward another lesson.
-15. I'm told of every test that's planned more than 7 days after its date.
-16. When I'm told "Nothing moved.", every lesson holds the same work, in the same order and for the
+8. Every taught review that doesn't count, or that came too soon, is pointed out to me.
+9. Reviews never cost me a test: no covered topic is shorter for it, or left out of the term, unless
+   it would be so with no reviews planned.
+10. Every test is done, planned whole and no earlier than its date, or named with the reason. I'm
+    told of every topic that's short for one, and of every test that's planned more than 7 days after
+    its date.
+11. Leeway only adds reviews. Everything that would be planned without it stays where it is.
+12. When I put `#` and any remark before a lesson's line, its work never counts toward another lesson.
+13. When I'm told "Nothing moved.", every lesson holds the same work, in the same order and for the
     same minutes, and my comments are where I put them.
 
 ## Other rules
@@ -33,8 +33,6 @@ None.
 - Lessons may be listed in any order. Two on one date are taken in the file's order.
 - Gaps and the leeway are in calendar days. They and minutes are whole numbers from 1 to 1,000,000,
   so `leeway 0` is refused.
-- The leeway comes off my gap, and never off the widening, so rule 4 wins. With `gaps 2, 7`,
-  `leeway 3` and a first review after 5 days, the second needs 6 days and not 4, planned or taught.
 - The names of topics and tests can't contain `|`.
 - A removed topic or test is listed once, as its first line spells it, however its others do.
 - Naming a prerequisite or a covered topic twice is the same as naming it once, and so is saying

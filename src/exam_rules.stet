@@ -80,7 +80,8 @@ pub spec fn is_true_outcome(term: Term, planned: [Lesson], id: Int, outcome: Out
   }
 }
 
-// Rule 11. Each test has its outcome, and one has no room only if no lesson suits it.
+// Rule 10, apart from naming late tests. Each test has its outcome, and one has no room only if no
+// lesson suits it.
 pub spec fn accounts_for_exams(term: Term, planned: [Lesson], outcomes: [Outcome]) -> Bool {
   seats_exams(term, planned)
     and outcomes.size == term.exams.size

@@ -431,7 +431,7 @@ pub fn make_plan(term: Term) -> Plan {
     every named in result.left_out { rules.is_beyond_leeway(term, result.lessons, named) }
   }
 
-  // Rule 12: leeway only adds reviews to the plan that the same term gets without it.
+  // Rule 11: leeway only adds reviews to the plan that the same term gets without it.
   claim rules.only_adds_reviews(
     plan_at_full_gaps(Term { ..term, leeway: 0 }).lessons,
     result.lessons,

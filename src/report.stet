@@ -173,7 +173,7 @@ fn changed_lessons_text(term: Term, plan: Plan) -> Text {
 }
 
 fn moves_text(term: Term, plan: Plan) -> Text {
-  // Rule 16, as far as the lessons' work goes.
+  // Rule 13, as far as the lessons' work goes.
   claim if result == "Nothing moved.\n" {
     term.dropped.is_empty() and has_same_work(term.lessons, plan.lessons)
   }
@@ -194,7 +194,7 @@ fn moves_text(term: Term, plan: Plan) -> Text {
   if text.is_empty() { "Nothing moved.\n" } else { "What moved\n{text}" }
 }
 
-// Rule 15: the test is planned more than 7 days after its date.
+// The test is planned more than 7 days after its date, so rule 10 says that it has to be named.
 spec fn is_late(term: Term, id: Int, outcome: Outcome) -> Bool {
   outcome is :planned(at, _)
     and term.exams.get(id) is some(exam)

@@ -234,8 +234,8 @@ pub spec fn only_adds_reviews(before: [Lesson], after: [Lesson]) -> Bool {
   }
 }
 
-// Rules 1 to 5, 11 and 13 hold, and nothing is left out without cause. A plan that left everything
-// out would fail the last two parts.
+// Rules 1 to 5 and 10 hold, apart from what they say of the file and the report, and nothing is
+// left out without cause. A plan that left everything out would fail the last two parts.
 pub spec fn is_sound(term: Term, plan: Plan) -> Bool {
   respects(term.lessons, plan.lessons)
     and follows_prerequisites(term, plan.lessons)
