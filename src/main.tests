@@ -5,10 +5,8 @@ import server/scenarios {
 }
 
 import system { FakeDisk }
-import ./reader
-
-fn with_term(text: Str, scene: fn()) {
-  scenarios.run(main, autostart: false, files: [("term.txt", text)], scene)
+import ./scenes/helpers {
+  edit_term, expect_refused, printed_after_lessons, printed_plan, saved_plan, small_term, with_term,
 }
 
 test "prints each lesson, and what doesn't fit" with scenarios {
@@ -51,14 +49,11 @@ test "prints each lesson, and what doesn't fit" with scenarios {
 
 test "a mistake in the file exits with 1, and a missing file with 2" with scenarios {
   with_term("\ntopic | 5\n", () => {
-    expect run_command("term.txt")
-      == CommandResult { exit_code: 1, stderr: "sequencer: term.txt:2: the topic has no name\n" }
+    expect_refused("term.txt:2: the topic has no name")
     expect run_command("x")
       == CommandResult { exit_code: 2, stderr: "sequencer: \"x\": no such file or folder\n" }
   })
 }
-
-const small_term = "topic A | 30\nlesson 2027-01-11 | 50\n"
 
 test "saves the plan in the file, unless it's a dry run" with scenarios {
   with_term(small_term, () => {
@@ -71,11 +66,9 @@ test "saves the plan in the file, unless it's a dry run" with scenarios {
 
 test "a file that's refused is left as it is" with scenarios {
   with_term(small_term + "oops", () => {
-    expect run_command("term.txt").exit_code == 1
-    expect read_file("term.txt") == small_term + "oops"
+    expect_refused("term.txt:3: a line can't begin with \"oops\"")
     write_file("term.txt", [0xff, 0xfe])
-    expect run_command("term.txt")
-      == CommandResult { exit_code: 1, stderr: "sequencer: term.txt: save it as UTF-8 text\n" }
+    expect_refused("term.txt: save it as UTF-8 text")
   })
 }
 
@@ -99,18 +92,6 @@ test "two runs at once act as if one ran after the other" with scenarios {
   with_term(small_term, () => check_concurrent("term.txt", each("term.txt", "term.txt -n")))
 }
 
-// Changes the file as a teacher would in an editor.
-fn edit_term(from: Str, to: Str) {
-  text = read_file("term.txt") else panic("the term file is there")
-  expect text.contains(from)
-  write_file("term.txt", text.replace(from, to))
-}
-
-// What a run prints after the lessons.
-fn summary() -> Text {
-  copy (run_command("term.txt").stdout.cut_text("\n\n").1 else "")
-}
-
 test "tells what moved since the last run" with scenarios {
   term = """
     gaps 2
@@ -121,12 +102,13 @@ test "tells what moved since the last run" with scenarios {
     lesson 2027-01-15 | 50
     """
   with_term(term, () => {
-    expect summary() == "There was no earlier plan to compare with.\n\nEverything fits.\n"
+    expect printed_after_lessons()
+      == "There was no earlier plan to compare with.\n\nEverything fits.\n"
     edit_term("2027-01-11 | 50", "2027-01-11 | 50 | taught")
-    expect summary() == "Nothing moved.\n\nEverything fits.\n"
+    expect printed_after_lessons() == "Nothing moved.\n\nEverything fits.\n"
 
     edit_term("2027-01-13 | 50", "2027-01-13 | 50 | canceled")
-    expect summary() == """
+    expect printed_after_lessons() == """
       What moved
         Angles
           reviews   was  Wed 2027-01-13
@@ -143,7 +125,7 @@ test "tells what moved since the last run" with scenarios {
       """
 
     edit_term("topic Circles | 45 | after Angles", "")
-    expect summary()
+    expect printed_after_lessons()
       == "What moved\n  Circles\n    removed, as it's no longer a topic\n\nEverything fits.\n"
   })
 }
@@ -157,7 +139,7 @@ test "a taught lesson that breaks the rules is kept, with a note" with scenarios
       new B\u{1b} | 30
     """
   with_term(term, () => {
-    expect summary().starts_with("""
+    expect printed_after_lessons().starts_with("""
       Kept as taught, but worth checking
         Mon 2027-01-11 lists 35 min, but was 30 min long
         Mon 2027-01-11 reviews A before it was finished, so that review doesn't count
@@ -171,7 +153,8 @@ test "a taught lesson that breaks the rules is kept, with a note" with scenarios
 
 test "a lesson marked taught before it was ever planned gets a note" with scenarios {
   with_term("topic A | 30\nlesson 2027-01-11 | 30 | taught\n", () => {
-    expect summary().contains("Mon 2027-01-11 lists nothing, so no topic counts as taught in it\n")
+    expect printed_after_lessons()
+      .contains("Mon 2027-01-11 lists nothing, so no topic counts as taught in it\n")
   })
 }
 
@@ -185,33 +168,12 @@ test "says when the time that's left is too broken up, or too full for a review"
     lesson 2027-01-12 | 9
     """
   with_term(term, () => {
-    expect summary().ends_with("""
+    expect printed_after_lessons().ends_with("""
       Doesn't fit
         A, review 1: needs a gap of 1 day from Mon 2027-01-11, but no lesson that late has 10 min free
         B: needs 12 min, but the 18 min left for it after A can't be used without a part shorter than 10 min
 
       """)
-  })
-}
-
-// All that a run prints, which has to succeed.
-fn printed_plan() -> Text {
-  run = run_command("term.txt")
-  expect (run.exit_code, run.stderr) == (0, "")
-  run.stdout
-}
-
-// What the file lists under each lesson, in brief.
-fn saved_plan() -> List<Text> {
-  term = reader.read_term(read_file("term.txt") else panic("the term file is there"))
-  term.lessons.map(lesson => {
-    lesson.activities
-      .map(it => match it.work {
-        :new(id) => "new {term.topics[id].name} {it.minutes}"
-        :review(id) => "review {term.topics[id].name} {it.minutes}"
-        :sit(id) => "sit {term.exams[id].name} {it.minutes}"
-      })
-      .join(", ")
   })
 }
 
@@ -393,7 +355,7 @@ test "notes follow the order of the lessons and their lines, one for each review
       review A | 5
     """
   with_term(term, () => {
-    expect summary().starts_with("""
+    expect printed_after_lessons().starts_with("""
       Kept as taught, but worth checking
         Mon 2027-01-11 reviews A again on the same day, so that review doesn't count
         Tue 2027-01-12 reviews A after 1 day, though it needed a gap of 2 days
@@ -527,14 +489,7 @@ test "a test that covers an unknown topic is refused" with scenarios {
     lesson 2027-01-11 | 50 min
     lesson 2027-01-13 | 50 min
     """
-  with_term(term, () => {
-    expect run_command("term.txt") == CommandResult {
-      exit_code: 1,
-      stderr: "sequencer: term.txt:2: there's no topic \"Fractoins\"\n",
-    }
-
-    expect read_file("term.txt") == term
-  })
+  with_term(term, () => expect_refused("term.txt:2: there's no topic \"Fractoins\""))
 }
 
 test "a test that was sat gets a note for each topic that wasn't finished by its line"
@@ -572,7 +527,7 @@ test "a test that was sat gets a note for each topic that wasn't finished by its
 
 test "a test that's removed leaves the plan, as a removed topic does" with scenarios {
   with_term("lesson 2027-01-11 | 50\n  sit Quiz | 20 min\n  new A | 30 min\n", () => {
-    expect summary() == """
+    expect printed_after_lessons() == """
       What moved
         Quiz
           removed, as it's no longer a test
@@ -734,9 +689,9 @@ test "tests that moved are listed first, in order of date, and one that lost its
     lesson 2027-01-12 | 50
     """
   with_term(term, () => {
-    expect summary().ends_with("Everything fits.\n")
+    expect printed_after_lessons().ends_with("Everything fits.\n")
     edit_term("2027-01-11 | 50", "2027-01-11 | 50 | canceled")
-    expect summary() == """
+    expect printed_after_lessons() == """
       What moved
         Early
           test      was  Mon 2027-01-11
@@ -773,7 +728,7 @@ test "a topic is short by what's untaught when its test begins, even if it's lef
     lesson 2027-01-11 | 70
     """
   with_term(term, () => {
-    expect summary().contains("""
+    expect printed_after_lessons().contains("""
       Doesn't fit
         Final: Too long is 480 min short on Mon 2027-01-11 #2
         Final: Late is 40 min short on Mon 2027-01-11 #2
@@ -828,7 +783,7 @@ test "a review passes over a lesson that a test's topic needs" with scenarios {
     ]
 
     first_run = read_file("term.txt")
-    expect summary() == """
+    expect printed_after_lessons() == """
       Nothing moved.
 
       Doesn't fit
@@ -938,11 +893,7 @@ test "a leeway that's set twice is refused" with scenarios {
 
     lesson 2027-01-11 | 50 min
     """
-  with_term(term, () => {
-    expect run_command("term.txt")
-      == CommandResult { exit_code: 1, stderr: "sequencer: term.txt:2: \"leeway\" is set twice\n" }
-    expect read_file("term.txt") == term
-  })
+  with_term(term, () => expect_refused("term.txt:2: \"leeway\" is set twice"))
 }
 
 test "a taught review is judged by its gap less the leeway" with scenarios {
@@ -1002,7 +953,7 @@ test "a taught gap that didn't widen gets its note, whatever the leeway" with sc
       review Angles | 5 min
     """
   with_term(term, () => {
-    expect summary() == """
+    expect printed_after_lessons() == """
       Kept as taught, but worth checking
         Fri 2027-01-15 reviews Angles after 2 days, though it needed a gap of 3 days
 
@@ -1227,14 +1178,10 @@ test "the lines of a lesson that's commented out with a remark are refused" with
       review Angles | 5 min
 
     """
-  with_term(term, () => {
-    expect run_command("term.txt") == CommandResult {
-      exit_code: 1,
-      stderr: "sequencer: term.txt:9: a \"new\" line has to be right under its lesson\n",
-    }
-
-    expect read_file("term.txt") == term
-  })
+  with_term(
+    term,
+    () => expect_refused("term.txt:9: a \"new\" line has to be right under its lesson"),
+  )
 }
 
 test "a comment may mention a lesson, or hide one that has no lines" with scenarios {
@@ -1509,14 +1456,7 @@ test "a Turkish topic that's listed again in capitals is refused" with scenarios
     lesson 2027-01-11 | 50 min
 
     """
-  with_term(term, () => {
-    expect run_command("term.txt") == CommandResult {
-      exit_code: 1,
-      stderr: "sequencer: term.txt:2: there's already a topic \"IŞIK\"\n",
-    }
-
-    expect read_file("term.txt") == term
-  })
+  with_term(term, () => expect_refused("term.txt:2: there's already a topic \"IŞIK\""))
 }
 
 test "a repeated lesson line is a second lesson, so a canceled copy cancels nothing"
