@@ -5,7 +5,7 @@ import system { FakeDisk }
 import server/scenarios {
   CommandResult, check_all_or_nothing, check_concurrent, read_file, run_command, write_file,
 }
-import ./scenes/helpers { expect_refused, small_term, with_term }
+import ./scenes/helpers { expect_refused, printed_plan, saved_plan, small_term, with_term }
 
 test "a mistake in the file exits with 1, and a missing file with 2" with scenarios {
   with_term("\ntopic | 5\n", () => {
@@ -15,12 +15,59 @@ test "a mistake in the file exits with 1, and a missing file with 2" with scenar
   })
 }
 
+test "a file that's missing isn't made" with scenarios {
+  with_term("topic Fractions | 30 min\n", () => {
+    stderr = "sequencer: \"spring.txt\": no such file or folder\n"
+    expect run_command("spring.txt") == CommandResult { exit_code: 2, stderr }
+    expect read_file("spring.txt") is none
+  })
+}
+
 test "saves the plan in the file, unless it's a dry run" with scenarios {
   with_term(small_term, () => {
     preview = run_command("term.txt --dry-run")
     expect read_file("term.txt") == small_term
     expect run_command("term.txt") == preview
     expect read_file("term.txt") == small_term + "  new A | 30 min\n"
+  })
+}
+
+test "a dry run prints the very plan that a real run then saves" with scenarios {
+  term = """
+    gaps 2 days
+
+    topic Decimals | 30 min | after Fractions
+    topic Fractions | 55 min
+
+    lesson 2027-01-11 | 50 min
+    lesson 2027-01-13 | 50 min
+    lesson 2027-01-15 | 50 min
+
+    """
+  report = """
+    Mon 2027-01-11  (45 of 50 min)
+       45 min  new       Fractions (to be continued)
+    Wed 2027-01-13  (40 of 50 min)
+       10 min  more      Fractions
+       30 min  new       Decimals
+    Fri 2027-01-15  (10 of 50 min)
+        5 min  review 1  Fractions (after 2 days)
+        5 min  review 1  Decimals (after 2 days)
+
+    There was no earlier plan to compare with.
+
+    Everything fits.
+
+    """
+  with_term(term, () => {
+    expect run_command("term.txt --dry-run") == CommandResult { exit_code: 0, stdout: report }
+    expect read_file("term.txt") == term
+    expect printed_plan() == report
+    expect saved_plan() == [
+      "new Fractions 45",
+      "new Fractions 10, new Decimals 30",
+      "review Fractions 5, review Decimals 5",
+    ]
   })
 }
 

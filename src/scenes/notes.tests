@@ -224,6 +224,51 @@ test "a gap that didn't widen gets a note, unless the review was an extra one" w
   })
 }
 
+test "an empty and an overfull lesson get notes, but teaching again only restarts the reviews"
+    with scenarios {
+  term = """
+    gaps 2 days
+
+    topic Fractions | 30 min
+
+    lesson 2027-01-08 | 50 min | taught
+    lesson 2027-01-11 | 25 min | taught
+      new Fractions | 30 min
+    lesson 2027-01-13 | 50 min | taught
+      review Fractions | 5 min
+    lesson 2027-01-15 | 50 min | taught
+      new Fractions | 10 min
+    lesson 2027-01-18 | 50 min
+
+    """
+  with_term(term, () => {
+    expect printed_plan() == """
+      Fri 2027-01-08  (taught, 0 of 50 min)
+      Mon 2027-01-11  (taught, 30 of 25 min)
+         30 min  new       Fractions
+      Wed 2027-01-13  (taught, 5 of 50 min)
+          5 min  review 1  Fractions (after 2 days)
+      Fri 2027-01-15  (taught, 10 of 50 min)
+         10 min  more      Fractions
+      Mon 2027-01-18  (5 of 50 min)
+          5 min  review 1  Fractions (after 3 days)
+
+      Kept as taught, but worth checking
+        Fri 2027-01-08 lists nothing, so no topic counts as taught in it
+        Mon 2027-01-11 lists 30 min, but was 25 min long
+
+      What moved
+        Fractions
+          reviews   was  not planned
+                    now  Mon 2027-01-18
+
+      Everything fits.
+
+      """
+    expect read_file("term.txt") == term + "  review Fractions | 5 min\n"
+  })
+}
+
 test "notes follow the order of the lessons and their lines, one for each review" with scenarios {
   term = """
     gaps 2

@@ -1,6 +1,8 @@
 // The plan for topics and their reviews, and the reasons for what doesn't fit.
 import server/scenarios { run_command }
-import ./helpers { printed_after_lessons, printed_plan, saved_plan, small_term, with_term }
+import ./helpers {
+  expect_refused, printed_after_lessons, printed_plan, saved_plan, small_term, with_term,
+}
 
 test "prints each lesson, and what doesn't fit" with scenarios {
   term = """
@@ -68,6 +70,63 @@ test "a repeated lesson line is a second lesson, so a canceled copy cancels noth
   with_term(small_term + "lesson 2027-01-11 | 50 | canceled\n", () => {
     expect printed_plan().contains("Mon 2027-01-11 #2  (canceled)\n")
     expect saved_plan() == ["new A 30", ""]
+  })
+}
+
+test "prerequisites that go round in a circle are refused" with scenarios {
+  term = """
+    topic Fractions | 30 min | after Decimals
+    topic Decimals | 30 min | after Fractions
+
+    lesson 2027-01-11 | 50 min
+
+    """
+  circle = `"Fractions" after "Decimals" after "Fractions"`
+  with_term(term, () => expect_refused("term.txt: prerequisites go round in a circle: {circle}"))
+}
+
+test "an unmarked lesson before a taught one is refused" with scenarios {
+  term = """
+    topic Fractions | 30 min
+
+    lesson 2027-01-11 | 50 min
+    lesson 2027-01-13 | 50 min | taught
+      new Fractions | 30 min
+
+    """
+  message = "mark this lesson taught or canceled, since a later one (2027-01-13) is taught"
+  with_term(term, () => expect_refused("term.txt:3: {message}"))
+}
+
+test "each topic that builds on one that doesn't fit names that one" with scenarios {
+  term = """
+    gaps 2 days
+
+    topic Algebra | 120 min
+    topic Graphs | 20 min | after Algebra
+    topic Slopes | 10 min | after Graphs
+    topic Angles | 30 min
+
+    lesson 2027-01-11 | 50 min
+    lesson 2027-01-13 | 50 min
+
+    """
+  with_term(term, () => {
+    expect printed_plan() == """
+      Mon 2027-01-11  (30 of 50 min)
+         30 min  new       Angles
+      Wed 2027-01-13  (5 of 50 min)
+          5 min  review 1  Angles (after 2 days)
+
+      There was no earlier plan to compare with.
+
+      Doesn't fit
+        Algebra: needs 120 min, but the term has 100 min left for it
+        Graphs: has to come after Algebra, which doesn't fit
+        Slopes: has to come after Algebra, which doesn't fit
+
+      """
+    expect saved_plan() == ["new Angles 30", "review Angles 5"]
   })
 }
 

@@ -91,6 +91,60 @@ test "a test that's removed leaves the plan, as a removed topic does" with scena
   })
 }
 
+test "what's removed is listed last, once and in the file's order, which is kept" with scenarios {
+  term = """
+    gaps 2 days
+
+    topic Fractions | 30 min
+
+    lesson 2027-01-15 | 50 min
+      sit Quiz | 20 min
+    lesson 2027-01-11 | 50 min | cancelled
+      new Fractions | 30 min
+      new Angles | 20 min
+    lesson 2027-01-13 | 50 min
+      review Fractions | 5 min
+      review ANGLES | 5 min
+
+    """
+  saved = """
+    gaps 2 days
+
+    topic Fractions | 30 min
+
+    lesson 2027-01-15 | 50 min
+      review Fractions | 5 min
+    lesson 2027-01-11 | 50 min | cancelled
+    lesson 2027-01-13 | 50 min
+      new Fractions | 30 min
+
+    """
+  with_term(term.replace("\n", "\r\n"), () => {
+    expect printed_plan() == """
+      Mon 2027-01-11  (canceled)
+      Wed 2027-01-13  (30 of 50 min)
+         30 min  new       Fractions
+      Fri 2027-01-15  (5 of 50 min)
+          5 min  review 1  Fractions (after 2 days)
+
+      What moved
+        Fractions
+          teaching  was  Mon 2027-01-11 (30 min)
+                    now  Wed 2027-01-13 (30 min)
+          reviews   was  Wed 2027-01-13
+                    now  Fri 2027-01-15
+        Quiz
+          removed, as it's no longer a test
+        Angles
+          removed, as it's no longer a topic
+
+      Everything fits.
+
+      """
+    expect read_file("term.txt") == saved.replace("\n", "\r\n")
+  })
+}
+
 test "lessons whose order or minutes changed are listed, if nothing else moved" with scenarios {
   term = """
     gaps 2 days
