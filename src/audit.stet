@@ -1,7 +1,6 @@
 // Checks a finished plan against the rules in NOTES.md. It shares no logic with the planner or
 // the writer, so that one slip can't fool both.
-import ./exams { Outcome }
-import ./planner { LeftOut }
+import ./plan { LeftOut, Outcome }
 import ./term { Activity, ExamId, Lesson, Term, TopicId }
 
 pub table Rule  | broken: Str {

@@ -1,8 +1,8 @@
 // Uses the teacher's leeway to add reviews that a finished plan had to leave out. They only take
 // time that the plan left free, so they can't move anything or cost a test.
 import ./exam_rules { accounts_for_exams, is_true_outcome, seats_exams }
-import ./exams { Outcome }
-import ./planner { Due, LeftOut, Plan, changes_only, has_true_reasons, reasons_stay_true }
+import ./plan { Due, LeftOut, Outcome, Plan }
+import ./planner { changes_only, has_true_reasons, reasons_stay_true }
 import ./reviews
 import ./rules {
   is_beyond_leeway, is_complete, is_named, is_sound, is_true_reason, only_adds_reviews,

@@ -1,5 +1,5 @@
 // What's claimed of the tests in a plan. Like rules.stet, it's written apart from the code.
-import ./exams { Outcome }
+import ./plan { Outcome }
 import ./rules { minutes_owed }
 import ./term { Lesson, Term }
 import ./visits { visits }

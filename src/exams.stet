@@ -2,12 +2,10 @@
 import ./exam_rules {
   begins_with_exams, holds_exam, is_seated, is_true_outcome, seats_exams, suits_exam, was_sat,
 }
+import ./plan { Outcome }
 import ./rules { minutes_owed, respects }
 import ./visits { visits, visits_in }
 import ./term { Activity, Exam, Lesson, Term }
-
-// `minutes_short` has, for each topic that the test covers, what's still untaught when it begins.
-pub type Outcome = done | planned(at: Size, minutes_short: List<Int>) | no_room
 
 // The outcome of each of the term's tests in these lessons.
 pub fn outcomes(term: Term, lessons: [Lesson]) -> List<Outcome> {
@@ -48,12 +46,6 @@ pub fn outcomes(term: Term, lessons: [Lesson]) -> List<Outcome> {
   }
 
   found
-}
-
-// Whether some topic is shorter for the test here than in another plan.
-pub fn Outcome.is_shorter_than(self, other: Outcome) -> Bool {
-  (:planned(_, short), :planned(_, other_short)) = (self, other) else return false
-  any index in 0..short.size { short[index] > other_short[index] }
 }
 
 fn first_with_room(lessons: [Lesson], exam: Exam) -> Size? {

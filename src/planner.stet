@@ -2,8 +2,9 @@
 // its reviews before it turns to the next, so new material gets the time that reviews leave.
 // Tests get their time before either, and a review gives way to the topics that they depend on.
 import ./early_reviews
-import ./exams { Outcome }
+import ./exams
 import ./pace { Pace }
+import ./plan { Due, LeftOut, Plan, Reason }
 import ./progress { Progress, is_end_of }
 import ./reviews { LastVisit }
 import ./rules {
@@ -16,42 +17,6 @@ import ./timetable { Timetable }
 import ./visits { taught_visits, teaching_minutes, visits, visits_in }
 
 part proofs/planner
-
-// Why something isn't in the plan. `after` is the last topic ahead that has teaching planned, and
-// the free minutes are counted from the lesson in which it ends.
-pub type Reason =
-  | waits_for(prerequisite: TopicId)
-  | no_time(needed: Int, free: Int, after: TopicId?)
-  | only_scraps(needed: Int, free: Int, after: TopicId?)
-  | term_ends(Due)
-  | lessons_full(Due)
-  | exams_need_time(Due)
-
-pub fn Reason.missing_review(self) -> Due? {
-  match self {
-    :waits_for(_) | :no_time(_, _, _) | :only_scraps(_, _, _) => none
-    :term_ends(due) | :lessons_full(due) | :exams_need_time(due) => due
-  }
-}
-
-// A review that has to come at least `gap` days after the last visit, unless it's given leeway.
-// Later reviews are left out with it.
-pub data Due { number: Int, last: LastVisit, gap: Int }
-
-pub fn Due.of(term: Term, number: Int, last: LastVisit) -> Due {
-  Due { number, last, gap: last.least_gap(term.gaps[number - 1]) }
-}
-
-// The reason to give if no lesson that's late enough has room.
-pub fn Due.lack_of_lessons(self, term: Term) -> Reason {
-  is_in_term = term.lessons.last() is some(lesson) and @last.days_until(lesson.date) >= @gap
-  if is_in_term { :lessons_full(self) } else { :term_ends(self) }
-}
-
-pub data LeftOut { topic: TopicId, reason: Reason }
-
-// `outcomes` has one for each test.
-pub data Plan { lessons: List<Lesson>, left_out: List<LeftOut>, outcomes: List<Outcome> }
 
 type Planner {
   timetable: Timetable,
@@ -383,16 +348,6 @@ fn ending_in_scraps(term: Term, plan: Plan) -> Set<TopicId> {
   }
 
   found
-}
-
-fn Plan.lost_topics(self) -> Set<TopicId> {
-  Set.of(@left_out.filter(named => named.reason.missing_review() is none).map(named => named.topic))
-}
-
-// Whether this plan loses a topic that the other has, or leaves one shorter for a test.
-fn Plan.costs_more_than(self, other: Plan) -> Bool {
-  not other.lost_topics().has_all(@lost_topics())
-    or any id in 0..@outcomes.size { @outcomes[id].is_shorter_than(other.outcomes[id]) }
 }
 
 // Time that a topic holds back is lost to the ones after it. So this starts by filling every

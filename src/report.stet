@@ -2,9 +2,8 @@
 import printf
 import time { Date }
 import zone
-import ./exams { Outcome }
 import ./moves { ExamMove, Move }
-import ./planner { Due, LeftOut, Plan }
+import ./plan { Due, LeftOut, Outcome, Plan }
 import ./progress { Progress }
 import ./teaching { Part }
 import ./term { Activity, ExamId, Lesson, Term, TopicId }

@@ -1,7 +1,7 @@
 // The rules in NOTES.md, as they apply to a whole plan. The planner is proved to keep them. They're
 // written apart from its code and the audit's, so that one slip can't change two of the three.
 import ./exam_rules { accounts_for_exams }
-import ./planner { Due, LeftOut, Plan }
+import ./plan { Due, LeftOut, Plan }
 import ./teaching { cannot_fit }
 import ./term { Lesson, Term, TopicId }
 import ./visits { Visit, last_gap, reviews_since_teaching, taught_visits, teaching_minutes, visits }
