@@ -2,13 +2,12 @@
 // time that the plan left free, so they can't move anything or cost a test.
 import ./exam_rules { accounts_for_exams, is_true_outcome, seats_exams }
 import ./plan { Due, LeftOut, Outcome, Plan }
-import ./planner { changes_only, has_true_reasons, reasons_stay_true }
 import ./reviews
 import ./rules {
   is_beyond_leeway, is_complete, is_named, is_sound, is_true_reason, only_adds_reviews,
 }
 import ./term { Activity, Lesson, Term, is_in_order }
-import ./timetable { Timetable }
+import ./timetable { Timetable, changes_only, has_true_reasons, reasons_stay_true }
 import ./visits { Visit, last_gap, teaching_minutes, visits, visits_in }
 
 part proofs/early_reviews

@@ -1,8 +1,7 @@
 // What's claimed of the tests in a plan. Like rules.stet, it's written apart from the code.
 import ./plan { Outcome }
-import ./rules { minutes_owed }
 import ./term { Lesson, Term }
-import ./visits { visits }
+import ./visits { minutes_owed, visits }
 
 pub spec fn holds_exam(lesson: Lesson, id: Int) -> Bool {
   any activity in lesson.activities { activity.work is :sit(exam) and exam == id }

@@ -3,9 +3,9 @@ import ./exam_rules {
   begins_with_exams, holds_exam, is_seated, is_true_outcome, seats_exams, suits_exam, was_sat,
 }
 import ./plan { Outcome }
-import ./rules { minutes_owed, respects }
-import ./visits { visits, visits_in }
+import ./rules { respects }
 import ./term { Activity, Exam, Lesson, Term }
+import ./visits { minutes_owed, visits, visits_in }
 
 // The outcome of each of the term's tests in these lessons.
 pub fn outcomes(term: Term, lessons: [Lesson]) -> List<Outcome> {

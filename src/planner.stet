@@ -9,12 +9,12 @@ import ./progress { Progress, is_end_of }
 import ./reviews { LastVisit }
 import ./rules {
   Steps, blames_only_misfits, builds_on, builds_on_within, has_exam_to_teach_for, is_complete,
-  is_named, is_named_for_time, is_planned_last, is_taught_by, is_true_reason, minutes_owed,
+  is_named, is_named_for_time, is_planned_last, is_taught_by, is_true_reason,
 }
 import ./teaching { Part }
 import ./term { Activity, Lesson, Minutes, Term, Topic, TopicId, is_in_order, is_valid_order }
-import ./timetable { Timetable }
-import ./visits { taught_visits, teaching_minutes, visits, visits_in }
+import ./timetable { Timetable, changes_only, has_true_reasons, reasons_stay_true }
+import ./visits { minutes_owed, taught_visits, teaching_minutes, visits, visits_in }
 
 part proofs/planner
 

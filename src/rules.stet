@@ -4,7 +4,7 @@ import ./exam_rules { accounts_for_exams }
 import ./plan { Due, LeftOut, Plan }
 import ./teaching { cannot_fit }
 import ./term { Lesson, Term, TopicId }
-import ./visits { Visit, last_gap, reviews_since_teaching, taught_visits, teaching_minutes, visits }
+import ./visits { Visit, last_gap, minutes_owed, reviews_since_teaching, taught_visits, visits }
 
 // What a plan may make of a lesson that it was given.
 spec fn is_fair_plan(given: Lesson, planned: Lesson) -> Bool {
@@ -18,12 +18,6 @@ spec fn is_fair_plan(given: Lesson, planned: Lesson) -> Bool {
 // Taught lessons are untouched, canceled ones are empty, and no other holds more than its time.
 pub spec fn respects(given: [Lesson], planned: [Lesson]) -> Bool {
   planned.size == given.size and every at in 0..given.size { is_fair_plan(given[at], planned[at]) }
-}
-
-// The minutes of a topic that are still to be taught after these visits, if it's above 0.
-pub spec fn minutes_owed(term: Term, id: Int, story: [Visit]) -> Int {
-  topic = term.topics.get(id) else return 0
-  topic.minutes - teaching_minutes(story)
 }
 
 // Whether the next review may be on this day: at least the teacher's gap for it, less `leeway`,

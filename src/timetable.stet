@@ -2,8 +2,12 @@
 // after that goes through `book`.
 import ./exam_rules { seats_exams }
 import ./exams
-import ./rules { follows_prerequisites, is_finished_before, may_follow, respects, spaces_reviews }
-import ./term { Activity, Lesson, Term, is_in_order }
+import ./plan { LeftOut }
+import ./rules {
+  follows_prerequisites, is_finished_before, is_named, is_taught_by, is_true_reason, may_follow,
+  respects, spaces_reviews,
+}
+import ./term { Activity, Lesson, Term, TopicId, is_in_order }
 import ./visits { Visit, taught_visits, visits, visits_in }
 
 part proofs/timetable

@@ -1,6 +1,6 @@
 // A topic's story in some lessons: each time that it's taught or reviewed, in order. This is what
 // the claims about a plan are written in, and none of it runs.
-import ./term { Activity, Lesson }
+import ./term { Activity, Lesson, Term }
 
 pub type Kind = new | review
 
@@ -70,6 +70,12 @@ pub spec fn taught_visits(lessons: [Lesson], id: Int) -> [Visit] {
 
 pub spec fn teaching_minutes(story: [Visit]) -> Int {
   story.sum(visit => if visit.kind == :new { visit.minutes } else { 0 })
+}
+
+// The minutes of a topic that are still to be taught after these visits, if it's above 0.
+pub spec fn minutes_owed(term: Term, id: Int, story: [Visit]) -> Int {
+  topic = term.topics.get(id) else return 0
+  topic.minutes - teaching_minutes(story)
 }
 
 // Whether the last visit is on the same day as the one before it.

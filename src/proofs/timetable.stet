@@ -50,3 +50,38 @@ proof fn booking_adds_a_visit(
     booking_adds_a_visit(before[..last], after[..last], at, activity, id)
   }
 }
+
+// Between two timetables, no topic but this one has gained or lost a visit, and no time has been
+// freed.
+pub spec fn changes_only(id: TopicId, before: Timetable, after: Timetable) -> Bool {
+  identical(after.term, before.term)
+    and visits(before.lessons, id).is_prefix_of(visits(after.lessons, id))
+    and after.lessons.size == before.lessons.size
+    and (every at, lesson in before.lessons { after.lessons[at].time_left() <= lesson.time_left() })
+    and every other in 0..before.term.topics.size {
+      other == id or visits(after.lessons, other) == visits(before.lessons, other)
+    }
+}
+
+pub spec fn has_true_reasons(table: Timetable, left_out: [LeftOut]) -> Bool {
+  every named in left_out { is_true_reason(table.term, table.lessons, named) }
+}
+
+// Booking one topic doesn't make room for another that was left out.
+pub proof fn reasons_stay_true(
+  id: TopicId,
+  before: Timetable,
+  after: Timetable,
+  left_out: [LeftOut],
+) {
+  require changes_only(id, before, after) and not is_named(left_out, id)
+  require has_true_reasons(before, left_out)
+
+  claim has_true_reasons(after, left_out)
+
+  prove every from: Size {
+    if is_taught_by(after.term, after.lessons, from) {
+      is_taught_by(before.term, before.lessons, from)
+    }
+  }
+}
