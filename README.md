@@ -168,8 +168,8 @@ wrong option or a file that can't be read or saved, and 3 if the output was lost
 ## What's proved, checked and tested
 
 **Proved** of the planner's finished plan, for every term that the reader accepts (see
-`is_sound` in src/rules.stet, src/exam_rules.stet, and the claims on `add_topic` and `make_plan` in
-src/planner.stet):
+`is_sound` in src/rules.stet, src/exam_rules.stet, and the claims on `add_topic` in src/booking.stet
+and `make_plan` in src/planner.stet):
 - Taught lessons are as they were, a canceled lesson has nothing, and no other lesson has more than
   its time.
 - No part of a topic is planned until its prerequisites have had all their minutes, even within one

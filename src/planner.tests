@@ -1,5 +1,7 @@
 import time { Date }
+import ./plan { Due, Reason }
 import ./reader
+import ./reviews { LastVisit }
 
 // The plan in brief, with a line for each lesson that holds something and for each topic left out.
 // It leaves out the reviews that don't fit.
