@@ -117,8 +117,8 @@ fn is_well_spaced(term: Term, id: TopicId, visits: [Visit]) -> Bool {
 // `named` is what the report says is left out of this topic.
 fn is_accounted_for(term: Term, id: TopicId, visits: [Visit], named: [LeftOut]) -> Bool {
   first_reviews_named = named.map(each => match each.reason {
-    :term_ends(due) | :lessons_full(due) | :exams_need_time(due) => due.number
-    :waits_for(_) | :no_time(_, _, _) | :only_scraps(_, _, _) => 0  // the topic itself
+    :review(due, _) => due.number
+    :topic(_) => 0
   })
 
   start = last_teaching(term, id, visits)

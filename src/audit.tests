@@ -106,7 +106,7 @@ test "passes over a recap on the same day, but only if it was taught" {
 
 test "catches what's lost, doubled or wrongly named" {
   extra_topic = "topic C | 5\nlesson 2027-01-01"
-  no_time = LeftOut { topic: 2, reason: :no_time(5, 0, none) }
+  no_time = LeftOut { topic: 2, reason: :topic(:no_time(5, 0, none)) }
   expect verdict("lesson 2027-01-01", extra_topic, is_given: true) == :accounting
   expect verdict("lesson 2027-01-01", extra_topic, is_given: true, left_out: [no_time]) is none
   expect verdict("gaps 2 3", "gaps 2 3 4", is_given: true) == :accounting
@@ -151,7 +151,7 @@ test "catches a review that makes a topic shorter for a test, or pushes it out o
       review A | 5
 
     """
-  no_time = LeftOut { topic: 1, reason: :no_time(20, 15, 0) }
+  no_time = LeftOut { topic: 1, reason: :topic(:no_time(20, 15, 0)) }
   expect exam_verdict(start, :no_room, [no_time]) == :readiness
   expect exam_verdict(start.replace(" | covers B", ""), :no_room, [no_time]) is none
 

@@ -3,7 +3,7 @@
 // their time before either, and a review gives way to the topics that they depend on.
 import ./exams
 import ./pace { Pace }
-import ./plan { Due, LeftOut, Plan, Reason }
+import ./plan { Due, LeftOut, Plan, TopicReason }
 import ./progress { Progress, is_end_of }
 import ./reviews { LastVisit }
 import ./rules {
@@ -67,7 +67,7 @@ fn Pass.add_topic(edit self, term: Term, id: TopicId, so_far: Progress, may_hold
   // A topic is left out for lack of time only if it can't fit in what the topics ahead of it have
   // left. Its reason gives that number of minutes, and names the last of those topics.
   claim every named in @left_out[(old @left_out).size..] {
-    if named.reason is :no_time(needed, free, after) | :only_scraps(needed, free, after) {
+    if named.reason is :topic(:no_time(needed, free, after) | :only_scraps(needed, free, after)) {
       free == teaching.time_left_from((old @timetable).lessons, old @frontier)
         and teaching.cannot_fit((old @timetable).lessons, old @frontier, needed, term.shortest_part)
         and is_planned_last(term, (old @timetable).lessons, after)
@@ -79,7 +79,7 @@ fn Pass.add_topic(edit self, term: Term, id: TopicId, so_far: Progress, may_hold
     proof chains_extend(term, id, missing)
     @missing[id] = missing
     if not so_far.is_finished() {
-      @left_out.push(LeftOut { topic: id, reason: :waits_for(missing) })
+      @left_out.push(LeftOut { topic: id, reason: :topic(:waits_for(missing)) })
     }
 
     return
@@ -91,14 +91,14 @@ fn Pass.add_topic(edit self, term: Term, id: TopicId, so_far: Progress, may_hold
   openings = teaching.openings(@timetable.lessons, @frontier, needed, term.shortest_part)
   parts = teaching.split_topic(needed, openings, term.shortest_part, may_hold_back) else {
     free = openings.sum(opening => Int(opening.minutes))
-    reason: Reason = if free < needed {
+    reason: TopicReason = if free < needed {
       :no_time(needed, free, @latest_topic)
     } else {
       :only_scraps(needed, free, @latest_topic)
     }
 
     @missing[id] = id
-    @left_out.push(LeftOut { topic: id, reason })
+    @left_out.push(LeftOut { topic: id, reason: :topic(reason) })
     return
   }
 
@@ -158,9 +158,7 @@ fn Pass.add_reviews(edit self, term: Term, id: TopicId, start: LastVisit, review
 
   claim changes_only(id, old @timetable, @timetable)
   claim settles(id, old self, self)
-  claim every named in @left_out[(old @left_out).size..] {
-    named.reason is :term_ends(_) | :lessons_full(_) | :exams_need_time(_)
-  }
+  claim every named in @left_out[(old @left_out).size..] { named.reason is :review(_, _) }
 
   claim is_covered(@timetable, id) and identical(@missing, old @missing)
 
@@ -183,7 +181,7 @@ fn Pass.add_reviews(edit self, term: Term, id: TopicId, start: LastVisit, review
     }
 
     at = @pace.first_to_spare(@timetable.lessons, first, minutes) else {
-      @left_out.push(LeftOut { topic: id, reason: :exams_need_time(due) })
+      @left_out.push(LeftOut { topic: id, reason: :review(due, :exams_need_time) })
       return
     }
 

@@ -23,7 +23,7 @@ fn add_review(edit timetable: Timetable, term: Term, named: LeftOut) -> LeftOut?
     rest.topic == named.topic
       and is_true_reason(term, timetable.lessons, rest)
       and is_beyond_leeway(term, timetable.lessons, rest)
-      and (rest == named or rest.reason is :term_ends(_) | :lessons_full(_))
+      and (rest == named or rest.reason is :review(_, :term_ends | :lessons_full))
   } else {
     is_complete(term, timetable.lessons, named.topic)
   }
@@ -32,7 +32,7 @@ fn add_review(edit timetable: Timetable, term: Term, named: LeftOut) -> LeftOut?
     result == named and timetable.lessons == (old timetable).lessons
   }
 
-  due = named.reason.missing_review() else return named
+  :review(due, _) = named.reason else return named
   (wanted, minutes) = (term.gaps[due.number - 1] - term.leeway, term.review_minutes)
   at = reviews.latest_review(timetable.lessons, due.last, wanted, minutes) else return named
   proof visits_are_in_order(timetable.lessons, named.topic)

@@ -2,22 +2,17 @@
 import ./reviews { LastVisit }
 import ./term { Lesson, Term, TopicId }
 
-// Why something isn't in the plan. `after` is the last topic ahead that has teaching planned, and
-// the free minutes are counted from the lesson in which it ends.
-pub type Reason =
+// What's missing from the plan, and why: the topic itself, or its reviews from this one on.
+pub type Reason = topic(TopicReason) | review(Due, ReviewReason)
+
+// `after` is the last topic ahead that has teaching planned, and the free minutes are counted from
+// the lesson in which it ends.
+pub type TopicReason =
   | waits_for(prerequisite: TopicId)
   | no_time(needed: Int, free: Int, after: TopicId?)
   | only_scraps(needed: Int, free: Int, after: TopicId?)
-  | term_ends(Due)
-  | lessons_full(Due)
-  | exams_need_time(Due)
 
-pub fn Reason.missing_review(self) -> Due? {
-  match self {
-    :waits_for(_) | :no_time(_, _, _) | :only_scraps(_, _, _) => none
-    :term_ends(due) | :lessons_full(due) | :exams_need_time(due) => due
-  }
-}
+pub type ReviewReason = term_ends | lessons_full | exams_need_time
 
 // A review that has to come at least `gap` days after the last visit, unless it's given leeway.
 // Later reviews are left out with it.
@@ -30,7 +25,7 @@ pub fn Due.of(term: Term, number: Int, last: LastVisit) -> Due {
 // The reason to give if no lesson that's late enough has room.
 pub fn Due.lack_of_lessons(self, term: Term) -> Reason {
   is_in_term = term.lessons.last() is some(lesson) and @last.days_until(lesson.date) >= @gap
-  if is_in_term { :lessons_full(self) } else { :term_ends(self) }
+  :review(self, if is_in_term { :lessons_full } else { :term_ends })
 }
 
 pub data LeftOut { topic: TopicId, reason: Reason }
@@ -48,7 +43,7 @@ fn Outcome.is_shorter_than(self, other: Outcome) -> Bool {
 pub data Plan { lessons: List<Lesson>, left_out: List<LeftOut>, outcomes: List<Outcome> }
 
 fn Plan.lost_topics(self) -> Set<TopicId> {
-  Set.of(@left_out.filter(named => named.reason.missing_review() is none).map(named => named.topic))
+  Set.of(@left_out.filter(named => named.reason is :topic(_)).map(named => named.topic))
 }
 
 // Whether this plan loses a topic that the other has, or leaves one shorter for a test.

@@ -20,8 +20,8 @@ fn outline(text: Str) -> List<Text> {
   }
 
   for each in plan.left_out {
-    if each.reason is :term_ends(_) | :lessons_full(_) | :exams_need_time(_) { continue }
-    lines.push("{term.topics[each.topic].name} {each.reason}")
+    :topic(reason) = each.reason else continue
+    lines.push("{term.topics[each.topic].name} {reason}")
   }
 
   lines
@@ -121,12 +121,13 @@ test "a review slides past a full lesson" {
   term = "gaps 1\nreview-length 30\ntopic A | 20\ntopic B | 20\n"
   expect outline(term + lessons_on([1, 2, 3])) == ["1: A 20, B 20", "2: review A", "3: review B"]
   expect reasons(term + lessons_on([1, 2]))
-    == [:lessons_full(Due { number: 1, last: LastVisit { date: january(1) }, gap: 1 })]
+    == [:review(Due { number: 1, last: LastVisit { date: january(1) }, gap: 1 }, :lessons_full)]
 }
 
 test "a review is left out if its gap could only narrow" {
-  expect reasons("gaps 1 3\ntopic A | 50\n" + lessons_on([1, 6, 11]))
-    == [:term_ends(Due { number: 2, last: LastVisit { date: january(6), gap: 5 }, gap: 6 })]
+  expect reasons("gaps 1 3\ntopic A | 50\n" + lessons_on([1, 6, 11])) == [
+    :review(Due { number: 2, last: LastVisit { date: january(6), gap: 5 }, gap: 6 }, :term_ends),
+  ]
 }
 
 fn taught_on(day: Int, held: [Text]) -> Text {
@@ -255,13 +256,14 @@ test "whatever the leeway, a review has a day of its own and its gap widens" {
 test "a review that found no room may come early, and the next one's reason counts from it" {
   term = "gaps 3 4\nleeway 1\ntopic A | 50\nlesson 2027-01-07 | 4\n" + lessons_on([1, 3])
   expect outline(term) == ["1: A 50", "3: review A"]
-  expect reasons(term)
-    == [:lessons_full(Due { number: 2, last: LastVisit { date: january(3), gap: 2 }, gap: 4 })]
+  expect reasons(term) == [
+    :review(Due { number: 2, last: LastVisit { date: january(3), gap: 2 }, gap: 4 }, :lessons_full),
+  ]
 }
 
 test "a review that gave way to a test may come early" {
   topics = "gaps 2\ntopic A | 50\ntopic B | 50\n" + exam_on(9, "X", 10, "covers B")
   term = topics + "lesson 2027-01-02 | 5\n" + lessons_on([1, 3])
-  expect reasons(term)[0] is :exams_need_time(_)
+  expect reasons(term)[0] is :review(_, :exams_need_time)
   expect outline("leeway 1\n" + term) == ["1: A 50", "2: review A", "3: B 50"]
 }

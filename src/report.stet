@@ -3,7 +3,7 @@ import printf
 import time { Date }
 import zone
 import ./moves { ExamMove, Move }
-import ./plan { Due, LeftOut, Outcome, Plan }
+import ./plan { Due, LeftOut, Outcome, Plan, ReviewReason, TopicReason }
 import ./progress { Progress }
 import ./teaching { Part }
 import ./term { Activity, ExamId, Lesson, Term, TopicId }
@@ -92,26 +92,33 @@ fn time_left_text(term: Term, free: Int, after: TopicId?) -> Text {
   "{free} min left for it{ahead}"
 }
 
+fn topic_reason_text(term: Term, reason: TopicReason) -> Text {
+  match reason {
+    :waits_for(missing) => "has to come after {topic_name(term, missing)}, which doesn't fit"
+    :no_time(needed, free, after) =>
+      "needs {needed} min, but the term has {time_left_text(term, free, after)}"
+    :only_scraps(needed, free, after) => {
+      "needs {needed} min, but the {time_left_text(term, free, after)} can't be used "
+        + "without a part shorter than {term.shortest_part} min"
+    }
+  }
+}
+
+fn review_reason_text(term: Term, reason: ReviewReason) -> Text {
+  match reason {
+    :term_ends => "no lesson is that late"
+    :lessons_full => "no lesson that late has {term.review_minutes} min free"
+    :exams_need_time => "a test's topics need the time"
+  }
+}
+
 fn left_out_text(term: Term, left_out: LeftOut) -> Text {
   name = topic_name(term, left_out.topic)
   match left_out.reason {
-    :waits_for(missing) =>
-      "{name}: has to come after {topic_name(term, missing)}, which doesn't fit"
-    :no_time(needed, free, after) =>
-      "{name}: needs {needed} min, but the term has {time_left_text(term, free, after)}"
-    :only_scraps(needed, free, after) => {
-      "{name}: needs {needed} min, but the {time_left_text(term, free, after)} can't be used "
-        + "without a part shorter than {term.shortest_part} min"
-    }
-    :term_ends(due) => {
-      "{name}, {reviews_label(term, due)}: {due_text(term, due)}, but no lesson is that late"
-    }
-    :lessons_full(due) => {
-      "{name}, {reviews_label(term, due)}: {due_text(term, due)}, "
-        + "but no lesson that late has {term.review_minutes} min free"
-    }
-    :exams_need_time(due) => {
-      "{name}, {reviews_label(term, due)}: {due_text(term, due)}, but a test's topics need the time"
+    :topic(reason) => "{name}: {topic_reason_text(term, reason)}"
+    :review(due, reason) => {
+      obstacle = review_reason_text(term, reason)
+      "{name}, {reviews_label(term, due)}: {due_text(term, due)}, but {obstacle}"
     }
   }
 }

@@ -163,18 +163,19 @@ pub spec fn has_exam_to_teach_for(term: Term) -> Bool {
 pub spec fn is_true_reason(term: Term, planned: [Lesson], named: LeftOut) -> Bool {
   story = visits(planned, named.topic)
   named.topic < term.topics.size and match named.reason {
-    :waits_for(missing) => {
+    :topic(:waits_for(missing)) => {
       is_left_out_whole(term, named.topic, story) and builds_on(term, named.topic, missing)
     }
-    :no_time(needed, free, _) => free < needed and lacks_time(term, planned, named.topic, needed)
-    :only_scraps(needed, free, _) =>
+    :topic(:no_time(needed, free, _)) =>
+      free < needed and lacks_time(term, planned, named.topic, needed)
+    :topic(:only_scraps(needed, free, _)) =>
       free >= needed and lacks_time(term, planned, named.topic, needed)
-    :term_ends(due) => {
+    :review(due, :term_ends) => {
       is_next_review(term, named.topic, story, due) and every lesson in term.lessons {
         not is_late_enough(term, story, lesson.date.day_number(), leeway: 0)
       }
     }
-    :lessons_full(due) => {
+    :review(due, :lessons_full) => {
       is_next_review(term, named.topic, story, due)
         and (any lesson in term.lessons {
           is_late_enough(term, story, lesson.date.day_number(), leeway: 0)
@@ -184,7 +185,7 @@ pub spec fn is_true_reason(term: Term, planned: [Lesson], named: LeftOut) -> Boo
             or lesson.time_left() < term.review_minutes
         }
     }
-    :exams_need_time(due) => {
+    :review(due, :exams_need_time) => {
       is_next_review(term, named.topic, story, due)
         and (any lesson in term.lessons {
           is_late_enough(term, story, lesson.date.day_number(), leeway: 0)
@@ -196,20 +197,20 @@ pub spec fn is_true_reason(term: Term, planned: [Lesson], named: LeftOut) -> Boo
 
 pub spec fn is_named_for_time(left_out: [LeftOut], id: Int) -> Bool {
   any named in left_out {
-    named.topic == id and named.reason is :no_time(_, _, _) | :only_scraps(_, _, _)
+    named.topic == id and named.reason is :topic(:no_time(_, _, _) | :only_scraps(_, _, _))
   }
 }
 
 // A topic only ever waits for one that is itself named for lack of time.
 pub spec fn blames_only_misfits(left_out: [LeftOut]) -> Bool {
   every named in left_out {
-    if named.reason is :waits_for(missing) { is_named_for_time(left_out, missing) }
+    if named.reason is :topic(:waits_for(missing)) { is_named_for_time(left_out, missing) }
   }
 }
 
 // If it's a review that's named, no lesson within the leeway has room for it.
 pub spec fn is_beyond_leeway(term: Term, planned: [Lesson], named: LeftOut) -> Bool {
-  if named.reason is :term_ends(_) | :lessons_full(_) | :exams_need_time(_) {
+  if named.reason is :review(_, _) {
     every lesson in planned {
       not is_late_enough(term, visits(planned, named.topic), lesson.date.day_number(), term.leeway)
         or lesson.time_left() < term.review_minutes

@@ -19,12 +19,11 @@ proof fn one_line_changes(
   require waiting.size > 0 and names_all_misfits(before, done + waiting)
   require every named in done { is_beyond_leeway(before.term, before.lessons, named) }
   require changes_only(waiting[0].topic, before, after)
-  require rest == waiting[0]
-    or waiting[0].reason is :term_ends(_) | :lessons_full(_) | :exams_need_time(_)
+  require rest == waiting[0] or waiting[0].reason is :review(_, _)
   require if rest is some(named) {
     named.topic == waiting[0].topic
       and is_true_reason(after.term, after.lessons, named)
-      and (named == waiting[0] or named.reason is :term_ends(_) | :lessons_full(_))
+      and (named == waiting[0] or named.reason is :review(_, :term_ends | :lessons_full))
   } else {
     is_complete(after.term, after.lessons, waiting[0].topic)
   }
