@@ -2,6 +2,7 @@
 import printf
 import time { Date }
 import zone
+import ./doubts { Doubt, EarlyReview }
 import ./moves { ExamMove, Move }
 import ./plan { Due, LeftOut, Outcome, Plan, ReviewReason, TopicReason }
 import ./progress { Progress }
@@ -248,59 +249,31 @@ fn misfits_text(term: Term, plan: Plan) -> Text {
   "Doesn't fit\n" + lines.map(line => "  {line}\n").join("")
 }
 
-// What's wrong with a review on this date, of a topic that had got this far.
-fn review_doubt(term: Term, before: Progress, date: Date) -> Text? {
-  last = before.last_visit else return "before it was finished, so that review doesn't count"
-  gap = last.days_until(date)
-  if gap == 0 { return "again on the same day, so that review doesn't count" }
-
-  wanted = try term.gaps.get(before.reviews_done)  // An extra review is never too soon.
-  needed = last.least_gap(wanted - term.leeway)
-  if gap >= needed { return none }
-  "after {days_label(gap)}, though it needed a gap of {days_label(needed)}"
+fn early_review_text(how: EarlyReview) -> Text {
+  match how {
+    :topic_unfinished => "before it was finished, so that review doesn't count"
+    :same_day => "again on the same day, so that review doesn't count"
+    :too_soon(gap, needed) =>
+      "after {days_label(gap)}, though it needed a gap of {days_label(needed)}"
+  }
 }
 
-// Taught lessons that break a rule. They stay as they are, but the cause may be a slip, such as
-// marking a lesson taught without replanning after an earlier one was canceled.
-fn doubts(term: Term) -> List<Text> {
-  var found = List<Text>(), topics = List.filled(term.topics.size, Progress {})
-  for at, lesson in term.lessons {
-    if lesson.status != :taught { continue }
-    label = lesson_label(term.lessons, at)
-    if lesson.activities.is_empty() and topics.any(topic => not topic.is_finished()) {
-      found.push("{label} lists nothing, so no topic counts as taught in it")
-    }
-
-    if lesson.used_minutes() > lesson.minutes {
-      found.push("{label} lists {lesson.used_minutes()} min, but was {lesson.minutes} min long")
-    }
-
-    for activity in lesson.activities {
-      match activity.work {
-        :new(id) => for earlier in term.topics[id].prerequisites {
-          if topics[earlier].is_finished() { continue }
-          name = topic_name(term, id)
-          found.push("{label} teaches {name} before {topic_name(term, earlier)} was finished")
-        }
-        :review(id) => if review_doubt(term, topics[id], lesson.date) is some(doubt) {
-          found.push("{label} reviews {topic_name(term, id)} {doubt}")
-        }
-        :sit(id) => for covered in term.exams[id].covers {
-          if topics[covered].is_finished() { continue }
-          name = exam_name(term, id)
-          found.push("{label} has {name} before {topic_name(term, covered)} was finished")
-        }
-      }
-
-      progress.record(edit topics, term, activity, lesson.date)
-    }
+fn doubt_text(term: Term, doubt: Doubt) -> Text {
+  lesson = term.lessons[doubt.at]
+  match doubt.fault {
+    :lists_nothing => "lists nothing, so no topic counts as taught in it"
+    :overfull => "lists {lesson.used_minutes()} min, but was {lesson.minutes} min long"
+    :early_teaching(id, unfinished) =>
+      "teaches {topic_name(term, id)} before {topic_name(term, unfinished)} was finished"
+    :early_review(id, how) => "reviews {topic_name(term, id)} {early_review_text(how)}"
+    :early_exam(id, unfinished) =>
+      "has {exam_name(term, id)} before {topic_name(term, unfinished)} was finished"
   }
-
-  found
 }
 
 fn doubts_text(term: Term) -> Text {
-  lines = doubts(term).map(doubt => "  {doubt}\n")
+  found = doubts.find(term)
+  lines = found.map(it => "  {lesson_label(term.lessons, it.at)} {doubt_text(term, it)}\n")
   if lines.is_empty() { "" } else { "Kept as taught, but worth checking\n{lines.join("")}" }
 }
 
