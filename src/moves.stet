@@ -1,61 +1,86 @@
 // Compares the plan that was in the file with the new one.
 import ./teaching { Part }
-import ./term { ExamId, Lesson, Term, TopicId }
+import ./term { Dropped, Lesson, Subject, Term }
 
-// Where a topic is planned. Taught lessons aren't included, since they never move.
-pub data Places { teaching: List<Part> = [], reviews: List<Size> = [] }
+// Where a topic or a test is planned. Taught lessons aren't included, since they never move.
+pub data Places {
+  teaching: List<Part> = [],
+  reviews: List<Size> = [],
+  sittings: List<Size> = [],  // An edited file may have had a test in several lessons.
+}
 
-pub data Move { topic: TopicId, was: Places, now: Places }
+pub data Move { subject: Subject, was: Places, now: Places }
 
-fn planned_places(topic_count: Size, lessons: [Lesson]) -> List<Places> {
-  var topics = List.filled(topic_count, Places {})
+pub type Summary =
+  | no_earlier_plan
+  | moved(moves: List<Move>, removed: List<Dropped>)
+  | changed_within(lessons: List<Size>)  // in nothing but the order or minutes of their work
+  | nothing_moved
+
+// The tests and then the topics, which is the order that their moves are listed in.
+fn subjects(term: Term) -> List<Subject> {
+  List.filled_by(term.exams.size, id => Subject.exam(id))
+    + List.filled_by(term.topics.size, id => Subject.topic(id))
+}
+
+// One for each of `subjects`.
+fn planned_places(term: Term, lessons: [Lesson]) -> List<Places> {
+  var exams = List.filled(term.exams.size, Places {})
+  var topics = List.filled(term.topics.size, Places {})
   for at, lesson in lessons {
     if lesson.status == :taught { continue }
     for activity in lesson.activities {
       match activity.work {
         :new(id) => topics[id].teaching.push(Part { at, minutes: activity.minutes })
         :review(id) => topics[id].reviews.push(at)
-        :sit(_) => {}
+        :sit(id) => exams[id].sittings.push(at)
       }
     }
   }
 
-  topics
-}
-
-pub fn find_moves(term: Term, planned: [Lesson]) -> List<Move> {
-  before = planned_places(term.topics.size, term.lessons)
-  after = planned_places(term.topics.size, planned)
-  var moves = List<Move>()
-  for topic, was in before {
-    if was != after[topic] { moves.push(Move { topic, was, now: after[topic] }) }
-  }
-
-  moves
-}
-
-// The lessons in which a test is planned. An edited file may have had it in several.
-pub data ExamMove { exam: ExamId, was: List<Size>, now: List<Size> }
-
-fn planned_sittings(exam_count: Size, lessons: [Lesson]) -> List<List<Size>> {
-  var exams = List.filled(exam_count, List<Size>())
-  for at, lesson in lessons {
-    if lesson.status == :taught { continue }
-    for activity in lesson.activities {
-      if activity.work is :sit(id) { exams[id].push(at) }
-    }
-  }
-
+  exams.append(topics)
   exams
 }
 
-pub fn find_exam_moves(term: Term, planned: [Lesson]) -> List<ExamMove> {
-  before = planned_sittings(term.exams.size, term.lessons)
-  after = planned_sittings(term.exams.size, planned)
-  var moves = List<ExamMove>()
-  for exam, was in before {
-    if was != after[exam] { moves.push(ExamMove { exam, was, now: after[exam] }) }
+fn find_moves(term: Term, planned: [Lesson]) -> List<Move> {
+  (was, now) = (planned_places(term, term.lessons), planned_places(term, planned))
+  var moves = List<Move>()
+  for index, subject in subjects(term) {
+    if was[index] != now[index] {
+      moves.push(Move { subject, was: was[index], now: now[index] })
+    }
   }
 
   moves
+}
+
+pub spec fn has_same_work(given: [Lesson], planned: [Lesson]) -> Bool {
+  every at, was in given {
+    planned.get(at) is some(now) and now.activities == was.activities
+  }
+}
+
+fn changed_lessons(term: Term, planned: [Lesson]) -> List<Size> {
+  claim if result.is_empty() { has_same_work(term.lessons, planned) }
+
+  var changed = List<Size>()
+  for at, lesson in term.lessons {
+    if not lesson.is_unchanged_in(planned[at]) { changed.push(at) }
+  }
+
+  changed
+}
+
+pub fn compare(term: Term, planned: [Lesson]) -> Summary {
+  if term.dropped.is_empty() and term.lessons.all(lesson => lesson.activities.is_empty()) {
+    return :no_earlier_plan
+  }
+
+  moves = find_moves(term, planned)
+  if not (moves.is_empty() and term.dropped.is_empty()) {
+    return :moved(moves, term.dropped.values())
+  }
+
+  changed = changed_lessons(term, planned)
+  if changed.is_empty() { :nothing_moved } else { :changed_within(changed) }
 }

@@ -3,11 +3,11 @@ import printf
 import time { Date }
 import zone
 import ./doubts { Doubt, EarlyReview }
-import ./moves { ExamMove, Move }
+import ./moves { Move, has_same_work }
 import ./plan { Due, LeftOut, Outcome, Plan, ReviewReason, TopicReason }
 import ./progress { Progress }
 import ./teaching { Part }
-import ./term { Activity, ExamId, Lesson, Term, TopicId }
+import ./term { Activity, Dropped, ExamId, Lesson, Term, TopicId }
 
 // A test that's planned more days than this after its date is named under "Doesn't fit".
 const max_exam_delay = 7
@@ -148,35 +148,17 @@ fn move_text(term: Term, move: Move) -> Text {
     move.was.reviews.map(at => lesson_label(term.lessons, at)),
     move.now.reviews.map(at => lesson_label(term.lessons, at)),
   )
-  "  {topic_name(term, move.topic)}\n{teaching}{reviews}"
-}
-
-fn exam_move_text(term: Term, move: ExamMove) -> Text {
-  sitting = was_and_now(
+  sittings = was_and_now(
     "test",
-    move.was.map(at => lesson_label(term.lessons, at)),
-    move.now.map(at => lesson_label(term.lessons, at)),
+    move.was.sittings.map(at => lesson_label(term.lessons, at)),
+    move.now.sittings.map(at => lesson_label(term.lessons, at)),
   )
-  "  {exam_name(term, move.exam)}\n{sitting}"
+  "  {printf.replace_control_chars(term.name_of(move.subject))}\n{teaching}{reviews}{sittings}"
 }
 
-spec fn has_same_work(given: [Lesson], planned: [Lesson]) -> Bool {
-  every at, was in given {
-    planned.get(at) is some(now) and now.activities == was.activities
-  }
-}
-
-// For when no topic or test has moved, so that any change is inside a lesson.
-fn changed_lessons_text(term: Term, plan: Plan) -> Text {
-  claim if result.is_empty() { has_same_work(term.lessons, plan.lessons) }
-
-  var text = ""
-  for at, lesson in term.lessons {
-    if lesson.is_unchanged_in(plan.lessons[at]) { continue }
-    text.add("  {lesson_label(term.lessons, at)}: order or minutes changed\n")
-  }
-
-  text
+fn removal_text(dropped: Dropped) -> Text {
+  name = printf.replace_control_chars(dropped.name)
+  "  {name}\n    removed, as it's no longer a {dropped.noun}\n"
 }
 
 fn moves_text(term: Term, plan: Plan) -> Text {
@@ -185,20 +167,15 @@ fn moves_text(term: Term, plan: Plan) -> Text {
     term.dropped.is_empty() and has_same_work(term.lessons, plan.lessons)
   }
 
-  if term.dropped.is_empty() and term.lessons.all(lesson => lesson.activities.is_empty()) {
-    return "There was no earlier plan to compare with.\n"
+  entries = match moves.compare(term, plan.lessons) {
+    :no_earlier_plan => return "There was no earlier plan to compare with.\n"
+    :nothing_moved => return "Nothing moved.\n"
+    :moved(moved, removed) => moved.map(move => move_text(term, move)) + removed.map(removal_text)
+    :changed_within(lessons) =>
+      lessons.map(at => "  {lesson_label(term.lessons, at)}: order or minutes changed\n")
   }
 
-  var text = ""
-  for move in moves.find_exam_moves(term, plan.lessons) { text.add(exam_move_text(term, move)) }
-  for move in moves.find_moves(term, plan.lessons) { text.add(move_text(term, move)) }
-  for _, dropped in term.dropped {
-    name = printf.replace_control_chars(dropped.name)
-    text.add("  {name}\n    removed, as it's no longer a {dropped.noun}\n")
-  }
-
-  if text.is_empty() { text = changed_lessons_text(term, plan) }
-  if text.is_empty() { "Nothing moved.\n" } else { "What moved\n{text}" }
+  "What moved\n{entries.join("")}"
 }
 
 // The test is planned more than 7 days after its date, so rule 10 says that it has to be named.

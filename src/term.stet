@@ -27,6 +27,9 @@ pub data Exam {
   covers: List<TopicId> = [],  // each once, in the order that the topics are listed
 }
 
+// A topic or a test.
+pub type Subject = topic(TopicId) | exam(ExamId)
+
 // What some of a lesson's time is spent on.
 pub type Work = new(TopicId) | review(TopicId) | sit(ExamId)
 pub data Activity { work: Work, minutes: Minutes }
@@ -104,6 +107,13 @@ pub data Term {
   lessons: List<Lesson> = [],                   // in date order
   dropped: Map<(Text, Text), Dropped> = Map(),  // by the noun and the name's key
   plan_lines: Set<Int> = Set(),                 // the numbers of the lines that hold the last plan
+}
+
+pub fn Term.name_of(self, subject: Subject) -> Str {
+  match subject {
+    :topic(id) => @topics[id].name
+    :exam(id) => @exams[id].name
+  }
 }
 
 // Every topic comes once, and after all of its prerequisites.
