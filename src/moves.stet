@@ -1,6 +1,7 @@
 // Compares the plan that was in the file with the new one.
+import ./fields { name_key }
 import ./teaching { Part }
-import ./term { Dropped, Lesson, Subject, Term }
+import ./term { Dropped, Lesson, Subject, SubjectKind, Term }
 
 // Where a topic or a test is planned. Taught lessons aren't included, since they never move.
 pub data Places {
@@ -54,6 +55,18 @@ fn find_moves(term: Term, planned: [Lesson]) -> List<Move> {
   moves
 }
 
+// Each topic or test that was removed, once, as its first line in the file spells it.
+pub fn find_removed(term: Term) -> List<Dropped> {
+  var removed = List<Dropped>(), seen = Set<(SubjectKind, Text)>()
+  for _, lines in term.dropped {
+    for line in lines {
+      if seen.add((line.kind, name_key(line.name))) { removed.push(line) }
+    }
+  }
+
+  removed
+}
+
 pub spec fn has_same_work(given: [Lesson], planned: [Lesson]) -> Bool {
   every at, was in given {
     planned.get(at) is some(now) and now.activities == was.activities
@@ -64,8 +77,8 @@ fn changed_lessons(term: Term, planned: [Lesson]) -> List<Size> {
   claim if result.is_empty() { has_same_work(term.lessons, planned) }
 
   var changed = List<Size>()
-  for at, lesson in term.lessons {
-    if not lesson.is_unchanged_in(planned[at]) { changed.push(at) }
+  for at in 0..term.lessons.size {
+    if not term.is_unchanged_at(at, planned[at]) { changed.push(at) }
   }
 
   changed
@@ -77,9 +90,7 @@ pub fn compare(term: Term, planned: [Lesson]) -> Summary {
   }
 
   moves = find_moves(term, planned)
-  if not (moves.is_empty() and term.dropped.is_empty()) {
-    return :moved(moves, term.dropped.values())
-  }
+  if not (moves.is_empty() and term.dropped.is_empty()) { return :moved(moves, find_removed(term)) }
 
   changed = changed_lessons(term, planned)
   if changed.is_empty() { :nothing_moved } else { :changed_within(changed) }

@@ -169,7 +169,7 @@ fn read_lesson(line: Line) -> Lesson {
 // Adds a "new", "review" or "sit" line to the latest lesson.
 fn read_activity(edit term: Term, keyword: Keyword, line: Line, names: Names) {
   edit lesson = term.lessons[term.lessons.size - 1]
-  noun = keyword.noun
+  noun = keyword.kind.noun
   [name, length] =
     line.fields else fail line.mistake("expected \"{keyword} {noun.upper_ascii()} | 10 min\"")
   minutes = line.minutes(length)
@@ -180,8 +180,7 @@ fn read_activity(edit term: Term, keyword: Keyword, line: Line, names: Names) {
     verb = if keyword == :sit { "sat" } else { "taught" }
     fail line.mistake("\"{name}\" was {verb}, but there's no such {noun}; was it renamed?")
   } else {
-    lesson.lists_dropped = true
-    _ = term.dropped.get_or_insert((copy noun, name_key(name)), Dropped { name, noun })
+    term.dropped.get_or_insert(lesson.line_number, []).push(Dropped { kind: keyword.kind, name })
   }
 }
 

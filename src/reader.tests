@@ -1,5 +1,6 @@
 import random { Rng }
 import unicode
+import ./moves { find_removed }
 
 fn mistake_in(text: Str) -> Text {
   _ = read_term(text) catch e { return "{e.line_number else 0}: {e.message}" }
@@ -118,7 +119,8 @@ test "reads each lesson's mark, and the lines under it" {
   expect term.lessons.map(lesson => lesson.status) == [:taught, :canceled, :canceled, :open]
   expect term.lessons[0].activities
     == [Activity { work: :new(0), minutes: 30 }, Activity { work: :review(0), minutes: 5 }]
-  expect term.dropped.values() == [Dropped { name: "Circles", noun: "topic" }]
+  expect term.dropped.keys() == [term.lessons[2].line_number]
+  expect term.dropped.values() == [[Dropped { kind: :topic, name: "Circles" }]]
 }
 
 test "refuses a record of teaching that it would have to guess at" {
@@ -214,13 +216,19 @@ test "a sit line names a test, and has to name a known one if its lesson is taug
   start = "topic A | 5\ntest Y | 2027-02-01 | 9\ntest X | 2027-01-15 | 30\nlesson 2027-01-11 | 50"
   expect read_term("{start} | taught\nSit y | 7").lessons[0].activities
     == [Activity { work: :sit(1), minutes: 7 }]
-  expect read_term("{start}\nsit Z | 7").dropped.values() == [Dropped { name: "Z", noun: "test" }]
+  expect read_term("{start}\nsit Z | 7").dropped.values() == [[Dropped { kind: :exam, name: "Z" }]]
   expect mistake_in("{start} | taught\nsit A | 7")
     == "5: \"A\" was sat, but there's no such test; was it renamed?"
   expect mistake_in("{start} | taught\nnew X | 7")
     == "5: \"X\" was taught, but there's no such topic; was it renamed?"
   expect mistake_in("{start}\nsit X") == "5: expected \"sit TEST | 10 min\""
   expect mistake_in("{start}\n\nsit X | 7") == "6: a \"sit\" line has to be right under its lesson"
+}
+
+test "a removed topic and a removed test are two things, even if they had one name" {
+  term = read_term("lesson 2027-01-11 | 50\nnew A | 5\nsit a | 5\nreview a | 5")
+  expect find_removed(term)
+    == [Dropped { kind: :topic, name: "A" }, Dropped { kind: :exam, name: "a" }]
 }
 
 // Whether two names are taken as one, which has to be the same wherever names are compared.
@@ -238,7 +246,7 @@ fn is_one_name(a: Str, b: Str) -> Bool {
   removals = ["{open}new {a} | 5\nreview {b} | 5", "{open}sit {a} | 5\nsit {b} | 5"]
   answers = references.map(file => mistake_in(file) == "no mistake")
     + repeats.map(file => mistake_in(file).contains("there's already"))
-    + removals.map(file => read_term(file).dropped.size == 1)
+    + removals.map(file => find_removed(read_term(file)).size == 1)
   expect answers.all(answer => answer == answers[0])
   answers[0]
 }

@@ -158,7 +158,7 @@ fn move_text(term: Term, move: Move) -> Text {
 
 fn removal_text(dropped: Dropped) -> Text {
   name = printf.replace_control_chars(dropped.name)
-  "  {name}\n    removed, as it's no longer a {dropped.noun}\n"
+  "  {name}\n    removed, as it's no longer a {dropped.kind.noun}\n"
 }
 
 fn moves_text(term: Term, plan: Plan) -> Text {

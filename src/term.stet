@@ -30,15 +30,20 @@ pub data Exam {
 // A topic or a test.
 pub type Subject = topic(TopicId) | exam(ExamId)
 
+pub table SubjectKind | noun: Str {
+  topic               | "topic"
+  exam                | "test"
+}
+
 // What some of a lesson's time is spent on.
 pub type Work = new(TopicId) | review(TopicId) | sit(ExamId)
 pub data Activity { work: Work, minutes: Minutes }
 
 // The word that begins an activity's line in the file, and what that line names.
-pub table Keyword | noun: Str {
-  new             | "topic"
-  review          | "topic"
-  sit             | "test"
+pub table Keyword | kind: SubjectKind {
+  new             | :topic
+  review          | :topic
+  sit             | :exam
 }
 
 pub fn Activity.topic(self) -> TopicId? {
@@ -60,14 +65,7 @@ pub data Lesson {
   status: Status = :open,
   // What was really taught, if the lesson is marked so. Otherwise it's only a plan.
   activities: List<Activity> = [],
-  // Whether the file also listed a dropped topic or test under it, which `activities` leaves out.
-  lists_dropped: Bool = false,
   line_number: Int,
-}
-
-// Whether `planned` has just the work that the file listed here, in order and minutes too.
-pub fn Lesson.is_unchanged_in(self, planned: Lesson) -> Bool {
-  not @lists_dropped and @activities == planned.activities
 }
 
 pub fn Lesson.used_minutes(self) -> Int { @activities.sum(activity => activity.minutes) }
@@ -94,8 +92,8 @@ pub spec fn is_in_order(lessons: [Lesson]) -> Bool {
   }
 }
 
-// A topic or a test that's in the last plan, but no longer in the file. `noun` says which.
-pub data Dropped { name: Text, noun: Text }
+// A line of the last plan that names a topic or a test that's no longer in the file.
+pub data Dropped { kind: SubjectKind, name: Text }
 
 pub data Term {
   gaps: List<Days> = [2, 7, 14],  // before each review, counted from the visit before it
@@ -103,10 +101,18 @@ pub data Term {
   review_minutes: Minutes = 5,
   shortest_part: Minutes = 10,  // the least of a topic that's worth splitting off
   topics: List<Topic> = [],
-  exams: List<Exam> = [],                       // in order of date, and then as listed
-  lessons: List<Lesson> = [],                   // in date order
-  dropped: Map<(Text, Text), Dropped> = Map(),  // by the noun and the name's key
-  plan_lines: Set<Int> = Set(),                 // the numbers of the lines that hold the last plan
+  exams: List<Exam> = [],      // in order of date, and then as listed
+  lessons: List<Lesson> = [],  // in date order
+  // The lines that `Lesson.activities` has to leave out, in the file's order. The key is their
+  // lesson's line number, and a lesson that has none isn't here.
+  dropped: Map<Int, List<Dropped>> = Map(),
+  plan_lines: Set<Int> = Set(),  // the numbers of the lines that hold the last plan, for the audit
+}
+
+// Whether `planned` is just the work that the file listed for this lesson, in order and minutes
+// too.
+pub fn Term.is_unchanged_at(self, at: Size, planned: Lesson) -> Bool {
+  @lessons[at].activities == planned.activities and not @dropped.has(@lessons[at].line_number)
 }
 
 pub fn Term.name_of(self, subject: Subject) -> Str {

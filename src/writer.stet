@@ -45,7 +45,7 @@ pub fn with_plan(text: Str, term: Term, planned: [Lesson]) -> Text {
     is_replacing = planned[at].status != :taught
     if not is_replacing { continue }
 
-    is_unchanged = term.lessons[at].is_unchanged_in(planned[at])
+    is_unchanged = term.is_unchanged_at(at, planned[at])
     for activity in planned[at].activities {
       if is_unchanged {
         in_place.push_back(activity)
