@@ -245,9 +245,8 @@ pub fn read_term(text: Str) -> Term {
       "topic" => term.topics.push(read_topic(line, names.topics))
       "test" => {}  // These are read first, since a lesson may name one that's listed later.
       "lesson" => term.lessons.push(read_lesson(line))
-      "new" => read_activity(edit term, :new, line, names)
-      "review" => read_activity(edit term, :review, line, names)
-      "sit" => read_activity(edit term, :sit, line, names)
+      word if Keyword.from_name(word) is some(keyword) =>
+        read_activity(edit term, keyword, line, names)
       else => fail line.mistake("a line can't begin with \"{line.keyword}\"")
     }
   }

@@ -39,11 +39,27 @@ pub table SubjectKind | noun: Str {
 pub type Work = new(TopicId) | review(TopicId) | sit(ExamId)
 pub data Activity { work: Work, minutes: Minutes }
 
-// The word that begins an activity's line in the file, and what that line names.
+// The word that begins an activity's line, and what that line names. The file spells each word as
+// its case is spelled here.
 pub table Keyword | kind: SubjectKind {
   new             | :topic
   review          | :topic
   sit             | :exam
+}
+
+pub fn Work.keyword(self) -> Keyword {
+  match self {
+    :new(_) => :new
+    :review(_) => :review
+    :sit(_) => :sit
+  }
+}
+
+pub fn Work.subject(self) -> Subject {
+  match self {
+    :new(id) | :review(id) => :topic(id)
+    :sit(id) => :exam(id)
+  }
 }
 
 pub fn Activity.topic(self) -> TopicId? {

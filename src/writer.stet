@@ -1,7 +1,7 @@
 // Writes a plan into the teacher's own file. It replaces the "new", "review" and "sit" lines under
 // lessons that haven't been taught, and copies every other line as it is.
 import ./fields
-import ./term { Activity, Keyword, Lesson, Term, Work }
+import ./term { Activity, Keyword, Lesson, Term }
 
 // Each line with its ending, which the last one may lack.
 fn lines_with_endings(text: Str) -> List<Text> {
@@ -10,16 +10,9 @@ fn lines_with_endings(text: Str) -> List<Text> {
   lines
 }
 
-fn work_text(term: Term, work: Work) -> Text {
-  match work {
-    :new(id) => "new {term.topics[id].name}"
-    :review(id) => "review {term.topics[id].name}"
-    :sit(id) => "sit {term.exams[id].name}"
-  }
-}
-
 fn activity_line(term: Term, activity: Activity, newline: Str) -> Text {
-  "  {work_text(term, activity.work)} | {activity.minutes} min{newline}"
+  name = term.name_of(activity.work.subject())
+  "  {activity.work.keyword()} {name} | {activity.minutes} min{newline}"
 }
 
 // `term` has to come from reading `text`, since its lessons are found by their line numbers.
