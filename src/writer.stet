@@ -15,37 +15,55 @@ fn activity_line(term: Term, activity: Activity, newline: Str) -> Text {
   "  {activity.work.keyword()} {name} | {activity.minutes} min{newline}"
 }
 
+// This doesn't go by `Term.plan_lines`, since the audit does, and one slip would then fool both.
+fn is_activity_line(text: Str) -> Bool {
+  fields.cut_keyword(text) is some((word, _)) and Keyword.from_name(word) is not none
+}
+
+// Replaces the old plan line for line, so that comments keep their places in it.
+fn write_in_place(edit output: Text, section: [Text], plan: [Text]) {
+  var replaced = 0
+  for line in section {
+    if is_activity_line(line) {
+      output.add(plan[replaced])
+      replaced += 1
+    } else {
+      output.add(line)
+    }
+  }
+}
+
+// Puts the new plan right under the lesson's own line, so that any comments come below it.
+fn write_on_top(edit output: Text, section: [Text], plan: [Text], newline: Str) {
+  output.add(section[0])
+  if not plan.is_empty() and not output.ends_with("\n") { output.add(newline) }
+  for line in plan { output.add(line) }
+  for line in section[1..] {
+    if not is_activity_line(line) { output.add(line) }
+  }
+}
+
 // `term` has to come from reading `text`, since its lessons are found by their line numbers.
-// A lesson's plan that's unchanged replaces the old one line for line, so that comments keep their
-// places in it. Any other goes right under the lesson's own line.
+// A lesson's section of the file runs from its own line up to the next lesson's.
 pub fn with_plan(text: Str, term: Term, planned: [Lesson]) -> Text {
   newline = if text.contains("\r\n") { "\r\n" } else { "\n" }
-  var lesson_at_line = Map<Int, Size>()
-  for at, lesson in term.lessons { lesson_at_line[lesson.line_number] = at }
+  lines = lines_with_endings(text)
+  file_order = List.filled_by(planned.size, at => at).sorted_by(at => term.lessons[at].line_number)
+  starts = file_order.map(at => term.lessons[at].line_number - 1) + [lines.size]
 
-  var output = "", is_replacing = false, in_place = Deque<Activity>()
-  for index, source in lines_with_endings(text) {
-    number = index + 1
-    is_activity = fields.split_line(number, source) is some(line)
-      and Keyword.from_name(line.keyword) is not none
-    if not (is_activity and is_replacing) {
-      output.add(source)
-    } else if in_place.pop_front() is some(activity) {
-      output.add(activity_line(term, activity, newline))
+  var output = lines[..starts[0]].join("")
+  for place, at in file_order {
+    section = lines[starts[place]..starts[place + 1]]
+    if planned[at].status == :taught {
+      output.add(section.join(""))
+      continue
     }
 
-    at = lesson_at_line.get(number) else continue
-    is_replacing = planned[at].status != :taught
-    if not is_replacing { continue }
-
-    is_unchanged = term.is_unchanged_at(at, planned[at])
-    for activity in planned[at].activities {
-      if is_unchanged {
-        in_place.push_back(activity)
-      } else {
-        if not output.ends_with("\n") { output.add(newline) }
-        output.add(activity_line(term, activity, newline))
-      }
+    plan = planned[at].activities.map(activity => activity_line(term, activity, newline))
+    if term.is_unchanged_at(at, planned[at]) {
+      write_in_place(edit output, section, plan)
+    } else {
+      write_on_top(edit output, section, plan, newline)
     }
   }
 
