@@ -1,6 +1,8 @@
-// Makes term files from a seed, and marks them as a teacher would, for the other tests.
+// Makes term files from a seed, and plays them as a teacher would, for the other tests. Their
+// topics are named T0, T1 and so on, and their tests E0, E1 and so on.
 import random { Rng }
 import time { Date }
+import ./revision { Revision, revise }
 
 pub fn random_topics(edit rng: Rng) -> Text {
   var text = "review-length {1 + rng.below(20)}\nshortest-part {1 + rng.below(20)}\ngaps"
@@ -110,4 +112,24 @@ pub fn live_through_a_lesson(edit rng: Rng, edit lines: List<Text>) {
   if lines.any(line => line.starts_with("test E0 ")) and rng.below(12) == 0 {
     lines.insert(next + 1, "  sit E0 | {1 + rng.below(60)}")
   }
+}
+
+// Plans a term, and plans it again after every few lessons until all are taught or canceled.
+// Returns the file that each run was given, and what the run made of it.
+pub fn play_term(edit rng: Rng, make_term: fn(edit Rng) -> Text) -> List<(Text, Revision)> {
+  var file = make_term(edit rng), runs = List<(Text, Revision)>()
+  loop {
+    run = revise(file)
+    runs.push((file, run))
+    if not file.lines().any(is_open_lesson) { return runs }
+
+    var lines = lines_of(run.file)
+    for _ in 0..1 + rng.below(3) { live_through_a_lesson(edit rng, edit lines) }
+    file = lines.join("\n") + "\n"
+  }
+}
+
+// The lines under "Doesn't fit", which is the report's last section.
+pub fn printed_misfits(run: Revision) -> List<Text> {
+  lines_of(run.report.cut_text("Doesn't fit\n").1 else "")
 }

@@ -2,9 +2,7 @@
 // have to say, slowly and from README.md alone, and compares that with what was printed. Only the
 // reader is shared with the program.
 import random
-import ./random_terms {
-  is_open_lesson, lines_of, live_through_a_lesson, random_short_term, random_term, without_leeway,
-}
+import ./random_terms { play_term, printed_misfits, random_short_term, random_term, without_leeway }
 import ./reader
 import ./revision { Revision }
 
@@ -475,10 +473,6 @@ fn expected_listing(term: Term) -> Listing {
   listing
 }
 
-fn printed_misfits(run: Revision) -> List<Text> {
-  lines_of(run.report.cut_text("Doesn't fit\n").1 else "")
-}
-
 // For a term with no leeway.
 fn expect_true_misfits(saved: Term, misfits: [Text]) {
   about_exams = expected_exam_misfits(saved)
@@ -515,9 +509,7 @@ fn expect_early_reviews(saved: Term, misfits: [Text], strict: Revision) {
 // Checks each run of a whole term, and returns all the reasons and notes that were printed.
 fn check_term(seed: u64, make_term: fn(edit random.Rng) -> Text) -> List<Text> {
   var rng = random.new(seed), printed = List<Text>()
-  var file = make_term(edit rng)
-  loop {
-    run = revision.revise(file)
+  for (file, run) in play_term(edit rng, make_term) {
     (saved, misfits) = (reader.read_term(run.file), printed_misfits(run))
     if saved.leeway == 0 {
       expect_true_misfits(saved, misfits)
@@ -529,12 +521,9 @@ fn check_term(seed: u64, make_term: fn(edit random.Rng) -> Text) -> List<Text> {
     listing = printed_listing(run.report)
     expect listing == expected_listing(saved)
     printed.append(misfits + listing.notes)
-    if not file.lines().any(is_open_lesson) { return printed }
-
-    var lines = lines_of(run.file)
-    for _ in 0..1 + rng.below(3) { live_through_a_lesson(edit rng, edit lines) }
-    file = lines.join("\n") + "\n"
   }
+
+  printed
 }
 
 test "all term, what's named can't fit, and the report is true of the saved file" (seed: u64) {

@@ -3,8 +3,8 @@
 import random { Rng }
 import unicode
 import ./random_terms {
-  is_open_lesson, lines_of, live_through_a_lesson, random_lessons, random_short_term, random_term,
-  random_topics, recap_of, without_leeway,
+  is_open_lesson, lines_of, live_through_a_lesson, play_term, printed_misfits, random_lessons,
+  random_short_term, random_term, random_topics, recap_of, without_leeway,
 }
 
 // All of the file but the plan for lessons that haven't been taught.
@@ -28,16 +28,10 @@ fn expect_steady(planned: Str) {
 
 fn expect_steady_all_term(seed: u64, make_term: fn(edit Rng) -> Text) {
   var rng = random.new(seed)
-  var file = revise(make_term(edit rng)).file
-  expect_steady(file)
-  while file.lines().any(is_open_lesson) {
-    var lines = lines_of(file)
-    for _ in 0..1 + rng.below(3) { live_through_a_lesson(edit rng, edit lines) }
-    marked = lines.join("\n") + "\n"
-    file = revise(marked).file
-    expect teachers_lines(file) == teachers_lines(marked)
-    expect revise(file).file == file
-    expect_steady(file)
+  for (given, run) in play_term(edit rng, make_term) {
+    expect teachers_lines(run.file) == teachers_lines(given)
+    expect revise(run.file).file == run.file
+    expect_steady(run.file)
   }
 }
 
@@ -76,8 +70,6 @@ test "leeway only adds reviews to the saved file, and generated terms gain sever
   expect gains.count(gain => gain >= 2) >= 30
 }
 
-fn misfits(report: Str) -> Str? { report.cut_text("Doesn't fit\n").1 }
-
 // The position of a taught line, and a later one in that day's record where a recap could go.
 data Recap { of: Size, at: Size }
 
@@ -101,10 +93,7 @@ fn possible_recaps(lines: [Text]) -> List<Recap> {
 test "a review on the day of its topic's last visit is kept, and changes no plan" (seed: u64) {
   set_time_limit(120s)
   var rng = random.new(seed)
-  var lines = lines_of(revise(random_term(edit rng)).file)
-  while lines.any(line => is_open_lesson(line)) {
-    for _ in 0..1 + rng.below(3) { live_through_a_lesson(edit rng, edit lines) }
-    without = revise(lines.join("\n") + "\n")
+  for (_, without) in play_term(edit rng, random_term) {
     lines = lines_of(without.file)
     recaps = possible_recaps(lines)
     recap = rng.choice(recaps) else continue
@@ -114,7 +103,7 @@ test "a review on the day of its topic's last visit is kept, and changes no plan
     file = recapped.join("\n") + "\n"
     run = revise(file)
     expect run.file == file
-    expect misfits(run.report) == misfits(without.report)
+    expect printed_misfits(run) == printed_misfits(without)
   }
 }
 
@@ -188,16 +177,9 @@ fn untidy(seed: u64, file: Str, given: Str) -> Text {
 test "an untidy file gets the same plan as a tidy one, and keeps every other byte" (seed: u64) {
   set_time_limit(120s)
   var rng = random.new(seed)
-  var file = random_term(edit rng)
-  loop {
-    tidy = revise(file)
+  for (file, tidy) in play_term(edit rng, random_term) {
     expect revise(untidy(seed, file, given: file))
       == Revision { file: untidy(seed, tidy.file, given: file), report: tidy.report }
-    if not file.lines().any(is_open_lesson) { return }
-
-    var lines = lines_of(tidy.file)
-    for _ in 0..1 + rng.below(3) { live_through_a_lesson(edit rng, edit lines) }
-    file = lines.join("\n") + "\n"
   }
 }
 
