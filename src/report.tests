@@ -433,12 +433,18 @@ fn review_wording(past: Term, id: TopicId) -> Wording {
 // `lessons` has each lesson's label, followed by a line for each of its activities.
 data Listing { lessons: List<Text> = [], notes: List<Text> = [] }
 
+// Generated topics are named T0, T1 and so on, and tests E0, E1. The initial tells these notes from
+// reasons such as "reviews 1 to 3" and "the term has 5 min left".
+fn is_note_on_review_or_exam(line: Str) -> Bool {
+  line.contains(" reviews T") or line.contains(" has E")
+}
+
 fn printed_listing(report: Str) -> Listing {
   var listing = Listing {}
   for line in report.lines() {
     if line.contains(" min  ") { listing.lessons.push(line) }
     if line.cut_text("  (") is (label, some(_)) { listing.lessons.push(label) }
-    if line.contains(" reviews T") or line.contains(" has E") { listing.notes.push(line) }
+    if is_note_on_review_or_exam(line) { listing.notes.push(line) }
   }
 
   listing

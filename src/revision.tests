@@ -70,6 +70,9 @@ test "leeway only adds reviews to the saved file, and generated terms gain sever
   expect gains.count(gain => gain >= 2) >= 30
 }
 
+// A lesson's line as far as its date, which is the same for all the lessons on one day.
+fn lesson_day(line: Str) -> Str { line.cut('|').0 }
+
 // The position of a taught line, and a later one in that day's record where a recap could go.
 data Recap { of: Size, at: Size }
 
@@ -77,8 +80,8 @@ fn possible_recaps(lines: [Text]) -> List<Recap> {
   var found = List<Recap>(), that_day = List<Size>(), day = "", is_taught = false
   for at, line in lines {
     if line.starts_with("lesson") {
-      if line.first_bytes(17) != day { that_day.clear() }
-      day = line.first_bytes(17)
+      if lesson_day(line) != day { that_day.clear() }
+      day = lesson_day(line)
       is_taught = line.ends_with("taught")
     } else if is_taught {
       that_day.push(at)
@@ -123,14 +126,16 @@ fn blocks_of(file: Str) -> List<Block> {
   blocks
 }
 
-// Topics keep their order, and so do lessons on one date, since those orders mean something.
-fn shuffled(edit rng: Rng, blocks: [Block]) -> List<Block> {
-  var groups = blocks
-    .group_by(
-      block => block.head.first_bytes(if block.head.starts_with("lesson") { 17 } else { 5 })
-    )
-    .values()
-  var mixed = List<Block>()
+// Topics keep their order, and so do tests, and lessons on one date, since those orders mean
+// something.
+fn Block.order_group(self) -> Str {
+  if @head.starts_with("lesson") { lesson_day(@head) } else { @head.cut(' ').0 }
+}
+
+// The blocks' positions, mixed up but still in order within each group.
+fn shuffled_positions(edit rng: Rng, blocks: [Block]) -> List<Size> {
+  positions = List.filled_by(blocks.size, at => at)
+  var groups = positions.group_by(at => blocks[at].order_group()).values(), mixed = List<Size>()
   while not groups.is_empty() {
     at = rng.below(groups.size)
     mixed.push(groups[at].remove(0))
@@ -153,10 +158,11 @@ fn respelled(edit rng: Rng, line: Str) -> Text {
 // lines, so two files that differ only in their plans come out with the same layout. An indented
 // comment goes above a lesson's lines if they're as in `given`, and otherwise below them.
 fn untidy(seed: u64, file: Str, given: Str) -> Text {
-  var rng = random.new(seed), same_rng = random.new(seed), lines = List<Text>()
-  given_blocks = shuffled(edit same_rng, blocks_of(given))
+  var rng = random.new(seed), lines = List<Text>()
+  (blocks, given_blocks) = (blocks_of(file), blocks_of(given))
   fillers: List<Text> = ["", " \t", "# new T0 | 5", "# lesson 2027-12-01 | 50 | taught", "#é"]
-  for at, block in shuffled(edit rng, blocks_of(file)) {
+  for at in shuffled_positions(edit rng, blocks) {
+    block = blocks[at]
     for _ in 0..rng.below(3) { lines.push(fillers[rng.below(fillers.size)]) }
     lines.push(respelled(edit rng, block.head))
     notes: List<Text> = if rng.below(3) == 0 { ["  # review T0 | 5"] } else { [] }
