@@ -45,13 +45,13 @@ fn Pass.add_topic(edit self, term: Term, id: TopicId, so_far: Progress, may_hold
   proved require identical(@timetable.term, term) and id < term.topics.size
   proved require so_far.sums_up(taught_visits(term.lessons, id), term.topics[id].minutes)
   proved require if so_far.is_finished() {
-    is_covered(@timetable, id)
+    has_all_minutes(@timetable, id)
   } else {
     @has_not_touched(id)
   }
 
   proved require every earlier in term.topics[id].prerequisites {
-    is_covered(@timetable, earlier) or @missing.has(earlier)
+    has_all_minutes(@timetable, earlier) or @missing.has(earlier)
   }
 
   claim changes_only(id, old @timetable, @timetable)
@@ -61,7 +61,7 @@ fn Pass.add_topic(edit self, term: Term, id: TopicId, so_far: Progress, may_hold
     settles(id, old self, self)
   }
 
-  claim is_covered(@timetable, id) or @missing.has(id)
+  claim has_all_minutes(@timetable, id) or @missing.has(id)
   claim every other, _ in old @missing { @missing.has(other) }
 
   // A topic is left out for lack of time only if it can't fit in what the topics ahead of it have
@@ -114,7 +114,7 @@ fn Pass.add_teaching(edit self, id: TopicId, parts: [Part]) {
   }
 
   proved require every earlier in term.topics[id].prerequisites {
-    earlier != id and is_covered(@timetable, earlier)
+    earlier != id and has_all_minutes(@timetable, earlier)
   }
 
   proved require every visit in visits(@timetable.lessons, id) { not visit.is_planned }
@@ -160,7 +160,7 @@ fn Pass.add_reviews(edit self, term: Term, id: TopicId, start: LastVisit, review
   claim settles(id, old self, self)
   claim every named in @left_out[(old @left_out).size..] { named.reason is :review(_, _) }
 
-  claim is_covered(@timetable, id) and identical(@missing, old @missing)
+  claim has_all_minutes(@timetable, id) and identical(@missing, old @missing)
 
   if reviews_done >= term.gaps.size { return }
 
@@ -276,7 +276,7 @@ pub fn plan_with(term: Term, pace: Pace, holding_back: Set<TopicId>) -> Plan {
     invariant pass.left_out.all_distinct(named => named.topic)
     invariant every other in 0..term.topics.size {
       if so_far[other].is_finished() and taught[..place].has(other) {
-        pass.has_settled(other) and is_covered(pass.timetable, other)
+        pass.has_settled(other) and has_all_minutes(pass.timetable, other)
       } else {
         pass.has_not_touched(other)
       }
@@ -295,9 +295,10 @@ pub fn plan_with(term: Term, pace: Pace, holding_back: Set<TopicId>) -> Plan {
     invariant pass.left_out.all_distinct(named => named.topic)
     invariant every other in 0..term.topics.size {
       if so_far[other].is_finished() {
-        pass.has_settled(other) and is_covered(pass.timetable, other)
+        pass.has_settled(other) and has_all_minutes(pass.timetable, other)
       } else if order[..place].has(other) {
-        pass.has_settled(other) and (is_covered(pass.timetable, other) or pass.missing.has(other))
+        pass.has_settled(other)
+          and (has_all_minutes(pass.timetable, other) or pass.missing.has(other))
       } else {
         pass.has_not_touched(other)
       }

@@ -71,12 +71,12 @@ pub fn seated(term: Term) -> List<Lesson> {
     if lesson.status == :taught { lesson } else { Lesson { ..lesson, activities: [] } }
   })
 
-  so_far = outcomes(term, lessons)
+  before_seating = outcomes(term, lessons)
   for id, exam in term.exams {
     invariant respects(term.lessons, lessons) and has_only_exams(lessons, id)
     invariant every ahead in 0..id { is_seated(term, lessons, ahead) }
 
-    if so_far[id] is :done { continue }
+    if before_seating[id] is :done { continue }
 
     // The lessons hold only the tests ahead of this one, so it may have all of their free time.
     prove every lesson in lessons {

@@ -49,7 +49,7 @@ pub type Pace {
 }
 
 // For a term in which no test depends on any teaching.
-pub fn Pace.free() -> Pace { Pace {} }
+pub fn Pace.unhurried() -> Pace { Pace {} }
 
 // `unreviewed` is the plan with no reviews, in which each lesson is filled. None of the `protected`
 // topics that it holds may be pushed out of the term.

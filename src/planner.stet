@@ -20,8 +20,8 @@ fn pace_for_exams(term: Term, order: [TopicId]) -> Pace {
   so_far = progress.so_far(term)
   covered = Set.of(term.exams.flat_map(exam => exam.covers))
   last = order.find_last_where(id => covered.has(id) and not so_far[id].is_finished())
-    else return Pace.free()
-  unreviewed = plan_with(Term { ..term, gaps: [] }, Pace.free(), Set())
+    else return Pace.unhurried()
+  unreviewed = plan_with(Term { ..term, gaps: [] }, Pace.unhurried(), Set())
   Pace.of(term, unreviewed.lessons, order[..last + 1])
 }
 

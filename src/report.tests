@@ -5,7 +5,7 @@ import random
 import ./random_terms { play_term, random_short_term, random_term }
 import ./reader
 import ./slow_model {
-  days_between, days_text, is_covered, label_of, least_gap, new_minutes, visits,
+  days_between, days_text, has_all_minutes, label_of, least_gap, new_minutes, visits,
 }
 
 // How an activity is shown, and what a note would say of it if it was taught.
@@ -29,7 +29,7 @@ fn teaching_wording(past: Term, id: TopicId, minutes: Int) -> Wording {
 fn review_wording(past: Term, id: TopicId) -> Wording {
   topic = past.topics[id]
   uncounted = "review    {topic.name} (too early to count)"
-  if not is_covered(past, id) {
+  if not has_all_minutes(past, id) {
     return Wording { text: uncounted, note: "before it was finished, so that review doesn't count" }
   }
 
@@ -84,7 +84,7 @@ fn expected_listing(term: Term) -> Listing {
       if activity.work is :sit(id) and lesson.status == :taught {
         exam = term.exams[id]
         for topic_id, topic in term.topics {
-          if is_covered(past, topic_id) or not exam.covers.has(topic_id) { continue }
+          if has_all_minutes(past, topic_id) or not exam.covers.has(topic_id) { continue }
           listing.notes.push("  {label} has {exam.name} before {topic.name} was finished")
         }
       }

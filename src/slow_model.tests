@@ -18,7 +18,8 @@ fn owed_minutes(term: Term, id: TopicId) -> Int {
   term.topics[id].minutes - new_minutes(term.lessons.filter(it => it.status == :taught), id)
 }
 
-pub fn is_covered(term: Term, id: TopicId) -> Bool {
+// All of the topic is taught or planned.
+pub fn has_all_minutes(term: Term, id: TopicId) -> Bool {
   new_minutes(term.lessons, id) >= term.topics[id].minutes
 }
 
@@ -41,7 +42,7 @@ fn model_order(term: Term) -> List<TopicId> {
 fn missing_prerequisite(term: Term, id: TopicId) -> TopicId? {
   for earlier in term.topics[id].prerequisites {
     if missing_prerequisite(term, earlier) is some(missing) { return missing }
-    if not is_covered(term, earlier) { return earlier }
+    if not has_all_minutes(term, earlier) { return earlier }
   }
 
   none
@@ -269,7 +270,7 @@ fn expected_misfits(term: Term) -> List<Text> {
   var lines = List<Text>()
   for place, id in order {
     name = term.topics[id].name
-    if not is_covered(term, id) {
+    if not has_all_minutes(term, id) {
       lines.push("  {name}: {topic_reason(term, id, order[..place])}")
       continue
     }
@@ -341,7 +342,7 @@ fn does_harm(term: Term, reviewed: Term, remaining: [TopicId]) -> Bool {
   }
 
   for place, id in remaining {
-    if is_covered(with_it, id) or not is_covered(without, id) { continue }
+    if has_all_minutes(with_it, id) or not has_all_minutes(without, id) { continue }
     is_needed = remaining[place..].any(it => {
       owed_minutes(term, it) > 0 and term.exams.any(exam => exam.covers.has(it))
     })
@@ -385,11 +386,11 @@ fn filled_plan(planned: Term, last_topics: [TopicId]) -> Term {
 // No topic is lost to the time that others held back, however far ahead of it they are.
 fn expect_no_needless_loss(term: Term) {
   order = model_order(term)
-  lost = order.filter(id => not is_covered(term, id))
+  lost = order.filter(id => not has_all_minutes(term, id))
   if lost.is_empty() { return }
   for place in 0..order.size {
     filled = filled_plan(term, order[place..])
-    expect lost.filter(id => is_covered(filled, id)) == []
+    expect lost.filter(id => has_all_minutes(filled, id)) == []
   }
 }
 

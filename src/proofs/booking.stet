@@ -1,7 +1,7 @@
 part of booking
 
 // All of the topic is taught or planned.
-spec fn is_covered(table: Timetable, id: Int) -> Bool {
+spec fn has_all_minutes(table: Timetable, id: Int) -> Bool {
   0 <= id < table.term.topics.size and minutes_owed(table.term, id, visits(table.lessons, id)) <= 0
 }
 
