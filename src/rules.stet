@@ -137,6 +137,8 @@ spec fn lacks_time(term: Term, planned: [Lesson], id: Int, needed: Int) -> Bool 
     }
 }
 
+// The length of a chain of prerequisites. `any steps: Int` would range over only 64 bits, so the
+// proof that a chain can always grow by one would fail. An Int in a `spec data` has no such limit.
 pub spec data Steps { count: Int }
 
 pub spec fn builds_on_within(term: Term, id: Int, base: Int, steps: Int) -> Bool {
