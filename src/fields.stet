@@ -20,21 +20,18 @@ pub fn is_indented_comment(text: Str) -> Bool {
   unicode.trim(text).starts_with("#") and not text.starts_with("#")
 }
 
-// Whether a comment is a lesson's line that has been commented out.
-pub fn hides_lesson(comment: Str) -> Bool { begins_as_lesson(comment) or holds_lesson(comment) }
+pub fn is_commented_out_lesson(comment: Str) -> Bool {
+  // "lesson", a date and "|" in a row count anywhere, even if a remark runs straight into them.
+  for rest in comment.lower_ascii().split_text("lesson")[1..] {
+    if rest.cut('|') is (date, some(_)) and is_date(date) { return true }
+  }
 
-// With no remark around them, "lesson" and a date are enough, even if no "|" follows.
-fn begins_as_lesson(comment: Str) -> Bool {
-  some(("lesson", date)) = cut_keyword(comment.cut('|').0.replace("#", " ")) else return false
-  Date.parse(date) is not none
+  // That leaves a line whose "|" is missing, or that has a stray "#". It mustn't have a remark.
+  first_field = comment.cut('|').0.replace("#", " ")
+  cut_keyword(first_field) is some(("lesson", date)) and is_date(date)
 }
 
-// Whether "lesson", a date and "|" come in a row. A remark may run straight into them.
-fn holds_lesson(comment: Str) -> Bool {
-  comment.lower_ascii().split_text("lesson")[1..].any(rest => {
-    rest.cut('|') is (date, some(_)) and Date.parse(unicode.trim(date)) is not none
-  })
-}
+fn is_date(text: Str) -> Bool { Date.parse(unicode.trim(text)) is not none }
 
 // Whether an editor may show this one line as several.
 pub fn has_inner_break(text: Str) -> Bool {

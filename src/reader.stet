@@ -206,7 +206,10 @@ fn read_lines(text: Str) -> List<Line> {
       }
     }
 
-    if fields.is_indented_comment(line_text) and not fields.hides_lesson(line_text) { continue }
+    if fields.is_indented_comment(line_text) and not fields.is_commented_out_lesson(line_text) {
+      continue
+    }
+
     line = fields.split_line(index + 1, line_text) else {
       is_under_lesson = false
       continue

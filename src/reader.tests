@@ -172,6 +172,12 @@ test "lesson and a date with no | after them hide a lesson only if there's no re
   expect mistake_after_comment(comment) == "no mistake"
 }
 
+test "a stray # next to the date is no remark" {
+  comment = each("lesson # 2027-01-12", "lesson # 2027-01-12 | 20", "lesson 2027-01-12 # | 20")
+  expect mistake_after_comment(comment) == "4: a \"new\" line has to be right under its lesson"
+  expect mistake_after_comment("snow: {comment}") == "no mistake"
+}
+
 test "a comment that ends in a bare carriage return doesn't hide the lines after it" {
   expect mistake_in("# Spring\rtopic A | 45\rlesson 2027-01-11 | 50\r")
     == "1: this line has an unusual line break in it; save the file with LF or CRLF line endings"
