@@ -28,11 +28,9 @@ None.
     same minutes, and my comments are where I put them.
 
 ## Other rules
-- The clock is never read. Only the marks say what's past, so an unmarked lesson before a taught one
-  is refused.
 - Lessons may be listed in any order. Two on one date are taken in the file's order.
 - Gaps and the leeway are in calendar days. They and minutes are whole numbers from 1 to 1,000,000,
-  so `leeway 0` is refused.
+  so `leeway 0` is refused. The leeway is one number, and either line may end in `days` or `day`.
 - The names of topics and tests can't contain `|`.
 - A removed topic or test is listed once, as its first line spells it, however its others do.
 - Naming a prerequisite or a covered topic twice is the same as naming it once, and so is saying
@@ -40,38 +38,50 @@ None.
 - A lesson's `new`, `review` and `sit` lines end at a blank line, a comment at the margin or a lesson
   that's commented out. Any other indented comment may stand among them.
 - A planned line is rewritten with the usual spacing, and with the name as its `topic` or `test` line
-  has it, even when the lesson's plan is the same.
+  has it, even when the lesson's plan is the same. A name's case or spacing is no change of plan.
 - Lines end with LF or CRLF. Any other line break inside a line is refused, since a comment would
   hide what follows it.
 - A taught lesson that names an unknown topic is refused, so a renamed topic isn't taught twice.
 - If a taught lesson itself breaks a rule (it ran over, or took a topic before its prerequisite),
   rule 1 wins: the lesson stays and gets a note. Rules 2 to 4 bind only what is still to be taught.
 - Raising a finished topic's minutes makes it unfinished, so its taught reviews no longer count.
+- A taught review that doesn't count still uses its minutes, and the topic's reviews are numbered and
+  planned without it. One beyond my last gap is never too soon.
 - Teaching a topic again restarts its reviews. Those before it keep their numbers and any notes.
 - Notes on taught lessons come in the order of the lessons and their lines. A review gets at most
-  one, and if its topic wasn't finished, that's what the note says. A test's notes come in the
-  topics' listed order, and one that's recorded twice gets them for each line.
+  one, and if its topic wasn't finished, that's what the note says.
+- A `sit` line under a taught lesson makes its test done, whatever the date or minutes. Each covered
+  topic that wasn't finished by that line gets a note, in the topics' listed order, and a test that's
+  recorded twice gets them for each line.
+- "Doesn't fit" begins with the tests, in their order. A late one is named ahead of its own short
+  topics, and one that's done is never named.
 - A covered topic that's left out of the term is short by all that's left of it. Nothing is short for
   a test that's done or has no lesson.
 - If a topic was taught before its prerequisite, the topics that build on it still wait for that
   prerequisite.
 - Reviews of earlier topics win over new material, so a crowded term loses a topic before it loses
   a review, unless a test covers that topic or an unfinished one after it.
-- A covered topic that can't fit either way still protects the topics ahead of it, so a review may
-  give way and gain the test nothing.
-- A topic never goes ahead of an earlier one just to fit. With lessons of 9 and 50 min, a 50 min
-  topic takes the second, and a 5 min topic listed after it is left out, though the first is empty.
+- A review's harm to a test is judged by filling the lessons with the remaining topics and no more
+  reviews, with and without it. If it passed over a lesson and found none, its reason ends "but a
+  test's topics need the time".
+- An unfinished covered topic protects itself and the topics ahead of it even if its test is done or
+  has no lesson, or it can't fit either way. So a review may give way and gain the test nothing.
+- A topic never goes ahead of an earlier one just to fit, or for a test. With lessons of 9 and 50 min,
+  a 50 min topic takes the second, and a 5 min topic listed after it is left out, though the first is
+  empty.
 - Each review takes the first lesson it can, even if that costs a later one. With the default gaps
   and lessons on days 0, 2, 7, 21 and 37, reviews go on days 2 and 21 and the third is left out,
   though 7, 21 and 37 would hold all three.
-- Avoiding a short last part never costs a topic or makes one shorter for a test, but it may cost a
-  review. With `gaps 1`, topics of 55 and 45 min and three daily lessons of 50, the second ends in the
-  last lesson and has no review.
 - When a review doesn't fit, that topic's later reviews are left out with it. When the rest of a
   half-taught topic doesn't fit, none of the rest is planned.
 - A split looks only one lesson ahead to avoid a short last part, so 30 min in three lessons of 12
   become 12, 10 and 8. If holding time back would lose that topic or a later one, or make one shorter
   for a test, the lesson is filled instead, so 55 min in lessons of 50 and 8 become 50 and 5. If
-  there's time for only some topics to hold back, the earlier ones do.
+  there's time for only some topics to hold back, the earlier ones do. Holding back may cost a review:
+  with `gaps 1`, topics of 55 and 45 min and three daily lessons of 50, the second ends in the last
+  lesson and has no review.
+- A review may use the leeway whatever the reason that it was left out, and the reason for its topic's
+  later reviews then counts from it. No other line of "Doesn't fit" changes, so a reason always gives
+  the full gap, and the minutes "left for" a topic are counted before any early review takes some.
 - The summary compares with the plan in the file, so a lesson whose date is edited takes its lines
   along, and that isn't listed as a move.

@@ -1,6 +1,6 @@
 // Works out from a saved file what the lessons and the notes on reviews and tests have to say, from
-// README.md alone, and compares that with what was printed. "Doesn't fit" is checked in
-// slow_model.tests.
+// README.md and NOTES.md alone, and compares that with what was printed. "Doesn't fit" is checked
+// in slow_model.tests.
 import random
 import ./random_terms { play_term, random_short_term, random_term }
 import ./reader

@@ -1,6 +1,6 @@
 // A slow model of the planner. It works out from a saved file where the tests, topics and reviews
-// have to go, and what "Doesn't fit" has to say, from README.md alone. Only the reader is shared
-// with the program, so that one slip can't change both.
+// have to go, and what "Doesn't fit" has to say, from README.md and NOTES.md alone. Only the reader
+// is shared with the program, so that one slip can't change both.
 import random
 import time { Date }
 import ./random_terms { play_term, printed_misfits, random_short_term, random_term, without_leeway }
